@@ -1,0 +1,56 @@
+// These tests run the real main on a simulated network, disk and clock.
+import tasks
+import server/scenarios { checkpoint, power_loss, send_sigterm, start, write_bytes }
+
+with scenarios
+
+fn with_server(scenario: fn()) {
+  scenarios.run(main, settings: ["--listen", "127.0.0.1:8090", "--data", "data"], scenario)
+}
+
+// Sends a request on the named connection, which stays open. Returns the reply, which is empty if
+// there wasn't one.
+fn send(connection: Str, request: Str) -> Text {
+  write_bytes(connection, "{request}\n", 10s).bytes().utf8_lossy().trim_end()
+}
+
+test "the fleet is set once, and survives a power failure" {
+  with_server(() => {
+    expect send("before", "NODES") == "ERR no_fleet"
+    expect send("before", "INIT") == "ERR no_live_node"
+    expect send("before", "INIT a=0") == "ERR no_live_node"
+    expect send("before", "INIT b=100 a=50") == "OK"
+
+    power_loss()
+    start([])
+    expect send("after", "INIT c=1") == "ERR fleet_exists"
+    expect send("after", "NODES") == "OK 2\nb 100\na 50"
+  })
+}
+
+test "when two fleets are sent at once, just one is kept" {
+  with_server(() => {
+    replies = simulate(only: [], () => tasks.map_index(2, i => send("op-{i}", "INIT n{i}=1")))
+    expect replies.sorted() == ["ERR fleet_exists", "OK"]
+    expect send("op-0", "NODES") == if replies[0] == "OK" { "OK 1\nn0 1" } else { "OK 1\nn1 1" }
+  })
+}
+
+test "a line that isn't a command closes the connection, and the lines after it aren't run" {
+  with_server(() => {
+    reply = write_bytes("stranger", "HELLO\nINIT a=1\n", 1s)
+    expect reply.bytes() == "ERR unknown_command\n"
+    expect reply.is_closed()
+    expect send("op", "NODES") == "ERR no_fleet"
+  })
+}
+
+test "a shutdown doesn't wait for an idle client" {
+  with_server(() => {
+    expect send("op", "INIT a=1") == "OK"
+    since = checkpoint()
+    send_sigterm()
+    expect since.exit_codes() == [0]
+    expect checkpoint().at - since.at < 1000
+  })
+}

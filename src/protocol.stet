@@ -1,0 +1,35 @@
+// Parses a line into a request. README.md describes the protocol.
+import ./fleet { Name, Weight }
+import ./refusal { Refusal }
+
+pub type Request = init(Map<Name, Weight>) | nodes
+
+pub fn parse(line: [u8]) -> Request {
+  words = line.words().list()
+  match words {
+    ["INIT", ..] => :init(parse_weights(words[1..]))
+    ["NODES"] => :nodes
+    ["NODES", ..] => fail Refusal.bad_arguments
+    else => fail Refusal.unknown_command
+  }
+}
+
+fn parse_weights(nodes: [[u8]]) -> Map<Name, Weight> {
+  var weights = Map<Name, Weight>()
+  for node in nodes {
+    (name_word, weight_word) = node.cut('=')
+    name = parse_name(name_word)
+    if weights.has(name) { fail Refusal.duplicate_node }
+    weights[name] = parse_weight(weight_word else fail Refusal.bad_weight)
+  }
+
+  weights
+}
+
+fn parse_name(word: [u8]) -> Name {
+  Name.of(word.utf8() else fail Refusal.bad_name) else fail Refusal.bad_name
+}
+
+fn parse_weight(word: [u8]) -> Weight {
+  Weight.of(word.parse_digits(10) else fail Refusal.bad_weight) else fail Refusal.bad_weight
+}

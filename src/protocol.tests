@@ -1,0 +1,26 @@
+expect parse("INIT a=1  10.0.0.7:11211=1000000")
+  == :init(Map.of_pairs([("a", 1), ("10.0.0.7:11211", 1_000_000)]))
+
+test "a malformed request is told what's wrong" {
+  for (line, reason) in [
+    ("", "unknown_command"),
+    ("nodes", "unknown_command"),
+    ("NODES a", "bad_arguments"),
+    ("INIT a", "bad_weight"),
+    ("INIT a=", "bad_weight"),
+    ("INIT a=-1", "bad_weight"),
+    ("INIT a=1.5", "bad_weight"),
+    ("INIT a=1000001", "bad_weight"),
+    ("INIT a=99999999999999999999", "bad_weight"),
+    ("INIT =1", "bad_name"),
+    ("INIT é=1", "bad_name"),
+    ("INIT a=1 a=2", "duplicate_node"),
+  ] {
+    expect parse(line) fails refusal and refusal.name == reason
+  }
+}
+
+test "a name has up to 64 bytes" {
+  expect parse("INIT {"n".repeat(64)}=1") is :init(_)
+  expect parse("INIT {"n".repeat(65)}=1") fails :bad_name
+}

@@ -1,0 +1,38 @@
+// What the server saves, and the commands and queries that the state machine runs on it. Nothing
+// here waits or uses a port, so running the logged commands again gives the same state.
+import bytes { Bytes }
+import server/state_machine
+import ./fleet { Fleet }
+import ./refusal { Refusal }
+
+pub shared port Engine = state_machine.Machine<State, Command, Query, Answer, Refusal, View>
+
+pub type State { fleet: Fleet? = none }
+
+pub type Command = init(Fleet)
+pub type Answer = initialized
+
+pub type Query = fleet
+pub type View = no_fleet | fleet(Fleet)
+
+pub State is Bytes
+pub Command is Bytes
+
+pub fn State.new() -> State { State {} }
+
+pub fn State.execute(edit self, command: Command) -> Answer {
+  match command {
+    :init(fleet) => {
+      if @fleet is not none { fail Refusal.fleet_exists }
+      @fleet = fleet
+      :initialized
+    }
+  }
+}
+
+pub fn State.look_up(self, query: Query) -> View {
+  fleet = @fleet else return :no_fleet
+  match query {
+    :fleet => :fleet(fleet)
+  }
+}
