@@ -1,4 +1,4 @@
-// rendezvous --listen HOST:PORT --data FOLDER
+// OPERATOR_TOKEN=SECRET rendezvous --listen HOST:PORT --data FOLDER
 //
 // Tells clients which node owns a key, and lets an operator drain nodes in steps. README.md has the
 // protocol.
@@ -16,13 +16,13 @@ data Options is cli.Cli {
   data: cli.File,       // the folder that holds the saved state
 }
 
-fn serve(address: net.Address) {
+fn serve(address: net.Address, tokens: config.Tokens) {
   has_listened = listener.serve(
     address.host,
     address.port,
     talk.options,
     port => Console.line("listening on {address.line_with_port(port)}"),
-    connection => talk.handle_connection(edit connection),
+    connection => talk.handle_connection(edit connection, tokens),
     talk.send_goodbye,
   )
   if not has_listened { fail config.exit_error(1, "couldn't listen") }
@@ -31,6 +31,7 @@ fn serve(address: net.Address) {
 fn main() {
   system.private_file_modes()  // so that this machine's other users can't read what it saves
   options = cli.read<Options>("rendezvous")
+  tokens = config.token_from_env("OPERATOR_TOKEN", "operator")
   with Engine = state_machine.new() {
     state_machine.run(
       Engine,
@@ -38,7 +39,7 @@ fn main() {
       State.new,
       execute: State.execute,
       look_up: State.look_up,
-      serve: () => serve(options.listen),
+      serve: () => serve(options.listen, tokens),
     )
   }
 }

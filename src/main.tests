@@ -4,8 +4,14 @@ import server/scenarios { checkpoint, power_loss, send_sigterm, start, write_byt
 
 with scenarios
 
+const token = "0123456789abcdef0123456789abcdef"
+
 fn with_server(scenario: fn()) {
-  scenarios.run(main, settings: ["--listen", "127.0.0.1:8090", "--data", "data"], scenario)
+  scenarios.run(
+    main,
+    settings: ["--listen", "127.0.0.1:8090", "--data", "data", "OPERATOR_TOKEN={token}"],
+    scenario,
+  )
 }
 
 // Sends a request on the named connection, which stays open. Returns the reply, which is empty if
@@ -14,8 +20,11 @@ fn send(connection: Str, request: Str) -> Text {
   write_bytes(connection, "{request}\n", 10s).bytes().utf8_lossy().trim_end()
 }
 
+fn sign_in(connection: Str) { expect send(connection, "AUTH {token}") == "OK" }
+
 test "the fleet is set once, and survives a power failure" {
   with_server(() => {
+    sign_in("before")
     expect send("before", "NODES") == "ERR no_fleet"
     expect send("before", "INIT") == "ERR no_live_node"
     expect send("before", "INIT a=0") == "ERR no_live_node"
@@ -23,6 +32,7 @@ test "the fleet is set once, and survives a power failure" {
 
     power_loss()
     start([])
+    sign_in("after")
     expect send("after", "INIT c=1") == "ERR fleet_exists"
     expect send("after", "NODES") == "OK 2\nb 100\na 50"
   })
@@ -30,14 +40,43 @@ test "the fleet is set once, and survives a power failure" {
 
 test "when two fleets are sent at once, just one is kept" {
   with_server(() => {
+    for i in 0..2 { sign_in("op-{i}") }
     replies = simulate(only: [], () => tasks.map_index(2, i => send("op-{i}", "INIT n{i}=1")))
     expect replies.sorted() == ["ERR fleet_exists", "OK"]
     expect send("op-0", "NODES") == if replies[0] == "OK" { "OK 1\nn0 1" } else { "OK 1\nn1 1" }
   })
 }
 
+test "an operator's commands are refused until that connection has signed in" {
+  with_server(() => {
+    sign_in("op")
+    for request in ["INIT a=1", "NODES"] { expect send("client", request) == "ERR not_operator" }
+
+    expect send("op", "NODES") == "ERR no_fleet"
+  })
+}
+
+test "a wrong token closes the connection" {
+  with_server(() => {
+    reply = write_bytes("guesser", "AUTH {token}0\nAUTH {token}\n", 1s)
+    expect reply.bytes() == "ERR bad_token\n"
+    expect reply.is_closed()
+  })
+}
+
+test "only an operator may send a long line" {
+  with_server(() => {
+    line = "INIT {" ".repeat(2048)}a=1"
+    expect send("client", line) == "ERR line_too_long"
+    sign_in("op")
+    expect send("op", line) == "OK"
+  })
+}
+
 test "a line that isn't a command closes the connection, and the lines after it aren't run" {
   with_server(() => {
+    sign_in("op")
+    sign_in("stranger")
     reply = write_bytes("stranger", "HELLO\nINIT a=1\n", 1s)
     expect reply.bytes() == "ERR unknown_command\n"
     expect reply.is_closed()
@@ -47,6 +86,7 @@ test "a line that isn't a command closes the connection, and the lines after it 
 
 test "a shutdown doesn't wait for an idle client" {
   with_server(() => {
+    sign_in("op")
     expect send("op", "INIT a=1") == "OK"
     since = checkpoint()
     send_sigterm()

@@ -2,14 +2,18 @@
 import ./fleet { Name, Weight }
 import ./refusal { Refusal }
 
-pub type Request = init(Map<Name, Weight>) | nodes
+pub type Request = auth(token: Text) | operator(OperatorRequest)
+
+// These need a connection that has signed in.
+pub type OperatorRequest = init(Map<Name, Weight>) | nodes
 
 pub fn parse(line: [u8]) -> Request {
   words = line.words().list()
   match words {
-    ["INIT", ..] => :init(parse_weights(words[1..]))
-    ["NODES"] => :nodes
-    ["NODES", ..] => fail Refusal.bad_arguments
+    ["AUTH", token] => :auth(token.utf8() else fail Refusal.bad_token)
+    ["INIT", ..] => :operator(:init(parse_weights(words[1..])))
+    ["NODES"] => :operator(:nodes)
+    ["AUTH", ..] | ["NODES", ..] => fail Refusal.bad_arguments
     else => fail Refusal.unknown_command
   }
 }

@@ -1,10 +1,11 @@
 expect parse("INIT a=1  10.0.0.7:11211=1000000")
-  == :init(Map.of_pairs([("a", 1), ("10.0.0.7:11211", 1_000_000)]))
+  == :operator(:init(Map.of_pairs([("a", 1), ("10.0.0.7:11211", 1_000_000)])))
 
 test "a malformed request is told what's wrong" {
   for (line, reason) in [
     ("", "unknown_command"),
     ("nodes", "unknown_command"),
+    ("AUTH", "bad_arguments"),
     ("NODES a", "bad_arguments"),
     ("INIT a", "bad_weight"),
     ("INIT a=", "bad_weight"),
@@ -21,6 +22,6 @@ test "a malformed request is told what's wrong" {
 }
 
 test "a name has up to 64 bytes" {
-  expect parse("INIT {"n".repeat(64)}=1") is :init(_)
+  expect parse("INIT {"n".repeat(64)}=1") is :operator(:init(_))
   expect parse("INIT {"n".repeat(65)}=1") fails :bad_name
 }

@@ -2,6 +2,9 @@
 // changed.
 pub type Refusal =
   | unknown_command
+  | bad_token
+  | not_operator
+  | try_later
   | bad_arguments
   | bad_name
   | bad_weight
@@ -10,3 +13,7 @@ pub type Refusal =
   | no_live_node
   | no_fleet
   | fleet_exists
+
+// After an unknown command the client may be speaking another protocol, and after a wrong token it
+// may be guessing. Either way, its later lines mustn't run.
+pub fn Refusal.ends_connection(self) -> Bool { self is :unknown_command | :bad_token }

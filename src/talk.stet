@@ -2,14 +2,16 @@
 // so no reply reports something that a crash could undo.
 import error
 import net
+import server/auth_throttle
+import server/config
 import server/listener
 import server/state_machine
-import ./fleet { Fleet }
-import ./protocol { Request }
+import ./operator
+import ./protocol
 import ./refusal { Refusal }
-import ./state { Engine }
 
-const max_line_size = 128 << 10  // The largest fleet fits in one INIT.
+const max_line_size = 2 << 10
+const max_operator_line_size = 128 << 10  // The largest fleet fits in one INIT.
 
 pub const options: listener.Options = listener.Options {
   idle_timeout: 10m,
@@ -18,14 +20,29 @@ pub const options: listener.Options = listener.Options {
   files_per_connection: 0,
 }
 
-pub fn handle_connection(edit connection: listener.Connection) {
+pub fn handle_connection(edit connection: listener.Connection, tokens: config.Tokens) {
+  // Only a connection that has given the operator's token can change anything.
+  claim before state_machine.execute { auth_throttle.verify_token_text returned :valid(_) }
+
+  var is_operator = false
   loop {
     connection.mark_idle()  // A shutdown doesn't wait for a connection that is between requests.
-    line = connection.read_line(max_line_size)
-    reply = respond(protocol.parse(line)) catch e {
+    line = connection.read_line(if is_operator { max_operator_line_size } else { max_line_size })
+    reply: Text = {
+      match protocol.parse(line) {
+        :auth(token) => {
+          sign_in(connection.socket, token, tokens)
+          is_operator = true
+          "OK"
+        }
+        :operator(request) => {
+          if not is_operator { fail Refusal.not_operator }
+          operator.respond(request)
+        }
+      }
+    } catch e {
       match e {
-        // The client may be speaking another protocol, so its later lines mustn't run as commands.
-        Refusal(:unknown_command) => return connection.send("ERR unknown_command\n")
+        Refusal(reason) if reason.ends_connection() => return connection.send("ERR {reason.name}\n")
         Refusal(reason) => "ERR {reason.name}"
         error.Error(failure) => {
           Log.line("can't carry out a request: {failure}")
@@ -46,21 +63,10 @@ pub fn send_goodbye(socket: net.Conn, reason: listener.EndReason) {
   }
 }
 
-fn respond(request: Request) -> Text {
-  match request {
-    :init(weights) => {
-      _ = state_machine.execute(Engine, :init(Fleet.new(weights)))
-      "OK"
-    }
-    :nodes => {
-      :fleet(fleet) = state_machine.look_up(Engine, :fleet) else fail Refusal.no_fleet
-      listing(fleet.weights.map((name, weight) => "{name} {weight}"))
-    }
+fn sign_in(socket: net.Conn, token: Str, tokens: config.Tokens) {
+  match auth_throttle.verify_token_text(socket, token, tokens) {
+    :valid(_) => {}
+    :invalid => fail Refusal.bad_token
+    :try_later => fail Refusal.try_later
   }
-}
-
-fn listing(rows: [Text]) -> Text {
-  var reply = "OK {rows.size}"
-  for row in rows { reply.add("\n{row}") }
-  reply
 }
