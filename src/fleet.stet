@@ -1,18 +1,15 @@
 // The nodes and their weights.
 import bytes { Bytes }
 import ./refusal { Refusal }
+import ./scoring { Weight }
 
 pub const max_nodes = 1_000
 pub const max_name_size = 64
-pub const max_weight = 1_000_000
 
 const name_bytes =
   ascii_set_where(c => c is 'a'..='z' | 'A'..='Z' | '0'..='9' | '.' | ':' | '-' | '_')
 
 pub type Name = Text where 1 <= it.size <= max_name_size and it.bytes.all(c => name_bytes.has(c))
-
-// A node is live while its weight is above zero.
-pub type Weight = Int where 0 <= it <= max_weight
 
 pub type Fleet { pub readonly weights: Map<Name, Weight> }
   // There's always a live node to own the keys.

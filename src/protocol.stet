@@ -1,6 +1,7 @@
 // Parses a line into a request. README.md describes the protocol.
-import ./fleet { Name, Weight }
+import ./fleet { Name }
 import ./refusal { Refusal }
+import ./scoring { Weight }
 
 pub type Request = auth(token: Text) | operator(OperatorRequest)
 
