@@ -1,5 +1,6 @@
-// The nodes and their weights.
+// The nodes, their weights, and which of them owns a key.
 import bytes { Bytes }
+import ./hashing { KeyDigest, Secret }
 import ./refusal { Refusal }
 import ./scoring { Weight }
 
@@ -11,16 +12,67 @@ const name_bytes =
 
 pub type Name = Text where 1 <= it.size <= max_name_size and it.bytes.all(c => name_bytes.has(c))
 
-pub type Fleet { pub readonly weights: Map<Name, Weight> }
+pub type Fleet { secret: Secret, pub readonly weights: Map<Name, Weight> }
   // There's always a live node to own the keys.
   claim any _, weight in @weights { weight > 0 }
 
 pub Fleet is Bytes
 
-pub fn Fleet.new(take weights: Map<Name, Weight>) -> Fleet {
+pub fn Fleet.new(secret: Secret, take weights: Map<Name, Weight>) -> Fleet {
   claim succeeds == (weights.size <= max_nodes and any _, weight in weights { weight > 0 })
+  claim if succeeds { result.weights == weights }
 
   if weights.size > max_nodes { fail Refusal.too_many_nodes }
   if not weights.any((_, weight) => weight > 0) { fail Refusal.no_live_node }
-  Fleet { weights }
+  Fleet { secret, weights }
+}
+
+// ## Owners
+
+pub fn Fleet.digest(self, key: [u8]) -> KeyDigest { @secret.digest(key) }
+
+spec fn Fleet.weight_of(self, node: Name) -> Weight { @weights.get(node) else 0 }
+
+spec fn Fleet.score_of(self, node: Name, key: KeyDigest) -> F64 {
+  scoring.score(@weight_of(node), @secret.hash(node, key))
+}
+
+// A tie goes to the name that sorts first, so the order of the nodes never matters.
+spec fn Fleet.wins_against(self, node: Name, other: Name, key: KeyDigest) -> Bool {
+  @score_of(node, key) > @score_of(other, key)
+    or (@score_of(node, key) == @score_of(other, key) and node <= other)
+}
+
+spec fn Fleet.is_best_live_node(self, node: Name, key: KeyDigest) -> Bool {
+  @weight_of(node) > 0
+    and every other, weight in @weights { weight == 0 or @wins_against(node, other, key) }
+}
+
+pub fn Fleet.owner(self, key: KeyDigest) -> Name {
+  claim @is_best_live_node(result, key)
+  claim @weights.get(result) is some(weight) and weight > 0
+
+  var best: Name? = none, best_score = 0.0
+  for node, weight in @weights {
+    invariant if best is some(leader) {
+      @weight_of(leader) > 0 and identical(best_score, @score_of(leader, key))
+    }
+
+    invariant every other, other_weight in @weights {
+      _rest.has(other)
+        or other_weight == 0
+        or (best is some(leader) and @wins_against(leader, other, key))
+    }
+
+    if weight == 0 { continue }
+    score = scoring.score(weight, @secret.hash(node, key))
+    if best is some(leader) and (score < best_score or (score == best_score and leader < node)) {
+      continue
+    }
+
+    best = node
+    best_score = score
+  }
+
+  best else panic("a fleet has a live node")
 }

@@ -29,7 +29,7 @@ fn serve(address: net.Address, tokens: config.Tokens) {
 }
 
 fn main() {
-  system.private_file_modes()  // so that this machine's other users can't read what it saves
+  system.private_file_modes()  // so that this machine's other users can't read the hash's secret
   options = cli.read<Options>("rendezvous")
   tokens = config.token_from_env("OPERATOR_TOKEN", "operator")
   with Engine = state_machine.new() {

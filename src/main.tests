@@ -22,6 +22,42 @@ fn send(connection: Str, request: Str) -> Text {
 
 fn sign_in(connection: Str) { expect send(connection, "AUTH {token}") == "OK" }
 
+// Asks about 60 keys in one go, and returns their owners.
+fn owners(connection: Str) -> List<Text> {
+  replies = send(connection, List.filled_by(60, i => "OWNER key-{i}").join("\n"))
+  expect replies.lines().size == 60
+  replies.lines().map(reply => Text(reply.strip_prefix("OK ") else panic("refused: {reply}")))
+}
+
+test "all clients are told the same owners, before and after a restart" {
+  with_server(() => {
+    expect send("first", "OWNER k") == "ERR no_fleet"
+    sign_in("op")
+    expect send("op", "INIT a=1 b=1 retired=0") == "OK"
+    expected = owners("first")
+    expect Set.of(expected) == Set.of(["a", "b"])
+    expect owners("second") == expected
+
+    if each(true, false) { power_loss() } else { send_sigterm() }
+    start([])
+    expect owners("third") == expected
+  })
+}
+
+test "each new fleet gets a secret of its own" {
+  with_server(() => {
+    sign_in("op")
+    expect send("op", "INIT a=1 b=1") == "OK"
+    first_owners = owners("op")
+
+    send_sigterm()
+    start(["--listen", "127.0.0.1:8090", "--data", "other"])
+    sign_in("other")
+    expect send("other", "INIT a=1 b=1") == "OK"
+    expect owners("other") != first_owners
+  })
+}
+
 test "the fleet is set once, and survives a power failure" {
   with_server(() => {
     sign_in("before")

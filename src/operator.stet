@@ -1,6 +1,7 @@
 // Carries out an operator's requests, and returns the replies.
 import server/state_machine
 import ./fleet { Fleet }
+import ./hashing { Secret }
 import ./protocol { OperatorRequest }
 import ./refusal { Refusal }
 import ./state { Engine }
@@ -8,7 +9,7 @@ import ./state { Engine }
 pub fn respond(request: OperatorRequest) -> Text {
   match request {
     :init(weights) => {
-      _ = state_machine.execute(Engine, :init(Fleet.new(weights)))
+      _ = state_machine.execute(Engine, :init(Fleet.new(Secret.random(), weights)))
       "OK"
     }
     :nodes => {

@@ -3,7 +3,9 @@ import ./fleet { Name }
 import ./refusal { Refusal }
 import ./scoring { Weight }
 
-pub type Request = auth(token: Text) | operator(OperatorRequest)
+const max_key_size = 1_024
+
+pub type Request = owner(key: List<u8>) | auth(token: Text) | operator(OperatorRequest)
 
 // These need a connection that has signed in.
 pub type OperatorRequest = init(Map<Name, Weight>) | nodes
@@ -11,10 +13,11 @@ pub type OperatorRequest = init(Map<Name, Weight>) | nodes
 pub fn parse(line: [u8]) -> Request {
   words = line.words().list()
   match words {
+    ["OWNER", key] => :owner(parse_key(key))
     ["AUTH", token] => :auth(token.utf8() else fail Refusal.bad_token)
     ["INIT", ..] => :operator(:init(parse_weights(words[1..])))
     ["NODES"] => :operator(:nodes)
-    ["AUTH", ..] | ["NODES", ..] => fail Refusal.bad_arguments
+    ["OWNER", ..] | ["AUTH", ..] | ["NODES", ..] => fail Refusal.bad_arguments
     else => fail Refusal.unknown_command
   }
 }
@@ -29,6 +32,11 @@ fn parse_weights(nodes: [[u8]]) -> Map<Name, Weight> {
   }
 
   weights
+}
+
+fn parse_key(word: [u8]) -> List<u8> {
+  if word.size > max_key_size { fail Refusal.bad_key }
+  copy word
 }
 
 fn parse_name(word: [u8]) -> Name {

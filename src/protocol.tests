@@ -5,6 +5,8 @@ test "a malformed request is told what's wrong" {
   for (line, reason) in [
     ("", "unknown_command"),
     ("nodes", "unknown_command"),
+    ("OWNER", "bad_arguments"),
+    ("OWNER a b", "bad_arguments"),
     ("AUTH", "bad_arguments"),
     ("NODES a", "bad_arguments"),
     ("INIT a", "bad_weight"),
@@ -24,4 +26,10 @@ test "a malformed request is told what's wrong" {
 test "a name has up to 64 bytes" {
   expect parse("INIT {"n".repeat(64)}=1") is :operator(:init(_))
   expect parse("INIT {"n".repeat(65)}=1") fails :bad_name
+}
+
+test "a key has up to 1,024 bytes, which needn't be text" {
+  key = List.filled(1_024, u8(0xff))
+  expect parse(concat(["OWNER ", key])) == :owner(key)
+  expect parse(concat(["OWNER x", key])) fails :bad_key
 }

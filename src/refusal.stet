@@ -6,6 +6,7 @@ pub type Refusal =
   | not_operator
   | try_later
   | bad_arguments
+  | bad_key
   | bad_name
   | bad_weight
   | duplicate_node

@@ -2,7 +2,7 @@
 // here waits or uses a port, so running the logged commands again gives the same state.
 import bytes { Bytes }
 import server/state_machine
-import ./fleet { Fleet }
+import ./fleet { Fleet, Name }
 import ./refusal { Refusal }
 
 pub shared port Engine = state_machine.Machine<State, Command, Query, Answer, Refusal, View>
@@ -12,8 +12,8 @@ pub type State { fleet: Fleet? = none }
 pub type Command = init(Fleet)
 pub type Answer = initialized
 
-pub type Query = fleet
-pub type View = no_fleet | fleet(Fleet)
+pub type Query = owner(key: List<u8>) | fleet
+pub type View = no_fleet | owner(Name) | fleet(Fleet)
 
 pub State is Bytes
 pub Command is Bytes
@@ -33,6 +33,7 @@ pub fn State.execute(edit self, command: Command) -> Answer {
 pub fn State.look_up(self, query: Query) -> View {
   fleet = @fleet else return :no_fleet
   match query {
+    :owner(key) => :owner(fleet.owner(fleet.digest(key)))
     :fleet => :fleet(fleet)
   }
 }

@@ -9,6 +9,7 @@ import server/state_machine
 import ./operator
 import ./protocol
 import ./refusal { Refusal }
+import ./state { Engine }
 
 const max_line_size = 2 << 10
 const max_operator_line_size = 128 << 10  // The largest fleet fits in one INIT.
@@ -30,6 +31,10 @@ pub fn handle_connection(edit connection: listener.Connection, tokens: config.To
     line = connection.read_line(if is_operator { max_operator_line_size } else { max_line_size })
     reply: Text = {
       match protocol.parse(line) {
+        :owner(key) => {
+          :owner(node) = state_machine.look_up(Engine, :owner(key)) else fail Refusal.no_fleet
+          "OK {node}"
+        }
         :auth(token) => {
           sign_in(connection.socket, token, tokens)
           is_operator = true

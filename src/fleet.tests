@@ -1,0 +1,31 @@
+const test_secret: Secret = Secret.new([0, 1, 2, 3, 4, 5, 6, 7, 8, 9, 10, 11, 12, 13, 14, 15])
+
+fn fleet_of(weights: [(Name, Weight)]) -> Fleet {
+  Fleet.new(test_secret, Map.of_pairs(copy weights))
+}
+
+fn Fleet.owners(self, key_count: Size) -> List<Name> {
+  List.filled_by(key_count, i => @owner(@digest("key-{i}")))
+}
+
+// These came from a separate implementation. If they change, so do the owners in every saved fleet.
+test "owners match the reference, in whatever order the nodes are listed" {
+  expected = "bcbbbccacbcbcabbbcbbcacbccbbbbababababcc"
+  expect fleet_of([("a", 100), ("b", 200), ("c", 300)]).owners(40).join("") == expected
+  expect fleet_of([("c", 300), ("z", 0), ("a", 100), ("b", 200)]).owners(40).join("") == expected
+}
+
+test "each node's share of the keys follows its weight" {
+  fleet = fleet_of([("a", 1), ("b", 2), ("c", 7), ("d", 0)])
+  owners = fleet.owners(20_000)
+  for node, weight in fleet.weights {
+    // The largest standard deviation is 65.
+    expect (owners.count(owner => owner == node) - 2_000 * weight).abs() < 250
+  }
+}
+
+test "a fleet has up to 1,000 nodes" {
+  nodes: List<(Name, Weight)> = List.filled_by(1_001, i => ("node-{i}", 1))
+  expect fleet_of(nodes[..1_000]).weights.size == 1_000
+  expect fleet_of(nodes) fails :too_many_nodes
+}
