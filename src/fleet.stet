@@ -76,3 +76,64 @@ pub fn Fleet.owner(self, key: KeyDigest) -> Name {
 
   best else panic("a fleet has a live node")
 }
+
+// ## Draining
+
+pub fn Fleet.weight(self, node: Name) -> Weight {
+  @weights.get(node) else fail Refusal.unknown_node
+}
+
+// Returns the fleet as it is after a drain step.
+pub fn Fleet.lowered(self, node: Name, to: Weight) -> Fleet {
+  // Any weight can be lowered, unless that leaves no live node.
+  spec has_other_live_node = any other, weight in @weights { other != node and weight > 0 }
+  claim succeeds == (to < @weight_of(node) and (to > 0 or has_other_live_node))
+  claim if succeeds {
+    result.is_lowered_from(self, node) and result.weights.get(node) == to
+  }
+
+  if to >= @weight(node) { fail Refusal.not_lower }
+  var weights = @weights
+  weights[node] = to
+  if not weights.any((_, weight) => weight > 0) { fail Refusal.no_live_node }
+  Fleet { secret: @secret, weights }
+}
+
+spec fn Fleet.is_lowered_from(self, before: Fleet, node: Name) -> Bool {
+  @secret == before.secret and @weight_of(node) < before.weight_of(node) and every other: Name {
+    other == node or @weights.get(other) == before.weights.get(other)
+  }
+}
+
+pub proof fn step_lowers_only_one_score(before: Fleet, after: Fleet, node: Name, key: KeyDigest) {
+  require after.is_lowered_from(before, node)
+
+  claim after.score_of(node, key) <= before.score_of(node, key)
+  claim every other: Name {
+    other == node or after.score_of(other, key) == before.score_of(other, key)
+  }
+
+  scoring.lower_weight_never_raises_score(
+    after.weight_of(node),
+    before.weight_of(node),
+    before.secret.hash(node, key),
+  )
+}
+
+pub proof fn only_drained_keys_move(before: Fleet, after: Fleet, node: Name, key: KeyDigest) {
+  require after.is_lowered_from(before, node)
+
+  claim if before.owner(key) returns old_owner and after.owner(key) returns new_owner {
+    new_owner == old_owner or old_owner == node
+  }
+
+  // Unless the old owner is the drained node, the two owners each win against the other.
+  if before.owner(key) returns old_owner and after.owner(key) returns new_owner {
+    step_lowers_only_one_score(before, after, node, key)
+    prove before.wins_against(old_owner, new_owner, key)
+    prove old_owner == node or after.wins_against(new_owner, old_owner, key)
+    prove old_owner == node or before.wins_against(new_owner, old_owner, key)
+    prove old_owner == node or (old_owner <= new_owner and new_owner <= old_owner)
+    prove old_owner == node or old_owner == new_owner
+  }
+}

@@ -29,3 +29,26 @@ test "a fleet has up to 1,000 nodes" {
   expect fleet_of(nodes[..1_000]).weights.size == 1_000
   expect fleet_of(nodes) fails :too_many_nodes
 }
+
+test "a step has to lower a known node's weight, and leave a live node" {
+  fleet = fleet_of([("a", 5), ("b", 0)])
+  expect fleet.lowered("a", 1).weights == Map.of_pairs([("a", 1), ("b", 0)])
+  expect fleet.lowered("a", each(5, 6)) fails :not_lower
+  expect fleet.lowered("b", 0) fails :not_lower
+  expect fleet.lowered("c", 0) fails :unknown_node
+  expect fleet.lowered("a", 0) fails :no_live_node
+}
+
+test "a drain in steps moves each key once, to where it would be if the node had never existed" {
+  var fleet = fleet_of([("a", 100), ("b", 200), ("c", 300)])
+  final_owners = fleet_of([("a", 100), ("c", 300)]).owners(500)
+  for weight in [199, 150, 100, 1, 0] {
+    before = fleet.owners(500)
+    fleet = fleet.lowered("b", weight)
+    for i, owner in fleet.owners(500) {
+      expect owner == before[i] or (before[i] == "b" and owner == final_owners[i])
+    }
+  }
+
+  expect fleet.owners(500) == final_owners
+}

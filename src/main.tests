@@ -83,10 +83,37 @@ test "when two fleets are sent at once, just one is kept" {
   })
 }
 
+test "a drained node gives up its keys, and no other key moves" {
+  with_server(() => {
+    sign_in("op")
+    expect send("op", "DRAIN a 0") == "ERR no_fleet"
+    expect send("op", "INIT a=9 b=9 c=9") == "OK"
+    before = owners("client")
+    expect before.has("a")
+
+    expect send("op", "DRAIN a 0") == "OK"
+    for i, owner in owners("client") {
+      expect owner != "a" and (owner == before[i] or before[i] == "a")
+    }
+  })
+}
+
+test "when two operators drain the last two nodes at once, one node stays live" {
+  with_server(() => {
+    for i in 0..2 { sign_in("op-{i}") }
+    expect send("op-0", "INIT n0=1 n1=1") == "OK"
+    replies = simulate(only: [], () => tasks.map_index(2, i => send("op-{i}", "DRAIN n{i} 0")))
+    expect replies.sorted() == ["ERR no_live_node", "OK"]
+    expect send("client", "OWNER k") == if replies[0] == "OK" { "OK n1" } else { "OK n0" }
+  })
+}
+
 test "an operator's commands are refused until that connection has signed in" {
   with_server(() => {
     sign_in("op")
-    for request in ["INIT a=1", "NODES"] { expect send("client", request) == "ERR not_operator" }
+    for request in ["INIT a=1", "NODES", "DRAIN a 0"] {
+      expect send("client", request) == "ERR not_operator"
+    }
 
     expect send("op", "NODES") == "ERR no_fleet"
   })

@@ -12,6 +12,10 @@ pub fn respond(request: OperatorRequest) -> Text {
       _ = state_machine.execute(Engine, :init(Fleet.new(Secret.random(), weights)))
       "OK"
     }
+    :drain(node, to) => {
+      _ = state_machine.execute(Engine, :drain(node, to))
+      "OK"
+    }
     :nodes => {
       :fleet(fleet) = state_machine.look_up(Engine, :fleet) else fail Refusal.no_fleet
       listing(fleet.weights.map((name, weight) => "{name} {weight}"))

@@ -9,6 +9,9 @@ test "a malformed request is told what's wrong" {
     ("OWNER a b", "bad_arguments"),
     ("AUTH", "bad_arguments"),
     ("NODES a", "bad_arguments"),
+    ("DRAIN a", "bad_arguments"),
+    ("DRAIN a -1", "bad_weight"),
+    ("DRAIN a/b 1", "bad_name"),
     ("INIT a", "bad_weight"),
     ("INIT a=", "bad_weight"),
     ("INIT a=-1", "bad_weight"),

@@ -11,6 +11,8 @@ pub type Refusal =
   | bad_weight
   | duplicate_node
   | too_many_nodes
+  | unknown_node
+  | not_lower
   | no_live_node
   | no_fleet
   | fleet_exists

@@ -4,13 +4,14 @@ import bytes { Bytes }
 import server/state_machine
 import ./fleet { Fleet, Name }
 import ./refusal { Refusal }
+import ./scoring { Weight }
 
 pub shared port Engine = state_machine.Machine<State, Command, Query, Answer, Refusal, View>
 
 pub type State { fleet: Fleet? = none }
 
-pub type Command = init(Fleet)
-pub type Answer = initialized
+pub type Command = init(Fleet) | drain(node: Name, to: Weight)
+pub type Answer = done
 
 pub type Query = owner(key: List<u8>) | fleet
 pub type View = no_fleet | owner(Name) | fleet(Fleet)
@@ -25,7 +26,12 @@ pub fn State.execute(edit self, command: Command) -> Answer {
     :init(fleet) => {
       if @fleet is not none { fail Refusal.fleet_exists }
       @fleet = fleet
-      :initialized
+      :done
+    }
+    :drain(node, to) => {
+      fleet = @fleet else fail Refusal.no_fleet
+      @fleet = fleet.lowered(node, to)
+      :done
     }
   }
 }
