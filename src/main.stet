@@ -37,6 +37,7 @@ fn main() {
       Engine,
       options.data.path(),
       State.new,
+      config: state_machine.Config<state.Command> { may_grow: state.may_grow },
       execute: State.execute,
       look_up: State.look_up,
       serve: () => serve(options.listen, tokens),

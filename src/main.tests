@@ -83,6 +83,23 @@ test "when two fleets are sent at once, just one is kept" {
   })
 }
 
+test "tracked keys are saved, and a client's query doesn't add to them" {
+  with_server(() => {
+    sign_in("op")
+    expect send("op", "TRACK j") == "ERR no_fleet"
+    expect send("op", "INIT a=1") == "OK"
+    expect send("op", "TRACK j k l k") == "OK 3"
+    expect send("op", "UNTRACK j x") == "OK 2"
+    expect send("client", "OWNER m") == "OK a"
+
+    if each(true, false) { power_loss() } else { send_sigterm() }
+    start([])
+    sign_in("after")
+    expect send("after", "TRACK") == "OK 2"
+    expect send("after", "TRACK j k") == "OK 3"
+  })
+}
+
 test "a drained node gives up its keys, and no other key moves" {
   with_server(() => {
     sign_in("op")
@@ -111,7 +128,7 @@ test "when two operators drain the last two nodes at once, one node stays live" 
 test "an operator's commands are refused until that connection has signed in" {
   with_server(() => {
     sign_in("op")
-    for request in ["INIT a=1", "NODES", "DRAIN a 0"] {
+    for request in ["INIT a=1", "NODES", "TRACK k", "UNTRACK k", "DRAIN a 0"] {
       expect send("client", request) == "ERR not_operator"
     }
 

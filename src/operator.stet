@@ -4,22 +4,25 @@ import ./fleet { Fleet }
 import ./hashing { Secret }
 import ./protocol { OperatorRequest }
 import ./refusal { Refusal }
-import ./state { Engine }
+import ./state { Command, Engine }
 
 pub fn respond(request: OperatorRequest) -> Text {
   match request {
-    :init(weights) => {
-      _ = state_machine.execute(Engine, :init(Fleet.new(Secret.random(), weights)))
-      "OK"
-    }
-    :drain(node, to) => {
-      _ = state_machine.execute(Engine, :drain(node, to))
-      "OK"
-    }
+    :init(weights) => execute(:init(Fleet.new(Secret.random(), weights)))
+    :track(keys) => execute(:track(keys))
+    :untrack(keys) => execute(:untrack(keys))
+    :drain(node, to) => execute(:drain(node, to))
     :nodes => {
       :fleet(fleet) = state_machine.look_up(Engine, :fleet) else fail Refusal.no_fleet
       listing(fleet.weights.map((name, weight) => "{name} {weight}"))
     }
+  }
+}
+
+fn execute(take command: Command) -> Text {
+  match state_machine.execute(Engine, command) {
+    :done => "OK"
+    :tracking(count) => "OK {count}"
   }
 }
 

@@ -8,7 +8,12 @@ const max_key_size = 1_024
 pub type Request = owner(key: List<u8>) | auth(token: Text) | operator(OperatorRequest)
 
 // These need a connection that has signed in.
-pub type OperatorRequest = init(Map<Name, Weight>) | nodes | drain(node: Name, to: Weight)
+pub type OperatorRequest =
+  | init(Map<Name, Weight>)
+  | nodes
+  | track(keys: List<List<u8>>)
+  | untrack(keys: List<List<u8>>)
+  | drain(node: Name, to: Weight)
 
 pub fn parse(line: [u8]) -> Request {
   words = line.words().list()
@@ -17,6 +22,8 @@ pub fn parse(line: [u8]) -> Request {
     ["AUTH", token] => :auth(token.utf8() else fail Refusal.bad_token)
     ["INIT", ..] => :operator(:init(parse_weights(words[1..])))
     ["NODES"] => :operator(:nodes)
+    ["TRACK", ..] => :operator(:track(words[1..].map(parse_key)))
+    ["UNTRACK", ..] => :operator(:untrack(words[1..].map(parse_key)))
     ["DRAIN", node, to] => :operator(:drain(parse_name(node), parse_weight(to)))
     ["OWNER" | "AUTH" | "NODES" | "DRAIN", ..] => fail Refusal.bad_arguments
     else => fail Refusal.unknown_command

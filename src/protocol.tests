@@ -35,4 +35,5 @@ test "a key has up to 1,024 bytes, which needn't be text" {
   key = List.filled(1_024, u8(0xff))
   expect parse(concat(["OWNER ", key])) == :owner(key)
   expect parse(concat(["OWNER x", key])) fails :bad_key
+  expect parse(concat([each("TRACK", "UNTRACK"), " a x", key])) fails :bad_key
 }

@@ -11,6 +11,7 @@ pub type Refusal =
   | bad_weight
   | duplicate_node
   | too_many_nodes
+  | too_many_keys
   | unknown_node
   | not_lower
   | no_live_node

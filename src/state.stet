@@ -3,15 +3,22 @@
 import bytes { Bytes }
 import server/state_machine
 import ./fleet { Fleet, Name }
+import ./hashing { KeyDigest }
 import ./refusal { Refusal }
 import ./scoring { Weight }
+import ./tracking { TrackedKeys }
 
 pub shared port Engine = state_machine.Machine<State, Command, Query, Answer, Refusal, View>
 
-pub type State { fleet: Fleet? = none }
+pub type State { fleet: Fleet? = none, tracked: TrackedKeys = TrackedKeys.new() }
 
-pub type Command = init(Fleet) | drain(node: Name, to: Weight)
-pub type Answer = done
+pub type Command =
+  | init(Fleet)
+  | track(keys: List<List<u8>>)
+  | untrack(keys: List<List<u8>>)
+  | drain(node: Name, to: Weight)
+
+pub type Answer = done | tracking(count: Size)
 
 pub type Query = owner(key: List<u8>) | fleet
 pub type View = no_fleet | owner(Name) | fleet(Fleet)
@@ -21,12 +28,31 @@ pub Command is Bytes
 
 pub fn State.new() -> State { State {} }
 
+// When memory is short, an operator can still drain nodes and make room.
+pub fn may_grow(command: Command) -> Bool { command is :track(_) }
+
+fn State.digests(self, keys: [List<u8>]) -> List<KeyDigest> {
+  fleet = @fleet else fail Refusal.no_fleet
+  keys.map(key => fleet.digest(key))
+}
+
+// The state machine doesn't roll back, so a command has to be refused before its first edit.
 pub fn State.execute(edit self, command: Command) -> Answer {
+  claim if fails { identical(self, old self) }
+
   match command {
     :init(fleet) => {
       if @fleet is not none { fail Refusal.fleet_exists }
       @fleet = fleet
       :done
+    }
+    :track(keys) => {
+      @tracked.add(@digests(keys))
+      :tracking(@tracked.digests.size)
+    }
+    :untrack(keys) => {
+      @tracked.remove(@digests(keys))
+      :tracking(@tracked.digests.size)
     }
     :drain(node, to) => {
       fleet = @fleet else fail Refusal.no_fleet
