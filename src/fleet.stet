@@ -77,6 +77,26 @@ pub fn Fleet.owner(self, key: KeyDigest) -> Name {
   best else panic("a fleet has a live node")
 }
 
+// This is much quicker than `owner` for another node's key, since it stops at the first rival.
+fn Fleet.owns(self, node: Name, key: KeyDigest) -> Bool {
+  claim result == @is_best_live_node(node, key)
+
+  weight = @weights.get(node) else return false
+  if weight == 0 { return false }
+  score = scoring.score(weight, @secret.hash(node, key))
+  for other, other_weight in @weights {
+    invariant every seen, seen_weight in @weights {
+      _rest.has(seen) or seen_weight == 0 or @wins_against(node, seen, key)
+    }
+
+    if other_weight == 0 { continue }
+    other_score = scoring.score(other_weight, @secret.hash(other, key))
+    if other_score > score or (other_score == score and other < node) { return false }
+  }
+
+  true
+}
+
 // ## Draining
 
 pub fn Fleet.weight(self, node: Name) -> Weight {
@@ -136,4 +156,20 @@ pub proof fn only_drained_keys_move(before: Fleet, after: Fleet, node: Name, key
     prove old_owner == node or (old_owner <= new_owner and new_owner <= old_owner)
     prove old_owner == node or old_owner == new_owner
   }
+}
+
+// ## Counting what a step moves
+
+// What a drain step does to a key. It's `elsewhere` if the drained node didn't own it.
+pub type Fate = moved | kept | elsewhere
+
+pub fn fate(before: Fleet, after: Fleet, node: Name, key: KeyDigest) -> Fate {
+  proved require after.is_lowered_from(before, node)
+
+  claim if before.owner(key) returns old_owner and after.owner(key) returns new_owner {
+    (result is :moved) == (new_owner != old_owner) and (result is :kept) == (new_owner == node)
+  }
+
+  proof only_drained_keys_move(before, after, node, key)
+  if after.owns(node, key) { :kept } else if before.owns(node, key) { :moved } else { :elsewhere }
 }

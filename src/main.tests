@@ -29,6 +29,17 @@ fn owners(connection: Str) -> List<Text> {
   replies.lines().map(reply => Text(reply.strip_prefix("OK ") else panic("refused: {reply}")))
 }
 
+// Tracks the keys that `owners` asks about.
+fn track_keys(connection: Str) {
+  expect send(connection, "TRACK {List.filled_by(60, i => "key-{i}").join(" ")}") == "OK 60"
+}
+
+// Returns the number after `name=` in a step's description.
+fn field(step: Str, name: Str) -> Int {
+  step.words().filter_map(word => word.strip_prefix("{name}=")?.to_int()).first()
+    else panic("no {name} in {step}")
+}
+
 test "all clients are told the same owners, before and after a restart" {
   with_server(() => {
     expect send("first", "OWNER k") == "ERR no_fleet"
@@ -108,7 +119,9 @@ test "a drained node gives up its keys, and no other key moves" {
     before = owners("client")
     expect before.has("a")
 
-    expect send("op", "DRAIN a 0") == "OK"
+    track_keys("op")
+    expect send("op", "DRAIN a 0")
+      == "OK step=1 node=a from=9 to=0 moved={before.count(owner => owner == "a")} kept=0 tracked=60"
     for i, owner in owners("client") {
       expect owner != "a" and (owner == before[i] or before[i] == "a")
     }
@@ -120,8 +133,31 @@ test "when two operators drain the last two nodes at once, one node stays live" 
     for i in 0..2 { sign_in("op-{i}") }
     expect send("op-0", "INIT n0=1 n1=1") == "OK"
     replies = simulate(only: [], () => tasks.map_index(2, i => send("op-{i}", "DRAIN n{i} 0")))
-    expect replies.sorted() == ["ERR no_live_node", "OK"]
-    expect send("client", "OWNER k") == if replies[0] == "OK" { "OK n1" } else { "OK n0" }
+    drained = if replies[0].starts_with("OK") { 0 } else { 1 }
+    expect replies[drained] == "OK step=1 node=n{drained} from=1 to=0 moved=0 kept=0 tracked=0"
+    expect replies[1 - drained] == "ERR no_live_node"
+    expect send("client", "OWNER k") == "OK n{1 - drained}"
+  })
+}
+
+test "when two operators drain one node at once, each key that moves is counted once" {
+  with_server(() => {
+    for i in 0..2 { sign_in("op-{i}") }
+    expect send("op-0", "INIT a=90 b=10") == "OK"
+    track_keys("op-0")
+    held = owners("client").count(owner => owner == "a")
+
+    replies =
+      simulate(only: [], () => tasks.map_index(2, i => send("op-{i}", "DRAIN a {10 - 10 * i}")))
+    if replies[0] == "ERR not_lower" {
+      expect replies[1] == "OK step=1 node=a from=90 to=0 moved={held} kept=0 tracked=60"
+    } else {
+      kept = field(replies[0], "kept")
+      expect replies == [
+        "OK step=1 node=a from=90 to=10 moved={held - kept} kept={kept} tracked=60",
+        "OK step=2 node=a from=10 to=0 moved={kept} kept=0 tracked=60",
+      ]
+    }
   })
 }
 

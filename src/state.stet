@@ -5,23 +5,28 @@ import server/state_machine
 import ./fleet { Fleet, Name }
 import ./hashing { KeyDigest }
 import ./refusal { Refusal }
-import ./scoring { Weight }
+import ./steps { Basis, Step }
 import ./tracking { TrackedKeys }
 
 pub shared port Engine = state_machine.Machine<State, Command, Query, Answer, Refusal, View>
 
-pub type State { fleet: Fleet? = none, tracked: TrackedKeys = TrackedKeys.new() }
+pub type State {
+  fleet: Fleet? = none,
+  tracked: TrackedKeys = TrackedKeys.new(),
+  steps: List<Step> = [],
+}
 
 pub type Command =
   | init(Fleet)
   | track(keys: List<List<u8>>)
   | untrack(keys: List<List<u8>>)
-  | drain(node: Name, to: Weight)
+  | drain(Step)
 
-pub type Answer = done | tracking(count: Size)
+// A step is `overtaken`, and isn't taken, if another was taken after it was planned.
+pub type Answer = done | tracking(count: Size) | overtaken
 
-pub type Query = owner(key: List<u8>) | fleet
-pub type View = no_fleet | owner(Name) | fleet(Fleet)
+pub type Query = owner(key: List<u8>) | fleet | basis
+pub type View = no_fleet | owner(Name) | fleet(Fleet) | basis(Basis)
 
 pub State is Bytes
 pub Command is Bytes
@@ -54,9 +59,11 @@ pub fn State.execute(edit self, command: Command) -> Answer {
       @tracked.remove(@digests(keys))
       :tracking(@tracked.digests.size)
     }
-    :drain(node, to) => {
+    :drain(step) => {
       fleet = @fleet else fail Refusal.no_fleet
-      @fleet = fleet.lowered(node, to)
+      if step.number != @steps.size + 1 { return :overtaken }
+      @fleet = fleet.lowered(step.node, step.to)
+      @steps.push(step)
       :done
     }
   }
@@ -67,5 +74,6 @@ pub fn State.look_up(self, query: Query) -> View {
   match query {
     :owner(key) => :owner(fleet.owner(fleet.digest(key)))
     :fleet => :fleet(fleet)
+    :basis => :basis(Basis { fleet, keys: @tracked.digests.keys(), steps_taken: @steps.size })
   }
 }

@@ -2,6 +2,7 @@
 // so no reply reports something that a crash could undo.
 import error
 import net
+import tasks
 import server/auth_throttle
 import server/config
 import server/listener
@@ -19,6 +20,7 @@ pub const options: listener.Options = listener.Options {
   request_read_timeout: 30s,
   shutdown_timeout: 4s,
   files_per_connection: 0,
+  limits: tasks.Limits { cpu: :per_slice(5m) },  // This leaves time to count the largest step.
 }
 
 pub fn handle_connection(edit connection: listener.Connection, tokens: config.Tokens) {
