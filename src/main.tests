@@ -1,6 +1,8 @@
 // These tests run the real main on a simulated network, disk and clock.
 import tasks
-import server/scenarios { checkpoint, power_loss, send_sigterm, start, write_bytes }
+import server/scenarios {
+  checkpoint, power_loss, send_sigterm, set_disk_fault, start, wait, write_bytes,
+}
 
 with scenarios
 
@@ -161,10 +163,73 @@ test "when two operators drain one node at once, each key that moves is counted 
   })
 }
 
+test "steps are listed in order, 100 at a time" {
+  with_server(() => {
+    sign_in("op")
+    expect send("op", "STEPS") == "ERR no_fleet"
+    expect send("op", "INIT a=200") == "OK"
+    expect send("op", "STEPS") == "OK 0"
+    steps = List.filled_by(101, i => Text(send("op", "DRAIN a {199 - i}").trim_prefix("OK ")))
+
+    expect send("op", "STEPS") == "OK 100\n{steps[..100].join("\n")}"
+    expect send("op", "STEPS 100")
+      == "OK 1\nstep=101 node=a from=100 to=99 moved=0 kept=0 tracked=0"
+    for after in [101, 999] { expect send("op", "STEPS {after}") == "OK 0" }
+  })
+}
+
+test "whatever fails during a step, it's taken whole or not at all, and stays once it's been seen" {
+  with_server(() => {
+    sign_in("op")
+    expect send("op", "INIT a=1 b=1") == "OK"
+    track_keys("op")
+    before = owners("op")
+    key = before.find("a") else panic("a owns some keys")
+    step = "step=1 node=a from=1 to=0 moved={before.count(owner => owner == "a")} kept=0 tracked=60"
+
+    (reply, seen) = simulate(
+      () => tasks.all(() => send("op", "DRAIN a 0"), () => send("client", "OWNER key-{key}"))
+    )
+
+    // An operator who got no answer can find out from STEPS.
+    sign_in("after")
+    steps = send("after", "STEPS")
+    if reply.starts_with("OK") { expect reply == "OK {step}" }
+    if reply.starts_with("OK") or seen == "OK b" { expect steps != "OK 0" }
+    if reply == "ERR try_later" { expect steps == "OK 0" }
+    if steps == "OK 0" {
+      expect owners("after") == before
+      expect send("after", "DRAIN a 0") == "OK {step}"
+    }
+
+    power_loss()
+    start([])
+    sign_in("last")
+    expect send("last", "STEPS") == "OK 1\n{step}"
+    expect owners("last").all(owner => owner == "b")
+  })
+}
+
+test "a step that can't be saved moves no key, and clients are still answered" {
+  with_server(() => {
+    sign_in("op")
+    expect send("op", "INIT a=1 b=1") == "OK"
+    before = owners("client")
+
+    set_disk_fault(:full)
+    expect send("op", "DRAIN a 0") == "ERR try_later"
+    expect owners("client") == before
+
+    set_disk_fault(:ok)
+    wait(10s)
+    expect send("op", "DRAIN a 0").starts_with("OK step=1 ")
+  })
+}
+
 test "an operator's commands are refused until that connection has signed in" {
   with_server(() => {
     sign_in("op")
-    for request in ["INIT a=1", "NODES", "TRACK k", "UNTRACK k", "DRAIN a 0"] {
+    for request in ["INIT a=1", "NODES", "TRACK k", "UNTRACK k", "DRAIN a 0", "STEPS"] {
       expect send("client", request) == "ERR not_operator"
     }
 

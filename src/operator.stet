@@ -18,6 +18,10 @@ pub fn respond(request: OperatorRequest) -> Text {
     :track(keys) => "OK {change_tracking(:track(keys))}"
     :untrack(keys) => "OK {change_tracking(:untrack(keys))}"
     :drain(node, to) => "OK {drain(node, to).describe()}"
+    :steps(after) => {
+      :steps(steps) = state_machine.look_up(Engine, :steps(after)) else fail Refusal.no_fleet
+      listing(steps.map(step => step.describe()))
+    }
     :nodes => {
       :fleet(fleet) = state_machine.look_up(Engine, :fleet) else fail Refusal.no_fleet
       listing(fleet.weights.map((name, weight) => "{name} {weight}"))

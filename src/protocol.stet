@@ -14,6 +14,7 @@ pub type OperatorRequest =
   | track(keys: List<List<u8>>)
   | untrack(keys: List<List<u8>>)
   | drain(node: Name, to: Weight)
+  | steps(after: Size)
 
 pub fn parse(line: [u8]) -> Request {
   words = line.words().list()
@@ -25,7 +26,9 @@ pub fn parse(line: [u8]) -> Request {
     ["TRACK", ..] => :operator(:track(words[1..].map(parse_key)))
     ["UNTRACK", ..] => :operator(:untrack(words[1..].map(parse_key)))
     ["DRAIN", node, to] => :operator(:drain(parse_name(node), parse_weight(to)))
-    ["OWNER" | "AUTH" | "NODES" | "DRAIN", ..] => fail Refusal.bad_arguments
+    ["STEPS"] => :operator(:steps(0))
+    ["STEPS", after] => :operator(:steps(parse_step_number(after)))
+    ["OWNER" | "AUTH" | "NODES" | "DRAIN" | "STEPS", ..] => fail Refusal.bad_arguments
     else => fail Refusal.unknown_command
   }
 }
@@ -53,4 +56,8 @@ fn parse_name(word: [u8]) -> Name {
 
 fn parse_weight(word: [u8]) -> Weight {
   Weight.of(word.parse_digits(10) else fail Refusal.bad_weight) else fail Refusal.bad_weight
+}
+
+fn parse_step_number(word: [u8]) -> Size {
+  Size.of(word.parse_digits(10) else fail Refusal.bad_arguments) else fail Refusal.bad_arguments
 }

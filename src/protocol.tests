@@ -12,6 +12,8 @@ test "a malformed request is told what's wrong" {
     ("DRAIN a", "bad_arguments"),
     ("DRAIN a -1", "bad_weight"),
     ("DRAIN a/b 1", "bad_name"),
+    ("STEPS -1", "bad_arguments"),
+    ("STEPS 1 2", "bad_arguments"),
     ("INIT a", "bad_weight"),
     ("INIT a=", "bad_weight"),
     ("INIT a=-1", "bad_weight"),

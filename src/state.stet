@@ -8,6 +8,8 @@ import ./refusal { Refusal }
 import ./steps { Basis, Step }
 import ./tracking { TrackedKeys }
 
+const steps_per_page = 100
+
 pub shared port Engine = state_machine.Machine<State, Command, Query, Answer, Refusal, View>
 
 pub type State {
@@ -25,8 +27,8 @@ pub type Command =
 // A step is `overtaken`, and isn't taken, if another was taken after it was planned.
 pub type Answer = done | tracking(count: Size) | overtaken
 
-pub type Query = owner(key: List<u8>) | fleet | basis
-pub type View = no_fleet | owner(Name) | fleet(Fleet) | basis(Basis)
+pub type Query = owner(key: List<u8>) | fleet | basis | steps(after: Size)
+pub type View = no_fleet | owner(Name) | fleet(Fleet) | basis(Basis) | steps(List<Step>)
 
 pub State is Bytes
 pub Command is Bytes
@@ -75,5 +77,6 @@ pub fn State.look_up(self, query: Query) -> View {
     :owner(key) => :owner(fleet.owner(fleet.digest(key)))
     :fleet => :fleet(fleet)
     :basis => :basis(Basis { fleet, keys: @tracked.digests.keys(), steps_taken: @steps.size })
+    :steps(after) => :steps(copy @steps[min(after, @steps.size)..].first_items(steps_per_page))
   }
 }
