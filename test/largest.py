@@ -1,0 +1,103 @@
+#!/usr/bin/env python3
+"""Runs the built server at its limits: 1,000 nodes, a million tracked keys and many clients."""
+import os
+import socket
+import subprocess
+import time
+
+PORT = int(os.environ["PORT"])
+TOKEN = os.urandom(16).hex()
+NODES = [f"node-{i}".ljust(64, "x") for i in range(1_000)]
+KEY_COUNT = 1_000_000
+BATCH = 10_000
+
+
+class Client:
+    def __init__(self):
+        self.socket = socket.create_connection(("127.0.0.1", PORT), timeout=120)
+        self.replies = self.socket.makefile("r")
+
+    def send(self, request):
+        self.socket.sendall(f"{request}\n".encode())
+
+    def read(self):
+        return self.replies.readline().rstrip("\n")
+
+    def ask(self, request):
+        self.send(request)
+        return self.read()
+
+    def owners(self):
+        self.send("\n".join(f"OWNER {i}" for i in range(200)))
+        return [self.read() for _ in range(200)]
+
+
+def operator():
+    client = Client()
+    assert client.ask(f"AUTH {TOKEN}") == "OK"
+    return client
+
+
+def start():
+    server = subprocess.Popen(
+        [os.environ["PROGRAM"], "--listen", f"127.0.0.1:{PORT}", "--data", "data"],
+        env={**os.environ, "OPERATOR_TOKEN": TOKEN},
+        stdout=subprocess.PIPE,
+    )
+    assert server.stdout.readline().startswith(b"listening on")
+    return server
+
+
+def counts(reply):
+    fields = dict(word.split("=") for word in reply.split()[1:])
+    return int(fields["moved"]), int(fields["kept"])
+
+
+server = start()
+try:
+    # The first node gets about 2% of the keys.
+    op = operator()
+    weights = [1_000_000] + [49_000] * 999
+    assert op.ask("INIT " + " ".join(f"{n}={w}" for n, w in zip(NODES, weights))) == "OK"
+    for first in range(0, KEY_COUNT, BATCH):
+        keys = " ".join(str(i) for i in range(first, first + BATCH))
+        assert op.ask(f"TRACK {keys}") == f"OK {first + BATCH}"
+    assert op.ask("TRACK one-more") == "ERR too_many_keys"
+
+    clients = [Client() for _ in range(200)]
+    for client in clients:
+        client.send("OWNER " + "k" * 1_024)
+    (answer,) = {client.read() for client in clients}
+    assert answer[3:] in NODES
+
+    # Counting a step takes over a second here, and clients are answered meanwhile.
+    before = clients[0].owners()
+    op.send(f"DRAIN {NODES[0]} 500000")
+    time.sleep(0.05)
+    assert clients[0].owners() == before
+    first_step = op.read()
+    moved, kept = counts(first_step)
+    assert 19_000 < moved + kept < 21_000 and 9_400 < kept < 10_800, first_step
+    last_step = op.ask(f"DRAIN {NODES[0]} 0")
+    assert counts(last_step) == (kept, 0), last_step
+
+    after = clients[0].owners()
+    for old, new in zip(before, after):
+        assert (old != new) == (old == f"OK {NODES[0]}")
+
+    # Everything comes back, first from the log and then from the snapshot.
+    for stop, exit_code in [("kill", -9), ("terminate", 0)]:
+        getattr(server, stop)()
+        assert server.wait(60) == exit_code
+        server = start()
+        op = operator()
+        assert op.owners() == after
+        assert op.ask("TRACK") == f"OK {KEY_COUNT}"
+        assert [op.ask("STEPS"), op.read(), op.read()] == ["OK 2", first_step[3:], last_step[3:]]
+
+    # The saved files hold the hash's secret.
+    for name in os.listdir("data"):
+        assert os.stat(f"data/{name}").st_mode & 0o077 == 0, name
+finally:
+    server.kill()
+    server.wait()
