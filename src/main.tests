@@ -210,6 +210,16 @@ test "whatever fails during a step, it's taken whole or not at all, and stays on
   })
 }
 
+test "a step's reply isn't held back until the next step is done" {
+  with_server(() => {
+    sign_in("op")
+    expect send("op", "INIT a=9") == "OK"
+    set_disk_fault(:slow(1s))
+    expect send("op", "DRAIN a 8\nDRAIN a 7")
+      == "OK step=1 node=a from=9 to=8 moved=0 kept=0 tracked=0"
+  })
+}
+
 test "a step that can't be saved moves no key, and clients are still answered" {
   with_server(() => {
     sign_in("op")

@@ -59,6 +59,9 @@ pub fn handle_connection(edit connection: listener.Connection, tokens: config.To
     }
 
     connection.send("{reply}\n")
+
+    // An operator sees each step's counts at once, even if a slow step is queued behind it.
+    if is_operator { connection.flush() }
   }
 }
 
