@@ -119,7 +119,7 @@ pub fn Fleet.lowered(self, node: Name, to: Weight) -> Fleet {
   Fleet { secret: @secret, weights }
 }
 
-spec fn Fleet.is_lowered_from(self, before: Fleet, node: Name) -> Bool {
+pub spec fn Fleet.is_lowered_from(self, before: Fleet, node: Name) -> Bool {
   @secret == before.secret and @weight_of(node) < before.weight_of(node) and every other: Name {
     other == node or @weights.get(other) == before.weights.get(other)
   }

@@ -47,6 +47,13 @@ fn State.digests(self, keys: [List<u8>]) -> List<KeyDigest> {
 pub fn State.execute(edit self, command: Command) -> Answer {
   claim if fails { identical(self, old self) }
 
+  // Once there's a fleet, the only thing that ever changes it is a step that lowers one weight.
+  claim if old @fleet is some(before) {
+    @fleet is some(after)
+      and (identical(after, before)
+        or (command is :drain(step) and after.is_lowered_from(before, step.node)))
+  }
+
   match command {
     :init(fleet) => {
       if @fleet is not none { fail Refusal.fleet_exists }
