@@ -3,44 +3,9 @@ import tasks
 import server/scenarios {
   checkpoint, power_loss, send_sigterm, set_disk_fault, start, wait, write_bytes,
 }
+import ./scenes { field, owners, send, sign_in, token, track_keys, with_server }
 
 with scenarios
-
-const token = "0123456789abcdef0123456789abcdef"
-
-fn with_server(scenario: fn()) {
-  scenarios.run(
-    main,
-    settings: ["--listen", "127.0.0.1:8090", "--data", "data", "OPERATOR_TOKEN={token}"],
-    scenario,
-  )
-}
-
-// Sends a request on the named connection, which stays open. Returns the reply, which is empty if
-// there wasn't one.
-fn send(connection: Str, request: Str) -> Text {
-  write_bytes(connection, "{request}\n", 10s).bytes().utf8_lossy().trim_end()
-}
-
-fn sign_in(connection: Str) { expect send(connection, "AUTH {token}") == "OK" }
-
-// Asks about 60 keys in one go, and returns their owners.
-fn owners(connection: Str) -> List<Text> {
-  replies = send(connection, List.filled_by(60, i => "OWNER key-{i}").join("\n"))
-  expect replies.lines().size == 60
-  replies.lines().map(reply => Text(reply.strip_prefix("OK ") else panic("refused: {reply}")))
-}
-
-// Tracks the keys that `owners` asks about.
-fn track_keys(connection: Str) {
-  expect send(connection, "TRACK {List.filled_by(60, i => "key-{i}").join(" ")}") == "OK 60"
-}
-
-// Returns the number after `name=` in a step's description.
-fn field(step: Str, name: Str) -> Int {
-  step.words().filter_map(word => word.strip_prefix("{name}=")?.to_int()).first()
-    else panic("no {name} in {step}")
-}
 
 test "all clients are told the same owners, before and after a restart" {
   with_server(() => {
