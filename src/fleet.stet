@@ -103,11 +103,15 @@ pub fn Fleet.weight(self, node: Name) -> Weight {
   @weights.get(node) else fail Refusal.unknown_node
 }
 
+// Any weight can be lowered, unless that leaves no live node.
+pub spec fn Fleet.can_lower(self, node: Name, to: Weight) -> Bool {
+  has_other_live_node = any other, weight in @weights { other != node and weight > 0 }
+  to < @weight_of(node) and (to > 0 or has_other_live_node)
+}
+
 // Returns the fleet as it is after a drain step.
 pub fn Fleet.lowered(self, node: Name, to: Weight) -> Fleet {
-  // Any weight can be lowered, unless that leaves no live node.
-  spec has_other_live_node = any other, weight in @weights { other != node and weight > 0 }
-  claim succeeds == (to < @weight_of(node) and (to > 0 or has_other_live_node))
+  claim succeeds == @can_lower(node, to)
   claim if succeeds {
     result.is_lowered_from(self, node) and result.weights.get(node) == to
   }

@@ -43,8 +43,23 @@ fn State.digests(self, keys: [List<u8>]) -> List<KeyDigest> {
   keys.map(key => fleet.digest(key))
 }
 
+spec fn digests_of(fleet: Fleet, keys: [List<u8>]) -> [KeyDigest] {
+  keys.map(key => fleet.digest(key))
+}
+
+spec fn State.accepts(self, command: Command) -> Bool {
+  fleet = @fleet else return command is :init(_)
+  match command {
+    :init(_) => false
+    :track(keys) => @tracked.size_with(digests_of(fleet, keys)) <= 1_000_000
+    :untrack(_) => true
+    :drain(step) => step.number != @steps.size + 1 or fleet.can_lower(step.node, step.to)
+  }
+}
+
 // The state machine doesn't roll back, so a command has to be refused before its first edit.
 pub fn State.execute(edit self, command: Command) -> Answer {
+  claim succeeds == (old self).accepts(command)
   claim if fails { identical(self, old self) }
 
   // Once there's a fleet, the only thing that ever changes it is a step that lowers one weight.
@@ -52,6 +67,37 @@ pub fn State.execute(edit self, command: Command) -> Answer {
     @fleet is some(after)
       and (identical(after, before)
         or (command is :drain(step) and after.is_lowered_from(before, step.node)))
+  }
+
+  claim if succeeds and command is :init(fleet) {
+    result is :done and identical(self, State { ..old self, fleet })
+  }
+
+  claim if succeeds and command is :track(keys) and old @fleet is some(fleet) {
+    @tracked.is_with(old @tracked, digests_of(fleet, keys))
+  }
+
+  claim if succeeds and command is :untrack(keys) and old @fleet is some(fleet) {
+    @tracked.is_without(old @tracked, digests_of(fleet, keys))
+  }
+
+  claim if succeeds and command is :track(_) | :untrack(_) {
+    result == :tracking(@tracked.digests.size)
+      and identical(self, State { ..old self, tracked: @tracked })
+  }
+
+  // The next step sets the weight that it asks for, and is added to the list. Any other does
+  // nothing.
+  claim if succeeds and command is :drain(step) {
+    if step.number == old @steps.size + 1 {
+      result is :done
+        and @fleet is some(after)
+        and after.weights.get(step.node) == step.to
+        and @steps == old @steps + [step]
+        and identical(@tracked, old @tracked)
+    } else {
+      result is :overtaken and identical(self, old self)
+    }
   }
 
   match command {
