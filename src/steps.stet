@@ -19,7 +19,32 @@ pub Step is Bytes
 // A copy of all that the next step depends on, so that it can be counted while clients are served.
 pub data Basis { fleet: Fleet, keys: List<KeyDigest>, steps_taken: Size }
 
+// To a proof, this is none if `owner` panics, as it would if a logarithm were out of its range.
+fn known_owner(fleet: Fleet, key: KeyDigest) -> Name? { fleet.owner(key) }
+
+spec fn has_owners(fleet: Fleet, keys: [KeyDigest]) -> Bool {
+  every key in keys { known_owner(fleet, key) is not none }
+}
+
 pub fn Basis.plan(self, node: Name, to: Weight) -> Step {
+  claim succeeds == @fleet.can_lower(node, to)
+  claim if succeeds {
+    result.number == @steps_taken + 1
+      and result.node == node
+      and @fleet.weights.get(node) == result.from
+      and result.to == to
+      and result.tracked == @keys.size
+  }
+
+  // The totals are what comparing every key's owner before and after the step would give.
+  claim if succeeds
+      and @fleet.lowered(node, to) returns after
+      and has_owners(@fleet, @keys)
+      and has_owners(after, @keys) {
+    result.moved == @keys.count(key => known_owner(after, key) != known_owner(@fleet, key))
+      and result.kept == @keys.count(key => known_owner(after, key) == node)
+  }
+
   after = @fleet.lowered(node, to)
   fates = @keys.map(key => fleet.fate(@fleet, after, node, key))
   Step {
