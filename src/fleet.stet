@@ -20,7 +20,7 @@ pub Fleet is Bytes
 
 pub fn Fleet.new(secret: Secret, take weights: Map<Name, Weight>) -> Fleet {
   claim succeeds == (weights.size <= max_nodes and any _, weight in weights { weight > 0 })
-  claim if succeeds { result.weights == weights }
+  claim if succeeds { result.secret == secret and result.weights == weights }
 
   if weights.size > max_nodes { fail Refusal.too_many_nodes }
   if not weights.any((_, weight) => weight > 0) { fail Refusal.no_live_node }

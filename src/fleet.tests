@@ -52,3 +52,15 @@ test "a drain in steps moves each key once, to where it would be if the node had
 
   expect fleet.owners(500) == final_owners
 }
+
+// The claims about owners and tracked keys all call `digest`, so they'd share a mistake in it.
+test "every byte of a key, and its length, makes a difference to its digest" {
+  fleet = fleet_of([("a", 1)])
+  var digests = Set<KeyDigest>()
+  for at in 0..1_024 {
+    var key = List.filled(1_024, u8('k'))
+    expect digests.add(fleet.digest(key[..=at]))
+    key[at] = 'K'
+    expect digests.add(fleet.digest(key))
+  }
+}

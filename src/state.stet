@@ -125,6 +125,24 @@ pub fn State.execute(edit self, command: Command) -> Answer {
 }
 
 pub fn State.look_up(self, query: Query) -> View {
+  claim (result is :no_fleet) == (@fleet is none)
+  claim if @fleet is some(fleet) {
+    match query {
+      // The owner is that of the whole key's digest, which is also what TRACK stores.
+      :owner(key) => result is :owner(node) and node == fleet.owner(fleet.digest(key))
+      :fleet => result is :fleet(shown) and identical(shown, fleet)
+
+      // A step is counted on the current fleet, with each tracked key once.
+      :basis => result is :basis(basis)
+        and identical(basis.fleet, fleet)
+        and basis.keys == @tracked.digests.keys()
+        and basis.steps_taken == @steps.size
+      :steps(after) => result is :steps(page)
+        and page.size == (@steps.size - after).clamp(0, 100)
+        and every i, step in page { step == @steps[after + i] }
+    }
+  }
+
   fleet = @fleet else return :no_fleet
   match query {
     :owner(key) => :owner(fleet.owner(fleet.digest(key)))
@@ -132,4 +150,24 @@ pub fn State.look_up(self, query: Query) -> View {
     :basis => :basis(Basis { fleet, keys: @tracked.digests.keys(), steps_taken: @steps.size })
     :steps(after) => :steps(copy @steps[min(after, @steps.size)..].first_items(steps_per_page))
   }
+}
+
+// Whatever the command, a client is told the same owner after it, unless it drained that owner.
+// Nothing calls this. It's here to be proved.
+pub fn only_a_drain_moves_a_key(edit state: State, command: Command, key: List<u8>) -> Bool
+    fails nothing {
+  claim result
+
+  :owner(old_owner) = state.look_up(:owner(key)) else return true
+  spec before = state.fleet
+  _ = state.execute(command) catch _ {}
+  :owner(new_owner) = state.look_up(:owner(key)) else return false
+  proof if command is :drain(step)
+      and before is some(was)
+      and state.fleet is some(now)
+      and now.is_lowered_from(was, step.node) {
+    fleet.only_drained_keys_move(was, now, step.node, was.digest(key))
+  }
+
+  new_owner == old_owner or (command is :drain(step) and step.node == old_owner)
 }
