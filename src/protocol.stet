@@ -16,7 +16,34 @@ pub type OperatorRequest =
   | drain(node: Name, to: Weight)
   | steps(after: Size)
 
+spec fn are_keys(words: [[u8]]) -> Bool {
+  every word in words { word.size <= 1_024 }
+}
+
+spec fn is_copy_of(keys: [List<u8>], words: [[u8]]) -> Bool {
+  keys.size == words.size and every i, key in keys { key == words[i] }
+}
+
 pub fn parse(line: [u8]) -> Request {
+  // Every command reads a key in the same way, as the whole word.
+  spec sent = line.words().list()
+  claim if sent is ["OWNER", word] and word.size <= 1_024 {
+    succeeds and result is :owner(key) and key == word
+  }
+
+  claim if sent is ["TRACK", ..] and are_keys(sent[1..]) {
+    succeeds and result is :operator(:track(keys)) and is_copy_of(keys, sent[1..])
+  }
+
+  claim if sent is ["UNTRACK", ..] and are_keys(sent[1..]) {
+    succeeds and result is :operator(:untrack(keys)) and is_copy_of(keys, sent[1..])
+  }
+
+  // A node is drained only by a line that names it and its new weight.
+  claim if succeeds and result is :operator(:drain(node, to)) {
+    sent is ["DRAIN", name, weight] and node.bytes == name and weight.parse_digits(10) == to
+  }
+
   words = line.words().list()
   match words {
     ["OWNER", key] => :owner(parse_key(key))

@@ -10,7 +10,7 @@ import server/state_machine
 import ./operator
 import ./protocol
 import ./refusal { Refusal }
-import ./state { Engine }
+import ./state { Answer, Command, Engine, Query, State, View }
 
 const max_line_size = 2 << 10
 const max_operator_line_size = 128 << 10  // The largest fleet fits in one INIT.
@@ -23,9 +23,31 @@ pub const options: listener.Options = listener.Options {
   limits: tasks.Limits { cpu: :per_slice(5m) },  // This leaves time to count the largest step.
 }
 
+spec fn is_error(sent: [u8]) -> Bool {
+  sent == "ERR outcome_unknown\n" or any reason: Refusal { sent == "ERR {reason.name}\n" }
+}
+
+spec fn is_reply_to(request: protocol.Request, sent: [u8]) -> Bool {
+  match request {
+    :owner(key) => last owner_reply(asked) returned reply and asked == key and sent == "{reply}\n"
+    :auth(_) => sent == "OK\n"
+    :operator(wanted) => last operator.respond(asked) returned reply
+      and identical(asked, wanted)
+      and sent == "{reply}\n"
+  }
+}
+
 pub fn handle_connection(edit connection: listener.Connection, tokens: config.Tokens) {
   // Only a connection that has given the operator's token can change anything.
   claim before state_machine.execute { auth_throttle.verify_token_text returned :valid(_) }
+
+  // Whatever is sent is an error, or the reply to the very request in the line that was just read.
+  claim before listener.Connection.send(_, sent) {
+    is_error(sent)
+      or (last listener.Connection.read_line returned line
+        and protocol.parse(line) returns request
+        and is_reply_to(request, sent))
+  }
 
   var is_operator = false
   loop {
@@ -33,10 +55,7 @@ pub fn handle_connection(edit connection: listener.Connection, tokens: config.To
     line = connection.read_line(if is_operator { max_operator_line_size } else { max_line_size })
     reply: Text = {
       match protocol.parse(line) {
-        :owner(key) => {
-          :owner(node) = state_machine.look_up(Engine, :owner(key)) else fail Refusal.no_fleet
-          "OK {node}"
-        }
+        :owner(key) => owner_reply(key)
         :auth(token) => {
           sign_in(connection.socket, token, tokens)
           is_operator = true
@@ -63,6 +82,19 @@ pub fn handle_connection(edit connection: listener.Connection, tokens: config.To
     // An operator sees each step's counts at once, even if a slow step is queued behind it.
     if is_operator { connection.flush() }
   }
+}
+
+fn owner_reply(key: List<u8>) -> Text {
+  claim if succeeds {
+    any state_machine.look_up<State, Command, Query, Answer, Refusal, View>(
+      _, query,
+    ) returned :owner(node) {
+      query == :owner(key) and result == "OK {node}"
+    }
+  }
+
+  :owner(node) = state_machine.look_up(Engine, :owner(key)) else fail Refusal.no_fleet
+  "OK {node}"
 }
 
 pub fn send_goodbye(socket: net.Conn, reason: listener.EndReason) {
