@@ -6,10 +6,41 @@ import ./hashing { Secret }
 import ./protocol { OperatorRequest }
 import ./refusal { Refusal }
 import ./scoring { Weight }
-import ./state { Command, Engine }
-import ./steps { Step }
+import ./state { Answer, Command, Engine, Query, State, View }
+import ./steps { Basis, Step }
 
 pub fn respond(request: OperatorRequest) -> Text {
+  // The only change that's made is the one that was asked for.
+  claim before state_machine.execute<State, Command>(_, command) {
+    match request {
+      :init(weights) => command is :init(fleet) and fleet.weights == weights
+      :track(keys) => command is :track(sent) and sent == keys
+      :untrack(keys) => command is :untrack(sent) and sent == keys
+      :drain(_, _) => command is :drain(_)
+      :nodes | :steps(_) => false
+    }
+  }
+
+  // A reply is made from counts, steps and weights alone, so it can't hold the hash's secret.
+  claim if succeeds {
+    match request {
+      :init(_) => state_machine.execute returned _ and result == "OK"
+      :track(_) | :untrack(_) =>
+        last state_machine.execute<State, Command, Query, Answer> returned :tracking(count)
+          and result == "OK {count}"
+      :drain(node, to) => last drain(node, to) returned step and result == "OK {step.describe()}"
+      :steps(after) => last state_machine.look_up<State, Command, Query, Answer, Refusal, View>(
+        _, query,
+      ) returned :steps(steps)
+        and query == :steps(after)
+        and result == list_steps(steps)
+      :nodes =>
+        last state_machine.look_up<State, Command, Query, Answer, Refusal, View> returned :fleet(
+          fleet
+        ) and result == list_nodes(fleet.weights)
+    }
+  }
+
   match request {
     :init(weights) => {
       _ = state_machine.execute(Engine, :init(Fleet.new(Secret.random(), weights)))
@@ -20,11 +51,11 @@ pub fn respond(request: OperatorRequest) -> Text {
     :drain(node, to) => "OK {drain(node, to).describe()}"
     :steps(after) => {
       :steps(steps) = state_machine.look_up(Engine, :steps(after)) else fail Refusal.no_fleet
-      listing(steps.map(step => step.describe()))
+      list_steps(steps)
     }
     :nodes => {
       :fleet(fleet) = state_machine.look_up(Engine, :fleet) else fail Refusal.no_fleet
-      listing(fleet.weights.map((name, weight) => "{name} {weight}"))
+      list_nodes(fleet.weights)
     }
   }
 }
@@ -38,11 +69,41 @@ fn change_tracking(take command: Command) -> Size {
 // Counting can take seconds, so it runs on another thread and not in the state machine, where every
 // client would wait for it. If another operator's step gets in first, this one is counted again.
 fn drain(node: Name, to: Weight) -> Step {
+  // Each try counts the step that was asked for on the state that was just read, and offers that.
+  claim before count_step(counted, counted_node, counted_to) {
+    last state_machine.look_up<State, Command, Query, Answer, Refusal, View> returned :basis(basis)
+      and identical(counted, basis)
+      and counted_node == node
+      and counted_to == to
+  }
+
+  claim before state_machine.execute<State, Command>(_, command) {
+    last count_step returned step and command is :drain(sent) and sent == step
+  }
+
+  // The step that's reported is one that was taken.
+  claim if succeeds {
+    any state_machine.execute<State, Command, Query, Answer>(_, command) returned answer {
+      answer is not :overtaken and command is :drain(sent) and sent == result
+    }
+  }
+
   loop {
     :basis(basis) = state_machine.look_up(Engine, :basis) else fail Refusal.no_fleet
-    step = cores.compute(() => basis.plan(node, to)) else fail Refusal.try_later
+    step = count_step(basis, node, to)
     if state_machine.execute(Engine, :drain(step)) is not :overtaken { return step }
   }
+}
+
+// The prover can't see into `compute`, so it's only tested that this returns what `plan` does.
+fn count_step(basis: Basis, node: Name, to: Weight) -> Step {
+  cores.compute(() => basis.plan(node, to)) else fail Refusal.try_later
+}
+
+fn list_steps(steps: [Step]) -> Text { listing(steps.map(step => step.describe())) }
+
+fn list_nodes(weights: Map<Name, Weight>) -> Text {
+  listing(weights.map((name, weight) => "{name} {weight}"))
 }
 
 fn listing(rows: [Text]) -> Text {

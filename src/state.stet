@@ -69,6 +69,12 @@ pub fn State.execute(edit self, command: Command) -> Answer {
         or (command is :drain(step) and after.is_lowered_from(before, step.node)))
   }
 
+  // So while the number of steps is the same, a step's basis still has the current fleet.
+  claim @steps.size >= old @steps.size
+  claim if old @fleet is not none and @steps.size == old @steps.size {
+    identical(@fleet, old @fleet)
+  }
+
   claim if succeeds and command is :init(fleet) {
     result is :done and identical(self, State { ..old self, fleet })
   }
