@@ -14,6 +14,9 @@ pub Secret is Bytes
 pub fn Secret.new(bytes: [u8; 16]) -> Secret { Secret { bytes } }
 
 pub fn Secret.random() -> Secret {
+  // All 16 bytes are the system's random ones.
+  claim last Random.bytes returned random and result.bytes[..] == random
+
   drawn = Random.bytes(16)
   var bytes: [u8; 16] = [0; 16]
   for i in 0..16 { bytes[i] = drawn[i] }

@@ -5,6 +5,7 @@
 import cli
 import net
 import system
+import server/auth_throttle
 import server/config
 import server/listener
 import server/state_machine
@@ -16,12 +17,43 @@ data Options is cli.Cli {
   data: cli.File,       // the folder that holds the saved state
 }
 
+// There's no way around the claims on `handle_connection`, which say who may make a change and
+// what's sent.
+claim never uses state_machine.execute except [talk.handle_connection]
+claim never uses state_machine.call_all except [state_machine.execute, state_machine.look_up]
+claim never uses listener.Connection.send except [talk.handle_connection]
+
+claim never uses network except [
+  talk.send_goodbye,
+  auth_throttle.verify_token_text,
+  listener.serve,
+  listener.Connection.read_line,
+  listener.Connection.send,
+  listener.Connection.flush,
+]
+
+claim never uses files except [state_machine.run, system.private_file_modes]
+
+fn announce(address: net.Address, port: Int) {
+  Console.line("listening on {address.line_with_port(port)}")
+}
+
 fn serve(address: net.Address, tokens: config.Tokens) {
+  // This is where the token arrives and the hash's secret is made, and neither may be logged. Our
+  // code writes just two kinds of line, and the libraries write their own.
+  claim never uses Stdout except [announce]
+  claim never uses Log except [
+    talk.log_failure,
+    auth_throttle.verify_token_text,
+    listener.serve,
+    listener.Connection.send,
+  ]
+
   has_listened = listener.serve(
     address.host,
     address.port,
     talk.options,
-    port => Console.line("listening on {address.line_with_port(port)}"),
+    port => announce(address, port),
     connection => talk.handle_connection(edit connection, tokens),
     talk.send_goodbye,
   )

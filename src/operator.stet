@@ -21,6 +21,8 @@ pub fn respond(request: OperatorRequest) -> Text {
     }
   }
 
+  claim before Fleet.new(secret, _) { last Secret.random returned drawn and secret == drawn }
+
   // A reply is made from counts, steps and weights alone, so it can't hold the hash's secret.
   claim if succeeds {
     match request {

@@ -49,6 +49,9 @@ pub fn handle_connection(edit connection: listener.Connection, tokens: config.To
         and is_reply_to(request, sent))
   }
 
+  // Nothing is logged unless the state machine has failed.
+  claim before log_failure { state_machine.execute failed or state_machine.look_up failed }
+
   var is_operator = false
   loop {
     connection.mark_idle()  // A shutdown doesn't wait for a connection that is between requests.
@@ -71,7 +74,7 @@ pub fn handle_connection(edit connection: listener.Connection, tokens: config.To
         Refusal(reason) if reason.ends_connection() => return connection.send("ERR {reason.name}\n")
         Refusal(reason) => "ERR {reason.name}"
         error.Error(failure) => {
-          Log.line("can't carry out a request: {failure}")
+          log_failure(failure)
           if failure.had_no_effect() { "ERR try_later" } else { "ERR outcome_unknown" }
         }
       }
@@ -97,7 +100,11 @@ fn owner_reply(key: List<u8>) -> Text {
   "OK {node}"
 }
 
-pub fn send_goodbye(socket: net.Conn, reason: listener.EndReason) {
+pub fn log_failure(failure: error.Error) uses Log {
+  Log.line("can't carry out a request: {failure}")
+}
+
+pub fn send_goodbye(socket: net.Conn, reason: listener.EndReason) uses Net.write {
   match reason {
     :full => _ = Net.write(socket, "ERR try_later\n")
     :too_long => _ = Net.write(socket, "ERR line_too_long\n")
