@@ -1,5 +1,6 @@
 // Carries out an operator's requests, and returns the replies.
 import cores
+import server/config
 import server/state_machine
 import ./fleet { Fleet, Name }
 import ./hashing { Secret }
@@ -8,6 +9,10 @@ import ./refusal { Refusal }
 import ./scoring { Weight }
 import ./state { Answer, Command, Engine, Query, State, View }
 import ./steps { Basis, Step }
+
+// Counting a step takes about 17 bytes for each key. The rest is in case the set of keys has just
+// doubled its room.
+const spare_bytes_per_key = 32
 
 pub fn respond(request: OperatorRequest) -> Text {
   // The only change that's made is the one that was asked for.
@@ -48,7 +53,10 @@ pub fn respond(request: OperatorRequest) -> Text {
       _ = state_machine.execute(Engine, :init(Fleet.new(Secret.random(), weights)))
       "OK"
     }
-    :track(keys) => "OK {change_tracking(:track(keys))}"
+    :track(keys) => {
+      check_room_for(keys.size)
+      "OK {change_tracking(:track(keys))}"
+    }
     :untrack(keys) => "OK {change_tracking(:untrack(keys))}"
     :drain(node, to) => "OK {drain(node, to).describe()}"
     :steps(after) => {
@@ -59,6 +67,15 @@ pub fn respond(request: OperatorRequest) -> Text {
       :fleet(fleet) = state_machine.look_up(Engine, :fleet) else fail Refusal.no_fleet
       list_nodes(fleet.weights)
     }
+  }
+}
+
+// A drain step copies the tracked keys. If they filled the memory, no node could be drained, so
+// TRACK is refused while there's still room for that.
+fn check_room_for(new_keys: Size) {
+  :tracking(count) = state_machine.look_up(Engine, :tracking) else fail Refusal.no_fleet
+  if not config.has_memory_for_growth((count + new_keys) * spare_bytes_per_key) {
+    fail Refusal.try_later
   }
 }
 

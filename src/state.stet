@@ -27,16 +27,28 @@ pub type Command =
 // A step is `overtaken`, and isn't taken, if another was taken after it was planned.
 pub type Answer = done | tracking(count: Size) | overtaken
 
-pub type Query = owner(key: List<u8>) | fleet | basis | steps(after: Size)
-pub type View = no_fleet | owner(Name) | fleet(Fleet) | basis(Basis) | steps(List<Step>)
+pub type Query = owner(key: List<u8>) | fleet | tracking | basis | steps(after: Size)
+
+pub type View =
+  | no_fleet
+  | owner(Name)
+  | fleet(Fleet)
+  | tracking(count: Size)
+  | basis(Basis)
+  | steps(List<Step>)
 
 pub State is Bytes
 pub Command is Bytes
 
 pub fn State.new() -> State { State {} }
 
-// When memory is short, an operator can still drain nodes and make room.
-pub fn may_grow(command: Command) -> Bool { command is :track(_) }
+pub fn may_grow(command: Command) -> Bool {
+  // When memory is short, an operator can still drain nodes and make room, but can't use up more.
+  claim if command is :drain(_) | :untrack(_) { not result }
+  claim if command is :track(_) { result }
+
+  command is :track(_)
+}
 
 fn State.digests(self, keys: [List<u8>]) -> List<KeyDigest> {
   fleet = @fleet else fail Refusal.no_fleet
@@ -137,6 +149,7 @@ pub fn State.look_up(self, query: Query) -> View {
       // The owner is that of the whole key's digest, which is also what TRACK stores.
       :owner(key) => result is :owner(node) and node == fleet.owner(fleet.digest(key))
       :fleet => result is :fleet(shown) and identical(shown, fleet)
+      :tracking => result is :tracking(count) and count == @tracked.digests.size
 
       // A step is counted on the current fleet, with each tracked key once.
       :basis => result is :basis(basis)
@@ -153,6 +166,7 @@ pub fn State.look_up(self, query: Query) -> View {
   match query {
     :owner(key) => :owner(fleet.owner(fleet.digest(key)))
     :fleet => :fleet(fleet)
+    :tracking => :tracking(@tracked.digests.size)
     :basis => :basis(Basis { fleet, keys: @tracked.digests.keys(), steps_taken: @steps.size })
     :steps(after) => :steps(copy @steps[min(after, @steps.size)..].first_items(steps_per_page))
   }

@@ -1,0 +1,48 @@
+"""Starts the built server and talks to it, for the scripts in this folder."""
+import os
+import socket
+import subprocess
+
+PORT = int(os.environ["PORT"])
+TOKEN = os.urandom(16).hex()
+
+
+class Client:
+    def __init__(self):
+        self.socket = socket.create_connection(("127.0.0.1", PORT), timeout=120)
+        self.replies = self.socket.makefile("r")
+
+    def send(self, request):
+        self.socket.sendall(f"{request}\n".encode())
+
+    def read(self):
+        return self.replies.readline().rstrip("\n")
+
+    def ask(self, request):
+        self.send(request)
+        return self.read()
+
+    def owners(self):
+        self.send("\n".join(f"OWNER {i}" for i in range(200)))
+        return [self.read() for _ in range(200)]
+
+
+def operator():
+    client = Client()
+    assert client.ask(f"AUTH {TOKEN}") == "OK"
+    return client
+
+
+def start(data="data", **variables):
+    server = subprocess.Popen(
+        [os.environ["PROGRAM"], "--listen", f"127.0.0.1:{PORT}", "--data", data],
+        env={**os.environ, "OPERATOR_TOKEN": TOKEN, **variables},
+        stdout=subprocess.PIPE,
+    )
+    assert server.stdout.readline().startswith(b"listening on")
+    return server
+
+
+def counts(reply):
+    fields = dict(word.split("=") for word in reply.split()[1:])
+    return int(fields["moved"]), int(fields["kept"])
