@@ -1,7 +1,7 @@
 // These tests run the real main on a simulated network, disk and clock.
 import tasks
 import server/scenarios {
-  checkpoint, power_loss, send_sigterm, set_disk_fault, start, wait, write_bytes,
+  checkpoint, close, power_loss, send_sigterm, set_disk_fault, start, wait, write_bytes,
 }
 import ./scenes { field, owners, send, sign_in, token, track_keys, with_server }
 
@@ -185,6 +185,21 @@ test "a step's reply isn't held back until the next step is done" {
   })
 }
 
+test "a step goes ahead even if its operator disconnects" {
+  with_server(() => {
+    sign_in("op")
+    expect send("op", "INIT a=9 b=0") == "OK"
+
+    // The step is still waiting behind the TRACK when the connection closes.
+    set_disk_fault(:slow(1s))
+    expect write_bytes("op", "TRACK k\nDRAIN a 8\n", 1ms).bytes() == ""
+    close("op")
+    wait(5s)
+    sign_in("after")
+    expect send("after", "STEPS") == "OK 1\nstep=1 node=a from=9 to=8 moved=0 kept=1 tracked=1"
+  })
+}
+
 test "a step that can't be saved moves no key, and clients are still answered" {
   with_server(() => {
     sign_in("op")
@@ -226,6 +241,44 @@ test "only an operator may send a long line" {
     expect send("client", line) == "ERR line_too_long"
     sign_in("op")
     expect send("op", line) == "OK"
+  })
+}
+
+test "a line has up to 2 KiB, or 128 KiB for an operator" {
+  with_server(() => {
+    sign_in("op")
+    for (connection, limit) in [("client", 2_048), ("op", 131_072)] {
+      expect send(connection, "OWNER k".pad_end(limit)) == "ERR no_fleet"
+      reply = write_bytes(connection, "{"OWNER k".pad_end(limit + 1)}\n", 1s)
+      expect reply.bytes() == "ERR line_too_long\n"
+      expect reply.is_closed()
+    }
+  })
+}
+
+// This only listens, so it doesn't count as the client saying something.
+fn is_closed(connection: Str) -> Bool { write_bytes(connection, "", 100ms).is_closed() }
+
+test "a connection is closed once it has been silent for 10 minutes" {
+  with_server(() => {
+    if each(true, false) { sign_in("quiet") }
+    wait(5m)
+    expect send("quiet", "OWNER k") == "ERR no_fleet"
+    wait(10m - 2s)
+    expect not is_closed("quiet")
+    wait(4s)
+    expect is_closed("quiet")
+  })
+}
+
+test "a line has to arrive within 30 s, even if its bytes keep coming" {
+  with_server(() => {
+    if each(true, false) { sign_in("slow") }
+    for part in ["OWN", "ER", " ", "k"] { expect not write_bytes("slow", part, 7s).is_closed() }
+    expect send("slow", "") == "ERR no_fleet"
+
+    for part in ["OWN", "ER", " ", "k"] { expect not write_bytes("slow", part, 7s).is_closed() }
+    expect write_bytes("slow", "k", 4s).is_closed()
   })
 }
 

@@ -46,3 +46,12 @@ def start(data="data", **variables):
 def counts(reply):
     fields = dict(word.split("=") for word in reply.split()[1:])
     return int(fields["moved"]), int(fields["kept"])
+
+
+def set_up_slowest_step(op):
+    """Gives one of 1,000 nodes nearly all of a million keys, and returns the DRAIN to send."""
+    assert op.ask("INIT big=1000000 " + " ".join(f"node-{i}=1" for i in range(999))) == "OK"
+    for first in range(0, 1_000_000, 10_000):
+        keys = " ".join(str(i) for i in range(first, first + 10_000))
+        assert op.ask(f"TRACK {keys}") == f"OK {first + 10_000}"
+    return "DRAIN big 1000"

@@ -1,0 +1,26 @@
+#!/usr/bin/env python3
+"""Stops the built server while it's counting the slowest step, which would take about a minute."""
+import time
+
+from harness import Client, operator, set_up_slowest_step, start
+
+server = start()
+try:
+    op = operator()
+    request = set_up_slowest_step(op)
+    before = Client().owners()
+    op.send(request)
+    time.sleep(0.5)
+
+    stopped_at = time.monotonic()
+    server.terminate()
+    assert not op.read().startswith("OK")
+    assert 3 < time.monotonic() - stopped_at < 10
+    assert server.wait(60) == 0
+
+    server = start()
+    assert operator().ask("STEPS") == "OK 0"
+    assert Client().owners() == before
+finally:
+    server.kill()
+    server.wait()
