@@ -64,7 +64,7 @@ test "when two fleets are sent at once, just one is kept" {
 test "tracked keys are saved, and a client's query doesn't add to them" {
   with_server(() => {
     sign_in("op")
-    expect send("op", "TRACK j") == "ERR no_fleet"
+    for command in ["TRACK", "UNTRACK"] { expect send("op", "{command} j") == "ERR no_fleet" }
     expect send("op", "INIT a=1") == "OK"
     expect send("op", "TRACK j k l k") == "OK 3"
     expect send("op", "UNTRACK j x") == "OK 2"
@@ -213,6 +213,20 @@ test "a step that can't be saved moves no key, and clients are still answered" {
     set_disk_fault(:ok)
     wait(10s)
     expect send("op", "DRAIN a 0").starts_with("OK step=1 ")
+  })
+}
+
+test "a step whose sync fails has an unknown outcome, and sending it again takes it just once" {
+  with_server(() => {
+    sign_in("op")
+    expect send("op", "INIT a=9") == "OK"
+    set_disk_fault(:error)
+    expect write_bytes("op", "DRAIN a 8\n", 2m).bytes() == "ERR outcome_unknown\n"
+
+    set_disk_fault(:ok)
+    wait(1m)
+    expect send("op", "DRAIN a 8") == "ERR not_lower"
+    expect send("op", "STEPS") == "OK 1\nstep=1 node=a from=9 to=8 moved=0 kept=0 tracked=0"
   })
 }
 

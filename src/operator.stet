@@ -26,6 +26,7 @@ pub fn respond(request: OperatorRequest) -> Text {
     }
   }
 
+  // Each fleet has a new random secret.
   claim before Fleet.new(secret, _) { last Secret.random returned drawn and secret == drawn }
 
   // A reply is made from counts, steps and weights alone, so it can't hold the hash's secret.
