@@ -21,6 +21,10 @@ Once it prints `listening on`, set up a fleet and drain a node, here from bash:
 
 Your owners and counts will differ, since INIT makes a new secret for the hash. **The data folder holds that secret, so keep it private and back it up.** Without it, the same fleet would have different owners. The connection isn't encrypted, so send the token only over a network that you trust.
 
+To upgrade, stop the old build with SIGTERM. After a crash, a different build won't start on the folder until the old one has been started and stopped, or you set `DATA_NEW_RULES=1` for one start.
+
+If you limit its memory, allow 128 MB for a million tracked keys. With less it may be unable to save a snapshot, so that its log keeps growing and an upgrade needs that setting, and below about 80 MB, TRACK stops short of a million. Each step that's being counted takes about 17 bytes for each tracked key.
+
 ## The protocol
 A request is one line of words, and its reply is `OK …` or `ERR reason`. A listing is `OK n` followed by n lines. You can send many requests without waiting, and the replies come in order.
 
@@ -53,21 +57,39 @@ A key is up to 1,024 bytes, with no ASCII whitespace. A node's name is up to 64 
 After `outcome_unknown` or no reply, it's safe to send the request again. If a DRAIN then gets `not_lower`, STEPS shows what was taken.
 
 ## What's proved
-A node's score is `weight / -ln(u)`, where u is a SipHash of the node and the key, as a fraction. These hold for every fleet, secret and key, with the real floating-point arithmetic:
+A node's score is `weight / -ln(u)`, where u is a SipHash of the node and the key, as a fraction. These hold for every fleet, secret and key, with the real floating-point arithmetic. They say nothing of a request that's stopped partway, as by a memory limit.
+
+**Owners**
 - The fraction is strictly between 0 and 1. Every score is finite, given that the logarithm is in its expected range, which isn't proved but is checked on every call.
-- The node that's chosen as a key's owner is the live one with the best score. It's never a node at weight zero, and a fleet always has a live node.
-- Lowering a node's weight never raises its score or changes another's, and a key moves only if that node owned it.
-- Once the fleet is set, no command changes it but a step that lowers one weight. A refused command changes nothing.
-- A step classes a key as moved exactly when its owner changes, and as kept exactly when the drained node still owns it.
-- A connection can't change anything until the token check has accepted its token.
+- A key's owner is the live node with the best score. It's never a node at weight zero, and a fleet always has a live node.
+- OWNER is answered with an error, or with the owner of the key that was sent. OWNER, TRACK and UNTRACK all give the whole key to the same hash function. That the hash then reads all of it is only tested.
+- Lowering a node's weight never raises its score or changes another's. No command changes a key's owner, except a step that drains that owner.
+
+**Commands**
+- The saved state accepts a first INIT, any UNTRACK after that, a TRACK that stays within a million keys, and a step that lowers a weight and leaves a live node. A refused command changes nothing.
+- TRACK adds just its keys, and UNTRACK removes just its keys. A step sets the weight that was asked for, leaves the other weights alone, and is added to the steps that STEPS pages through.
+- A step's `moved` is exactly how many keys changed owner, and `kept` how many the node still owns, of those that were tracked when its count began. If another step is taken meanwhile, that count isn't used. The one line that runs the count on another thread is only tested.
+- DRAIN and UNTRACK are never among the commands that are held back to save memory. That there's then room to run them is only tested.
+
+**Access and secrets**
+- A connection can't change anything until the token check has accepted its token, and no other code sends the state a command.
+- A new fleet's secret is 16 bytes from the system's random source.
+- A reply is `OK`, one of the fixed errors, an owner's name, or text that's made from counts, steps and weights alone. Owners and counts depend on the secret, as they have to.
+- While it serves, the program's own code prints only `listening on`, and has just one log line, which follows a failure of the state machine. What that line says, and what `main`, the libraries or a panic log, is only tested.
+
+The proofs stop at Stet's libraries: the listener, the token check, SipHash, and the state machine that saves each command and joins a connection to the state.
 
 ## What's only tested
-- Parsing requests and writing replies, including that a reply names the owner that was chosen.
-- The set of tracked keys, and adding up a step's counts, even when operators drain at the same time.
-- That owners, steps and tracked keys survive restarts, and that a step survives crashes, power failures and a full disk whole or not at all.
+- Parsing INIT, AUTH, NODES and STEPS, that a well-formed DRAIN is parsed, which error a request gets, and the wording of steps and listings.
+- That the parts fit together. Generated requests and restarts run on the whole server and on a plain model, and other tests have operators and clients act at the same time.
 - That shares follow the weights, and that hashes and owners match a separate implementation's.
+- That owners, steps and tracked keys survive restarts, and that a step survives crashes, power failures and a full disk whole or not at all.
+- That data folders from the build of 2027-01-07, in src/old_data, still give the same owners, tracked keys and steps.
+- That a wrong token is refused, and that two servers with different tokens and secrets write the same log. Other users can't read the data folder's files.
+- The limits on a line's length, on a silent or slow connection, and on a shutdown.
+- That an operator can drain and UNTRACK after TRACK has used all the memory that it may.
 
-Nothing proves or tests that the secret stays on the server. It's private to src/hashing.stet, and a script checks that other users can't read the data folder's files.
+`stet test --scripts` runs all of those. slow/slowest_step.py is run by hand.
 
 ## Speed
 On a 4-core machine, one client got about 250,000 answers a second with 10 nodes, and 15,000 with 1,000. With a million tracked keys, the server used about 65 MB, and a step in a fleet of equal weights took under a second. The slowest step took 55 s, when one of 1,000 nodes owned nearly all the keys. Steps are counted on another thread, so clients waited under 10 ms throughout.
