@@ -77,7 +77,7 @@ A node's score is `weight / -ln(u)`, where u is a SipHash of the node and the ke
 - A reply is `OK`, one of the fixed errors, an owner's name, or text that's made from counts, steps and weights alone. Owners and counts depend on the secret, as they have to.
 - While it serves, the program's own code prints only `listening on`, and has just one log line, which follows a failure of the state machine. What that line says, and what `main`, the libraries or a panic log, is only tested.
 
-The proofs stop at Stet's libraries: the listener, the token check, SipHash, and the state machine that saves each command and joins a connection to the state.
+The proofs stop at Stet's libraries: the listener, the token check, SipHash, and the state machine that saves each command and joins a connection to the state. That `main` gives the state machine the proved functions is only tested.
 
 ## What's only tested
 - Parsing INIT, AUTH, NODES and STEPS, that a well-formed DRAIN is parsed, which error a request gets, and the wording of steps and listings.

@@ -39,6 +39,9 @@ pub fn parse(line: [u8]) -> Request {
     succeeds and result is :operator(:untrack(keys)) and is_copy_of(keys, sent[1..])
   }
 
+  // A key that's too long is refused, and never cut short.
+  claim if sent is ["OWNER" | "TRACK" | "UNTRACK", ..] and not are_keys(sent[1..]) { fails }
+
   // A node is drained only by a line that names it and its new weight.
   claim if succeeds and result is :operator(:drain(node, to)) {
     sent is ["DRAIN", name, weight] and node.bytes == name and weight.parse_digits(10) == to
