@@ -1,0 +1,25 @@
+#!/usr/bin/env python3
+"""Takes steps while the built server saves snapshots of a million keys, under a limit of 112 MB."""
+from harness import Client, operator, start
+
+# Untracking keys that aren't tracked changes nothing, but the log grows until a snapshot is due.
+FILLER = "UNTRACK " + " ".join(["x" * 1_000] * 128)
+
+server = start(STET_MEMORY="112M")
+try:
+    op = operator()
+    assert op.ask("INIT a=1000 b=1000") == "OK"
+    for first in range(0, 1_000_000, 10_000):
+        keys = " ".join(str(i) for i in range(first, first + 10_000))
+        assert op.ask(f"TRACK {keys}") == f"OK {first + 10_000}"
+
+    for number in range(1, 31):
+        for _ in range(10):
+            assert op.ask(FILLER) == "OK 1000000"
+        step = op.ask(f"DRAIN a {1_000 - number}")
+        assert step.startswith(f"OK step={number} "), step
+
+    assert Client().ask("OWNER k") in ["OK a", "OK b"]
+finally:
+    server.kill()
+    server.wait()
