@@ -1,17 +1,12 @@
 #!/usr/bin/env python3
 """Takes steps while the built server saves snapshots of a million keys, under a limit of 112 MB."""
-from harness import Client, operator, start
-
-# Untracking keys that aren't tracked changes nothing, but the log grows until a snapshot is due.
-FILLER = "UNTRACK " + " ".join(["x" * 1_000] * 128)
+from harness import FILLER, Client, operator, start, track_until_full
 
 server = start(STET_MEMORY="112M")
 try:
     op = operator()
     assert op.ask("INIT a=1000 b=1000") == "OK"
-    for first in range(0, 1_000_000, 10_000):
-        keys = " ".join(str(i) for i in range(first, first + 10_000))
-        assert op.ask(f"TRACK {keys}") == f"OK {first + 10_000}"
+    assert track_until_full(op) == 1_000_000
 
     for number in range(1, 31):
         for _ in range(10):

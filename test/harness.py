@@ -6,6 +6,9 @@ import subprocess
 PORT = int(os.environ["PORT"])
 TOKEN = os.urandom(16).hex()
 
+# Untracking keys that aren't tracked changes nothing, but the log grows until a snapshot is due.
+FILLER = "UNTRACK " + " ".join(["x" * 1_000] * 128)
+
 
 class Client:
     def __init__(self):
@@ -46,6 +49,16 @@ def start(data="data", **variables):
 def counts(reply):
     fields = dict(word.split("=") for word in reply.split()[1:])
     return int(fields["moved"]), int(fields["kept"])
+
+
+def track_until_full(op):
+    """Tracks a million keys, or as many as the memory limit allows, and returns how many."""
+    for first in range(0, 1_000_000, 2_000):
+        reply = op.ask("TRACK " + " ".join(str(i) for i in range(first, first + 2_000)))
+        if reply == "ERR try_later":
+            return first
+        assert reply == f"OK {first + 2_000}", reply
+    return 1_000_000
 
 
 def set_up_slowest_step(op):
