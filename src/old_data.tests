@@ -13,7 +13,7 @@
 //     DRAIN c 300, which was refused
 //     DRAIN d 0
 //     DRAIN c 150
-import server/scenarios { checkpoint, power_loss, start, write_bytes, write_file }
+import server/scenarios { checkpoint, power_loss, send_sigterm, start, write_bytes, write_file }
 import ./main
 import ./scenes { owners, send, settings, sign_in }
 
@@ -63,6 +63,17 @@ fn expect_the_old_answers() {
 
 test "an old build's snapshot gives the same owners, tracked keys and steps" {
   with_folder(stopped, () => {
+    start([])
+    expect_the_old_answers()
+  })
+}
+
+test "so does the snapshot that this build makes of it" {
+  with_folder(stopped, () => {
+    start([])
+    sign_in("first")
+    expect send("first", "TRACK") == "OK 63"  // The log now has a command to replace.
+    send_sigterm()
     start([])
     expect_the_old_answers()
   })

@@ -37,7 +37,6 @@ pub type View =
   | basis(Basis)
   | steps(List<Step>)
 
-pub State is Bytes
 pub Command is Bytes
 
 pub fn State.new() -> State { State {} }
@@ -190,4 +189,51 @@ pub fn only_a_drain_moves_a_key(edit state: State, command: Command, key: List<u
   }
 
   new_owner == old_owner or (command is :drain(step) and step.node == old_owner)
+}
+
+// ## Snapshots
+
+const keys_per_row = 1_000
+
+// Saved whole, the state would need several times its own memory, and the server would end if a
+// step took that room meanwhile.
+pub type Row = fleet(Fleet) | keys(List<KeyDigest>) | step(Step)
+
+// Earlier builds saved the state whole, like this.
+data WholeState {
+  fleet: Fleet? = none,
+  tracked: TrackedKeys = TrackedKeys.new(),
+  steps: List<Step> = [],
+}
+
+pub Row is Bytes
+WholeState is Bytes
+
+pub State is state_machine.InRows {
+  Row = Row
+
+  fn each_row(self, save: fn(take Row)) {
+    if @fleet is some(fleet) { save(:fleet(fleet)) }
+    digests = @tracked.digests
+    for first in 0..digests.size by keys_per_row {
+      count = min(keys_per_row, digests.size - first)
+      save(:keys(List.filled_by(count, i => digests.key_at(first + i))))
+    }
+
+    for step in @steps { save(:step(step)) }
+  }
+
+  fn restore(edit self, row: Row) {
+    match row {
+      :fleet(fleet) => @fleet = fleet
+      :keys(keys) => @tracked.add(keys) catch _ { panic("the saved keys were within the limit") }
+      :step(step) => @steps.push(step)
+    }
+  }
+
+  fn restore_whole(edit self, saved: [u8]) -> Bool {
+    WholeState { fleet, tracked, steps } = bytes.try_decode<WholeState>(saved) else return false
+    self = State { fleet, tracked, steps }
+    true
+  }
 }

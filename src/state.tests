@@ -1,0 +1,23 @@
+import ./hashing { Secret }
+
+fn restored(saved: State) -> State {
+  var state = State.new()
+  saved.each_row(row => state.restore(row))
+  state
+}
+
+expect restored(State.new()).look_up(:fleet) is :no_fleet
+
+test "a snapshot's rows hold the fleet, every tracked key and every step" {
+  key_count = each(0, 1, keys_per_row - 1, keys_per_row, keys_per_row + 1, 2 * keys_per_row + 7)
+  fleet = Fleet.new(Secret.new([7; 16]), Map.of_pairs([("b", 9), ("a", 9)]))
+  var state = State.new()
+  _ = state.execute(:init(fleet))
+  _ = state.execute(:track(List.filled_by(key_count, i => concat(["key-{i}"]))))
+  for to in [5, 0] {
+    :basis(basis) = state.look_up(:basis) else panic("there's a fleet")
+    expect state.execute(:drain(basis.plan("a", to))) is :done
+  }
+
+  expect restored(state) == state
+}
