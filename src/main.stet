@@ -4,12 +4,15 @@
 // protocol.
 import cli
 import net
+import semaphore
 import system
 import server/auth_throttle
 import server/config
 import server/listener
 import server/state_machine
-import ./state { Engine, State }
+import ./operator
+import ./refusal { Refusal }
+import ./state { Answer, Command, Engine, Query, State, View }
 import ./talk
 
 data Options is cli.Cli {
@@ -33,6 +36,11 @@ claim never uses network except [
 ]
 
 claim never uses files except [state_machine.run, system.private_file_modes]
+
+// A step's keys are copied and counted within one turn, so there's only ever one such copy.
+claim before operator.count_step inside semaphore.with_permit {
+  state_machine.look_up<State, Command, Query, Answer, Refusal, View> returned :basis(_)
+}
 
 fn announce(address: net.Address, port: Int) {
   Console.line("listening on {address.line_with_port(port)}")
