@@ -19,10 +19,11 @@
 - If two nodes have the same score for a key, the name that sorts first owns it.
 - A node at weight zero stays in NODES, and INIT may list one.
 - A step takes effect only once it has been counted and saved. Until then, clients are told the old owners.
-- A step counts the keys that were tracked when its count began. If another step is taken meanwhile, it's counted again.
-- A step goes ahead even if its operator disconnects. A shutdown abandons one that's still being counted after 4 s.
+- Steps are counted one at a time, in the order that they came, so a quick one waits for a slow one that's ahead of it.
+- A step counts the keys that were tracked when its count began.
+- A step goes ahead even if its operator disconnects. A shutdown abandons one that's still waiting or being counted after 4 s.
 - Keys are compared byte by byte. Tracked keys are kept as 64-bit hashes, so two with the same hash count as one. Among a million keys, the chance of any such pair is about 1 in 37 million.
 - A TRACK that would pass the limit adds none of its keys. Tracking a key twice, or untracking one that isn't tracked, does nothing.
-- Under a memory limit, TRACK gets `try_later` while there's still room to count one step at a time, so that an operator can still drain and UNTRACK. A restart with a lower limit can take that room away.
+- Under a memory limit, TRACK gets `try_later` while there's still room to count a step, so that an operator can still drain and UNTRACK. A restart with a lower limit can take that room away.
 - A blank line is an unknown command, and commands are in capitals.
 - A connection that's silent for 10 minutes is closed, and so is one that takes over 30 s to send a line.

@@ -23,7 +23,7 @@ Your owners and counts will differ, since INIT makes a new secret for the hash. 
 
 To upgrade, stop the old build with SIGTERM. After a crash, a different build won't start on the folder until the old one has been started and stopped, or you set `DATA_NEW_RULES=1` for one start. A build that saved its snapshots whole won't start on a folder that this one has used, so copy the folder first if you may go back.
 
-If you limit its memory, allow 128 MB for a million tracked keys. Below about 80 MB, TRACK stops short of a million. Each step that's being counted takes about 17 bytes for each tracked key.
+If you limit its memory, allow 128 MB for a million tracked keys. Below about 80 MB, TRACK stops short of a million. Steps are counted one at a time, which takes about 17 bytes for each tracked key.
 
 ## The protocol
 A request is one line of words, and its reply is `OK …` or `ERR reason`. A listing is `OK n` followed by n lines. You can send many requests without waiting, and the replies come in order.

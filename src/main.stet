@@ -72,7 +72,7 @@ fn main() {
   system.private_file_modes()  // so that this machine's other users can't read the hash's secret
   options = cli.read<Options>("rendezvous")
   tokens = config.token_from_env("OPERATOR_TOKEN", "operator")
-  with Engine = state_machine.new() {
+  with Engine = state_machine.new(), operator.StepTurns = semaphore.Semaphore.new(1) {
     state_machine.run(
       Engine,
       options.data.path(),

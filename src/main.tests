@@ -200,6 +200,29 @@ test "a step goes ahead even if its operator disconnects" {
   })
 }
 
+test "steps wait in the order they came, and neither a refusal nor a disconnect stops the line" {
+  with_server(() => {
+    requests = ["DRAIN a 8", "DRAIN a 8", "DRAIN x 0", "DRAIN b 7", "DRAIN a 6"]
+    for i in 0..requests.size { sign_in("op-{i}") }
+    expect send("op-0", "INIT a=9 b=9") == "OK"
+
+    set_disk_fault(:slow(1s))
+    for i, request in requests {
+      expect write_bytes("op-{i}", "{request}\n", 10ms).bytes() == ""
+      close("op-{i}")
+    }
+
+    wait(10s)
+    sign_in("after")
+    expect send("after", "STEPS") == """
+      OK 3
+      step=1 node=a from=9 to=8 moved=0 kept=0 tracked=0
+      step=2 node=b from=9 to=7 moved=0 kept=0 tracked=0
+      step=3 node=a from=8 to=6 moved=0 kept=0 tracked=0
+      """
+  })
+}
+
 test "a step that can't be saved moves no key, and clients are still answered" {
   with_server(() => {
     sign_in("op")

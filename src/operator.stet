@@ -1,5 +1,8 @@
 // Carries out an operator's requests, and returns the replies.
 import cores
+import error
+import semaphore
+import tasks
 import server/config
 import server/state_machine
 import ./fleet { Fleet, Name }
@@ -13,6 +16,10 @@ import ./steps { Basis, Step }
 // Counting a step takes about 17 bytes for each key. The rest is in case the set of keys has just
 // doubled its room.
 const spare_bytes_per_key = 32
+
+// Steps wait in line for one permit. If they were counted side by side, each would need its own
+// copy of the keys, and all but one would have to be counted again.
+pub shared port StepTurns = semaphore.Semaphore
 
 pub fn respond(request: OperatorRequest) -> Text {
   // The only change that's made is the one that was asked for.
@@ -59,7 +66,7 @@ pub fn respond(request: OperatorRequest) -> Text {
       "OK {change_tracking(:track(keys))}"
     }
     :untrack(keys) => "OK {change_tracking(:untrack(keys))}"
-    :drain(node, to) => "OK {drain(node, to).describe()}"
+    :drain(node, to) => "OK {drain_in_turn(node, to).describe()}"
     :steps(after) => {
       :steps(steps) = state_machine.look_up(Engine, :steps(after)) else fail Refusal.no_fleet
       list_steps(steps)
@@ -86,8 +93,17 @@ fn change_tracking(take command: Command) -> Size {
   count
 }
 
+fn drain_in_turn(node: Name, to: Weight) -> Step {
+  claim if fails error.Error(_) { state_machine.execute failed or state_machine.look_up failed }
+
+  semaphore.with_permit(StepTurns, () => drain(node, to)) catch tasks.CancelReason(_) {
+    fail Refusal.try_later
+  }
+}
+
 // Counting can take seconds, so it runs on another thread and not in the state machine, where every
-// client would wait for it. If another operator's step gets in first, this one is counted again.
+// client would wait for it. Steps take turns, but the counts don't rely on that: if another step
+// did get in first, this one would be counted again.
 fn drain(node: Name, to: Weight) -> Step {
   // Each try counts the step that was asked for on the state that was just read, and offers that.
   claim before count_step(counted, counted_node, counted_to) {

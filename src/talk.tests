@@ -1,5 +1,6 @@
 // Scripted clients keep asking about their keys while an operator drains a node.
 import fake_net
+import semaphore
 import system { FakeDisk }
 import test_peers { with_peers }
 import ./state { State }
@@ -11,7 +12,7 @@ const token: Literal = "0123456789abcdef0123456789abcdef"
 const key_count = 30
 
 fn run_server() {
-  with Engine = state_machine.new() {
+  with Engine = state_machine.new(), operator.StepTurns = semaphore.Semaphore.new(1) {
     tokens = config.tokens_from_argument("operator:{token}")
     state_machine.run(
       Engine,

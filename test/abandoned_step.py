@@ -11,10 +11,13 @@ try:
     before = Client().owners()
     op.send(request)
     time.sleep(0.5)
+    next_in_line = operator()
+    next_in_line.send("DRAIN node-0 0")
 
     stopped_at = time.monotonic()
     server.terminate()
     assert not op.read().startswith("OK")
+    assert not next_in_line.read().startswith("OK")
     assert 3 < time.monotonic() - stopped_at < 10
     assert server.wait(60) == 0
 
