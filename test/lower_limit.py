@@ -1,5 +1,5 @@
 #!/usr/bin/env python3
-"""Restarts the built server with too little memory to count a step, and sends one."""
+"""Restarts a full server with less and less memory. A step is taken or refused, and harms nobody."""
 from harness import Client, operator, start, track_until_full
 
 server = start()
@@ -7,13 +7,28 @@ try:
     op = operator()
     assert op.ask("INIT a=1000 b=1000") == "OK"
     assert track_until_full(op) == 1_000_000
-    owners = op.owners()
-    server.terminate()
-    assert server.wait(60) == 0
 
-    server = start(STET_MEMORY="36M")
-    assert operator().ask("DRAIN a 500") == "ERR try_later"
-    assert Client().owners() == owners
+    taken = 0
+    for megabytes in [80, 64, 56, 52, 48, 44, 40, 36, 32]:
+        server.terminate()
+        assert server.wait(60) == 0
+        server = start(STET_MEMORY=f"{megabytes}M")
+        op = operator()
+        before = op.owners()
+
+        reply = op.ask(f"DRAIN a {megabytes}")
+        if reply == "ERR try_later":
+            assert megabytes < 64 and Client().owners() == before
+        else:
+            taken += 1
+            assert megabytes > 40 and reply.startswith(f"OK step={taken} "), reply
+            assert set(Client().owners()) <= {"OK a", "OK b"}
+
+    # The operator can still make room, and then take the step.
+    for first in range(0, 1_000_000, 1_000):
+        keys = " ".join(str(i) for i in range(first, first + 1_000))
+        assert op.ask(f"UNTRACK {keys}") == f"OK {999_000 - first}"
+    assert op.ask("DRAIN a 0").startswith(f"OK step={taken + 1} ")
 finally:
     server.kill()
     server.wait()
