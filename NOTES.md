@@ -24,6 +24,6 @@
 - A step goes ahead even if its operator disconnects. A shutdown abandons one that's still waiting or being counted after 4 s.
 - Keys are compared byte by byte. Tracked keys are kept as 64-bit hashes, so two with the same hash count as one. Among a million keys, the chance of any such pair is about 1 in 37 million.
 - A TRACK that would pass the limit adds none of its keys. Tracking a key twice, or untracking one that isn't tracked, does nothing.
-- Under a memory limit, TRACK gets `try_later` while there's still room to count a step, so that an operator can still drain and UNTRACK. A restart with a lower limit can take that room away.
+- Under a memory limit, TRACK gets `try_later` while there's still room to count a step, so that an operator can still drain and UNTRACK. If a restart with a lower limit takes that room away, DRAIN gets `try_later` too. UNTRACK gives memory back once no key is left, or at the next restart.
 - A blank line is an unknown command, and commands are in capitals.
 - A connection that's silent for 10 minutes is closed, and so is one that takes over 30 s to send a line.

@@ -69,7 +69,7 @@ A node's score is `weight / -ln(u)`, where u is a SipHash of the node and the ke
 - The saved state accepts a first INIT, any UNTRACK after that, a TRACK that stays within a million keys, and a step that lowers a weight and leaves a live node. A refused command changes nothing.
 - TRACK adds just its keys, and UNTRACK removes just its keys. A step sets the weight that was asked for, leaves the other weights alone, and is added to the steps that STEPS pages through.
 - A step's `moved` is exactly how many keys changed owner, and `kept` how many the node still owns, of those that were tracked when its count began. If another step is taken meanwhile, that count isn't used. The one line that runs the count on another thread is only tested.
-- DRAIN and UNTRACK are never among the commands that are held back to save memory. That there's then room to run them is only tested.
+- The saved state never holds back a counted step or an UNTRACK to save memory. That there's room to count the step is only tested.
 
 **Access and secrets**
 - A connection can't change anything until the token check has accepted its token, and no other code sends the state a command.
@@ -87,7 +87,7 @@ The proofs stop at Stet's libraries: the listener, the token check, SipHash, and
 - That data folders from the build of 2027-01-07, in src/old_data, still give the same owners, tracked keys and steps.
 - That a wrong token is refused, and that two servers with different tokens and secrets write the same log. Other users can't read the data folder's files.
 - The limits on a line's length, on a silent or slow connection, and on a shutdown.
-- That an operator can drain and UNTRACK after TRACK has used all the memory that it may, and that a snapshot can then be saved and read back.
+- That an operator can drain and UNTRACK after TRACK has used all the memory that it may, and that a snapshot can then be saved and read back. That after a restart with a lower limit, a step is taken or refused, and clients are still answered.
 
 `stet test --scripts` runs all of those. slow/slowest_step.py is run by hand.
 

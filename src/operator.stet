@@ -13,8 +13,10 @@ import ./scoring { Weight }
 import ./state { Answer, Command, Engine, Query, State, View }
 import ./steps { Basis, Step }
 
-// Counting a step takes about 17 bytes for each key. The rest is in case the set of keys has just
-// doubled its room.
+// A step is counted on a copy of the keys.
+const copied_bytes_per_key = 8
+
+// TRACK leaves room for that copy, even if the set of keys then doubles its own room.
 const spare_bytes_per_key = 32
 
 // Steps wait in line for one permit. If they were counted side by side, each would need its own
@@ -81,10 +83,22 @@ pub fn respond(request: OperatorRequest) -> Text {
 // A drain step copies the tracked keys. If they filled the memory, no node could be drained, so
 // TRACK is refused while there's still room for that.
 fn check_room_for(new_keys: Size) {
-  :tracking(count) = state_machine.look_up(Engine, :tracking) else fail Refusal.no_fleet
-  if not config.has_memory_for_growth((count + new_keys) * spare_bytes_per_key) {
+  if not config.has_memory_for_growth((tracked_count() + new_keys) * spare_bytes_per_key) {
     fail Refusal.try_later
   }
+}
+
+// A restart with a lower limit can take that room away. A copy that didn't fit would stay in memory
+// after its connection was stopped, and leave none for clients.
+fn check_room_to_count() {
+  if not config.has_memory_for_growth(tracked_count() * copied_bytes_per_key) {
+    fail Refusal.try_later
+  }
+}
+
+fn tracked_count() -> Size {
+  :tracking(count) = state_machine.look_up(Engine, :tracking) else fail Refusal.no_fleet
+  count
 }
 
 // Returns the number of keys that are now tracked.
@@ -125,6 +139,7 @@ fn drain(node: Name, to: Weight) -> Step {
   }
 
   loop {
+    check_room_to_count()
     :basis(basis) = state_machine.look_up(Engine, :basis) else fail Refusal.no_fleet
     step = count_step(basis, node, to)
     if state_machine.execute(Engine, :drain(step)) is not :overtaken { return step }

@@ -44,4 +44,7 @@ pub fn TrackedKeys.remove(edit self, keys: [KeyDigest]) {
   claim @is_without(old self, keys)
 
   for key in keys { @digests.swap_remove(key) }
+
+  // A set keeps its room as it empties. Giving that up any sooner would need room for a copy.
+  if @digests.is_empty() { @digests.shrink_to_fit() }
 }
