@@ -7,6 +7,14 @@ from harness import PORT, Client, operator, start
 
 NODE = "n" * 64
 
+# All that a stranger can make a connection hold: answers, refusals, long requests and part of one.
+FLOODS = [
+    b"OWNER k\n" * 25_000,
+    b"NODES\n" * 30_000,
+    (b"OWNER " + b"k" * 1_024 + b"\n") * 200,
+    b"OWNER ".ljust(2_048),
+]
+
 
 def flood(requests):
     """Opens 800 of the 1,000 or so connections that fit in 40 MB, and sends what each will take."""
@@ -28,11 +36,17 @@ try:
         keys = " ".join(str(i) for i in range(first, first + 10_000))
         assert op.ask(f"TRACK {keys}") == f"OK {first + 10_000}"
 
-    strangers = flood(b"OWNER k\n" * 25_000)
-    for number in range(1, 9):
-        time.sleep(0.5)
-        assert client.ask("OWNER k") == f"OK {NODE}"
-        assert op.ask(f"DRAIN {NODE} {100 - number}").startswith(f"OK step={number} ")
+    weight = 100
+    for requests in FLOODS:
+        strangers = flood(requests)
+        for _ in range(6):
+            time.sleep(0.5)
+            weight -= 1
+            assert client.ask("OWNER k") == f"OK {NODE}"
+            assert op.ask(f"DRAIN {NODE} {weight}").startswith(f"OK step={100 - weight} ")
+        for stranger in strangers:
+            stranger.close()
+        time.sleep(1)
 finally:
     server.kill()
     server.wait()
