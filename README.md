@@ -23,7 +23,7 @@ Your owners and counts will differ, since INIT makes a new secret for the hash. 
 
 To upgrade, stop the old build with SIGTERM. After a crash, a different build won't start on the folder until the old one has been started and stopped, or you set `DATA_NEW_RULES=1` for one start. A build that saved its snapshots whole won't start on a folder that this one has used, so copy the folder first if you may go back.
 
-If you limit its memory, allow 128 MB for a million tracked keys. Below about 80 MB, TRACK stops short of a million. Steps are counted one at a time, which takes about 17 bytes for each tracked key.
+If you limit its memory, allow 128 MB for a million tracked keys. Below about 80 MB, TRACK stops short of a million. Steps are counted one at a time, which takes about 17 bytes for each tracked key. There's room for about 10 connections for each MB of the limit, and any more get `try_later`.
 
 ## The protocol
 A request is one line of words, and its reply is `OK …` or `ERR reason`. A listing is `OK n` followed by n lines. You can send many requests without waiting, and the replies come in order.
@@ -87,6 +87,7 @@ The proofs stop at Stet's libraries: the listener, the token check, SipHash, and
 - That data folders from the build of 2027-01-07, in src/old_data, still give the same owners, tracked keys and steps.
 - That a wrong token is refused, and that two servers with different tokens and secrets write the same log. Other users can't read the data folder's files.
 - The limits on a line's length, on a silent or slow connection, and on a shutdown.
+- That strangers who flood the server under a memory limit don't cut off an operator or a client who's already connected.
 - That an operator can drain and UNTRACK after TRACK has used all the memory that it may, and that a snapshot can then be saved and read back. That after a restart with a lower limit, a step is taken or refused, and clients are still answered.
 
 `stet test --scripts` runs all of those. slow/slowest_step.py is run by hand.

@@ -15,11 +15,16 @@ import ./state { Answer, Command, Engine, Query, State, View }
 const max_line_size = 2 << 10
 const max_operator_line_size = 128 << 10  // The largest fleet fits in one INIT.
 
+// By itself, the listener would hold back 64 KB of replies, which is more than a connection's
+// share.
+const max_held_back_size = 2 << 10
+
 pub const options: listener.Options = listener.Options {
   idle_timeout: 10m,
   request_read_timeout: 30s,
   shutdown_timeout: 4s,
   files_per_connection: 0,
+  memory_per_connection: 48 << 10,  // A busy one holds up to 28 KB, and steps need room too.
   limits: tasks.Limits { cpu: :per_slice(5m) },  // This leaves time to count the largest step.
 }
 
@@ -52,7 +57,7 @@ pub fn handle_connection(edit connection: listener.Connection, tokens: config.To
   // Nothing is logged unless the state machine has failed.
   claim before log_failure { state_machine.execute failed or state_machine.look_up failed }
 
-  var is_operator = false
+  var is_operator = false, held_back_size = 0
   loop {
     connection.mark_idle()  // A shutdown doesn't wait for a connection that is between requests.
     line = connection.read_line(if is_operator { max_operator_line_size } else { max_line_size })
@@ -81,9 +86,13 @@ pub fn handle_connection(edit connection: listener.Connection, tokens: config.To
     }
 
     connection.send("{reply}\n")
+    held_back_size += reply.size + 1
 
     // An operator sees each step's counts at once, even if a slow step is queued behind it.
-    if is_operator { connection.flush() }
+    if is_operator or held_back_size >= max_held_back_size {
+      connection.flush()
+      held_back_size = 0
+    }
   }
 }
 

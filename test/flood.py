@@ -1,5 +1,6 @@
 #!/usr/bin/env python3
 """Has strangers send requests and read no replies. That mustn't cost anyone else their answers."""
+import contextlib
 import socket
 import time
 
@@ -17,14 +18,15 @@ FLOODS = [
 
 
 def flood(requests):
-    """Opens 800 of the 1,000 or so connections that fit in 40 MB, and sends what each will take."""
+    """Opens more connections than fit in 40 MB, and sends what each will take."""
     strangers = [socket.socket() for _ in range(800)]
     for stranger in strangers:
         stranger.setsockopt(socket.SOL_SOCKET, socket.SO_RCVBUF, 2_048)
         stranger.connect(("127.0.0.1", PORT))
         stranger.setblocking(False)
     for stranger in strangers:
-        stranger.send(requests)
+        with contextlib.suppress(ConnectionError):  # It may have been turned away.
+            stranger.send(requests)
     return strangers
 
 
@@ -35,6 +37,7 @@ try:
     for first in range(0, 200_000, 10_000):
         keys = " ".join(str(i) for i in range(first, first + 10_000))
         assert op.ask(f"TRACK {keys}") == f"OK {first + 10_000}"
+    assert client.ask("OWNER k") == f"OK {NODE}"
 
     weight = 100
     for requests in FLOODS:
