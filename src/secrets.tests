@@ -75,3 +75,11 @@ test "no reply or log line depends on the token or on the hash's secret" {
     expect second.replies == first.replies
   })
 }
+
+test "the server doesn't start with a passphrase, which AUTH would take for several words" {
+  scenarios.run(main.main, autostart: false, settings: settings, () => {
+    since = checkpoint()
+    start(["OPERATOR_TOKEN=correct horse battery staple"])
+    expect since.exit_codes() == [2]
+  })
+}
