@@ -83,3 +83,21 @@ test "the server doesn't start with a passphrase, which AUTH would take for seve
     expect since.exit_codes() == [2]
   })
 }
+
+test "the server starts with a token only if an operator can sign in with it" {
+  (token, is_usable) = each(
+    ("k".repeat(2_043), true),
+    ("k".repeat(2_044), false),
+    ("0123456789+/=:,#é\u{a0}abcdef", true),
+    ("0123456789{each(" ", "\t", "\u{c}", "\r")}abcdef", false),
+  )
+  scenarios.run(main.main, autostart: false, settings: settings, () => {
+    since = checkpoint()
+    start(["OPERATOR_TOKEN={token}"])
+    if is_usable {
+      expect send("op", "AUTH {token}") == "OK"
+    } else {
+      expect since.exit_codes() == [2]
+    }
+  })
+}
