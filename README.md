@@ -19,7 +19,7 @@ Once it prints `listening on`, set up a fleet and drain a node, here from bash:
     ask DRAIN cache-c 0    # OK step=2 node=cache-c from=100 to=0 moved=329 kept=0 tracked=1000
     ask OWNER user:1                              # OK cache-a
 
-Your owners and counts will differ, since INIT makes a new secret for the hash. **The data folder holds that secret, so keep it private and back it up.** Without it, the same fleet would have different owners. The connection isn't encrypted, so send the token only over a network that you trust.
+Your owners and counts will differ, since INIT makes a new secret for the hash. **The data folder holds that secret, so keep it private and back it up.** Without it, the same fleet would have different owners. The token has to be one word of up to 2,043 bytes, or the server won't start. The connection isn't encrypted, so send the token only over a network that you trust.
 
 To upgrade, stop the old build with SIGTERM. After a crash, a different build won't start on the folder until the old one has been started and stopped, or you set `DATA_NEW_RULES=1` for one start. A build that saved its snapshots whole won't start on a folder that this one has used, so copy the folder first if you may go back.
 

@@ -5,6 +5,7 @@
 import cli
 import net
 import semaphore
+import settings
 import system
 import server/auth_throttle
 import server/config
@@ -68,10 +69,20 @@ fn serve(address: net.Address, tokens: config.Tokens) {
   if not has_listened { fail config.exit_error(1, "couldn't listen") }
 }
 
+fn read_token() -> config.Tokens {
+  tokens = config.token_from_env("OPERATOR_TOKEN", "operator")
+  token = settings.secret("OPERATOR_TOKEN") else panic("it has just been read")
+  if not talk.can_send_token(token.expose()) {
+    fail config.exit_error(2, "OPERATOR_TOKEN has to be one word of up to 2,043 bytes")
+  }
+
+  tokens
+}
+
 fn main() {
   system.private_file_modes()  // so that this machine's other users can't read the hash's secret
   options = cli.read<Options>("rendezvous")
-  tokens = config.token_from_env("OPERATOR_TOKEN", "operator")
+  tokens = read_token()
   with Engine = state_machine.new(), operator.StepTurns = semaphore.Semaphore.new(1) {
     state_machine.run(
       Engine,

@@ -121,6 +121,12 @@ pub fn send_goodbye(socket: net.Conn, reason: listener.EndReason) uses Net.write
   }
 }
 
+// A token has to be one word, on a line that a client may send before it has signed in.
+pub fn can_send_token(token: Str) -> Bool {
+  line = "AUTH {token}"
+  line.size <= max_line_size and (protocol.parse(line) catch _ { return false }) == :auth(token)
+}
+
 fn sign_in(socket: net.Conn, token: Str, tokens: config.Tokens) {
   match auth_throttle.verify_token_text(socket, token, tokens) {
     :valid(_) => {}
