@@ -95,6 +95,17 @@ test "a drained node gives up its keys, and no other key moves" {
   })
 }
 
+test "a client that asks about one key over and over is told as soon as it moves" {
+  with_server(() => {
+    sign_in("op")
+    expect send("op", "INIT a=1 b=1") == "OK"
+    first = send("client", "OWNER k").trim_prefix("OK ")
+    expect send("client", "OWNER k") == "OK {first}"
+    expect send("op", "DRAIN {first} 0").starts_with("OK step=1 ")
+    expect send("client", "OWNER k") == if first == "a" { "OK b" } else { "OK a" }
+  })
+}
+
 test "when two operators drain the last two nodes at once, one node stays live" {
   with_server(() => {
     for i in 0..2 { sign_in("op-{i}") }
