@@ -147,7 +147,7 @@ fn drain(node: Name, to: Weight) -> Step {
 }
 
 // The prover can't see into `compute`, so it's only tested that this returns what `plan` does.
-pub fn count_step(basis: Basis, node: Name, to: Weight) -> Step {
+fn count_step(basis: Basis, node: Name, to: Weight) -> Step {
   cores.compute(() => basis.plan(node, to)) else fail Refusal.try_later
 }
 
