@@ -23,7 +23,7 @@ Your owners and counts will differ, since INIT makes a new secret for the hash. 
 
 To upgrade, stop the old build with SIGTERM. After a crash, a different build won't start on the folder until the old one has been started and stopped, or you set `DATA_NEW_RULES=1` for one start. A build that saved its snapshots whole won't start on a folder that this one has used, so copy the folder first if you may go back.
 
-If you limit its memory, allow 128 MB for a million tracked keys. Below about 80 MB, TRACK stops short of a million. Steps are counted one at a time, which takes about 17 bytes for each tracked key. There's room for about 10 connections for each MB of the limit, and any more get `try_later`.
+If you limit its memory, allow 128 MB for a million tracked keys. Below about 80 MB, TRACK stops short of a million. Don't lower the limit of a server that has them: below about 52 MB it refuses steps, and below 40 MB it may cut off any request. Steps are counted one at a time, which takes about 17 bytes for each tracked key. There's room for about 10 connections for each MB of the limit, and any more get `try_later`.
 
 ## The protocol
 A request is one line of words, and its reply is `OK …` or `ERR reason`. A listing is `OK n` followed by n lines. You can send many requests without waiting, and the replies come in order. Read them as you go, or after every 1,000 or so: the server stops reading from a client whose replies have piled up, and cuts it off after a minute.
