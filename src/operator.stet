@@ -146,9 +146,9 @@ fn drain(node: Name, to: Weight) -> Step {
   }
 }
 
-// The prover can't see into `compute`, so it's only tested that this returns what `plan` does.
+// The prover can't see into `compute`, so it's only tested that this returns what `next_step` does.
 fn count_step(basis: Basis, node: Name, to: Weight) -> Step {
-  cores.compute(() => basis.plan(node, to)) else fail Refusal.try_later
+  cores.compute(() => basis.next_step(node, to)) else fail Refusal.try_later
 }
 
 fn list_steps(steps: [Step]) -> Text { listing(steps.map(step => step.describe())) }

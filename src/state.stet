@@ -24,7 +24,7 @@ pub type Command =
   | untrack(keys: List<List<u8>>)
   | drain(Step)
 
-// A step is `overtaken`, and isn't taken, if another was taken after it was planned.
+// A step is `overtaken`, and isn't taken, if another was taken after it was counted.
 pub type Answer = done | tracking(count: Size) | overtaken
 
 pub type Query = owner(key: List<u8>) | fleet | tracking | basis | steps(after: Size)

@@ -16,7 +16,7 @@ test "a snapshot's rows hold the fleet, every tracked key and every step" {
   _ = state.execute(:track(List.filled_by(key_count, i => concat(["key-{i}"]))))
   for to in [5, 0] {
     :basis(basis) = state.look_up(:basis) else panic("there's a fleet")
-    expect state.execute(:drain(basis.plan("a", to))) is :done
+    expect state.execute(:drain(basis.next_step("a", to))) is :done
   }
 
   expect restored(state) == state

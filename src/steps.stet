@@ -26,7 +26,7 @@ spec fn has_owners(fleet: Fleet, keys: [KeyDigest]) -> Bool {
   every key in keys { known_owner(fleet, key) is not none }
 }
 
-pub fn Basis.plan(self, node: Name, to: Weight) -> Step {
+pub fn Basis.next_step(self, node: Name, to: Weight) -> Step {
   claim succeeds == @fleet.can_lower(node, to)
   claim if succeeds {
     result.number == @steps_taken + 1

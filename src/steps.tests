@@ -27,6 +27,6 @@ test "a step's counts match a comparison of every key's owner before and after" 
   }
 
   kept = new_owners.count(owner => owner == "n1")
-  expect basis.plan("n1", to)
+  expect basis.next_step("n1", to)
     == Step { number: 7, node: "n1", from: weights[1], to, moved, kept, tracked: 50 }
 }
