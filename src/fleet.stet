@@ -177,3 +177,60 @@ pub fn fate(before: Fleet, after: Fleet, node: Name, key: KeyDigest) -> Fate {
   proof only_drained_keys_move(before, after, node, key)
   if after.owns(node, key) { :kept } else if before.owns(node, key) { :moved } else { :elsewhere }
 }
+
+// ## What any step would do to a key
+
+// How a node holds a key. With `down_to`, it keeps the key at any weight from `lowest` up. Below
+// that, the key goes to the node at position `heir` in the fleet. The numbers are narrow because a
+// plan has one of these for each tracked key.
+pub type Hold =
+  | elsewhere  // Another node owns the key.
+  | unrivaled  // No other node is live.
+  | down_to(lowest: u32, heir: u16)
+
+pub fn Hold.is_lost_at(self, weight: Weight) -> Bool {
+  self is :down_to(lowest, _) and weight < lowest
+}
+
+// A node's score for a key.
+data Bid { node: Str, score: F64 }
+
+fn Bid.beats(self, other: Bid) -> Bool {
+  @score > other.score or (@score == other.score and @node < other.node)
+}
+
+// This scores each node at most once, like `owns`, and yet it answers for every lower weight.
+pub fn Fleet.hold(self, node: Name, key: KeyDigest) -> Hold {
+  weight = @weights.get(node) else return :elsewhere
+  if weight == 0 { return :elsewhere }
+  hash = @secret.hash(node, key)
+  own = Bid { node, score: scoring.score(weight, hash) }
+
+  var runner_up: Bid? = none, heir = 0
+  for at in 0..@weights.size {
+    other = @weights.key_at(at)
+    other_weight = @weights.value_at(at)
+    if other_weight == 0 or other == node { continue }
+    bid = Bid { node: other, score: scoring.score(other_weight, @secret.hash(other, key)) }
+    if bid.beats(own) { return :elsewhere }
+    if runner_up is some(leader) and leader.beats(bid) { continue }
+    runner_up = bid
+    heir = at
+  }
+
+  rival = runner_up else return :unrivaled
+  guess = (F64(weight) * rival.score / own.score).ceil().to_int_clamped(1, weight)
+  :down_to(u32(lowest_winning_weight(node, hash, rival, guess)), u16(heir))
+}
+
+// Rounding or a tie can put the guess off by one, so the real scores decide.
+fn lowest_winning_weight(node: Str, hash: u64, rival: Bid, guess: Weight) -> Weight {
+  var weight = guess
+  while weight > 0 and wins_at(weight - 1, node, hash, rival) { weight -= 1 }
+  while not wins_at(weight, node, hash, rival) { weight += 1 }
+  weight
+}
+
+fn wins_at(weight: Weight, node: Str, hash: u64, rival: Bid) -> Bool {
+  Bid { node, score: scoring.score(weight, hash) }.beats(rival)
+}

@@ -64,3 +64,31 @@ test "every byte of a key, and its length, makes a difference to its digest" {
     expect digests.add(fleet.digest(key))
   }
 }
+
+test "a hold gives the very weight at which a key leaves, and the node that gets it" (
+  weights: [Weight; 4],
+  key: u64,
+) {
+  if weights.sum() == 0 { return }
+  fleet = fleet_of([("d", weights[0]), ("b", weights[1]), ("a", weights[2]), ("c", weights[3])])
+  digest = KeyDigest(key)
+  for node, weight in fleet.weights {
+    match fleet.hold(node, digest) {
+      :elsewhere => expect fleet.owner(digest) != node
+      :unrivaled => expect weight == weights.sum()
+      :down_to(lowest, heir) => {
+        at_lowest = if lowest == weight { fleet } else { fleet.lowered(node, Int(lowest)) }
+        expect at_lowest.owner(digest) == node
+        expect fleet.lowered(node, lowest - 1).owner(digest) == fleet.weights.key_at(heir)
+      }
+    }
+  }
+}
+
+test "a tie keeps a key only for the name that sorts first, wherever the search starts" {
+  hash = u64(1) << 63
+  rival = Bid { node: "m", score: scoring.score(40, hash) }
+  guess = each(1, 39, 40, 41, 42, 100)
+  expect lowest_winning_weight("a", hash, rival, guess) == 40
+  expect lowest_winning_weight("z", hash, rival, guess) == 41
+}
