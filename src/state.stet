@@ -16,6 +16,7 @@ pub type State {
   fleet: Fleet? = none,
   tracked: TrackedKeys = TrackedKeys.new(),
   steps: List<Step> = [],
+  plans_made: Size = 0,
 }
 
 pub type Command =
@@ -155,6 +156,7 @@ pub fn State.look_up(self, query: Query) -> View {
         and identical(basis.fleet, fleet)
         and basis.keys == @tracked.digests.keys()
         and basis.steps_taken == @steps.size
+        and basis.plans_made == @plans_made
       :steps(after) => result is :steps(page)
         and page.size == (@steps.size - after).clamp(0, 100)
         and every i, step in page { step == @steps[after + i] }
@@ -166,7 +168,12 @@ pub fn State.look_up(self, query: Query) -> View {
     :owner(key) => :owner(fleet.owner(fleet.digest(key)))
     :fleet => :fleet(fleet)
     :tracking => :tracking(@tracked.digests.size)
-    :basis => :basis(Basis { fleet, keys: @tracked.digests.keys(), steps_taken: @steps.size })
+    :basis => :basis(Basis {
+      fleet,
+      keys: @tracked.digests.keys(),
+      steps_taken: @steps.size,
+      plans_made: @plans_made,
+    })
     :steps(after) => :steps(copy @steps[min(after, @steps.size)..].first_items(steps_per_page))
   }
 }

@@ -16,8 +16,9 @@ pub data Step {
 
 pub Step is Bytes
 
-// A copy of all that the next step depends on, so that it can be counted while clients are served.
-pub data Basis { fleet: Fleet, keys: List<KeyDigest>, steps_taken: Size }
+// A copy of all that the next step or plan depends on, so that it can be counted while clients are
+// served.
+pub data Basis { fleet: Fleet, keys: List<KeyDigest>, steps_taken: Size, plans_made: Size }
 
 // To a proof, this is none if `owner` panics, as it would if a logarithm were out of its range.
 fn known_owner(fleet: Fleet, key: KeyDigest) -> Name? { fleet.owner(key) }
@@ -58,6 +59,8 @@ pub fn Basis.next_step(self, node: Name, to: Weight) -> Step {
   }
 }
 
-pub fn Step.describe(self) -> Text {
-  "step={@number} node={@node} from={@from} to={@to} moved={@moved} kept={@kept} tracked={@tracked}"
+pub fn Step.describe(self) -> Text { "step={@number} {@describe_change()}" }
+
+pub fn Step.describe_change(self) -> Text {
+  "node={@node} from={@from} to={@to} moved={@moved} kept={@kept} tracked={@tracked}"
 }

@@ -18,6 +18,7 @@ test "a step's counts match a comparison of every key's owner before and after" 
     fleet: before,
     keys: List.filled_by(50, i => before.digest("k{i}")),
     steps_taken: 6,
+    plans_made: 0,
   }
 
   (old_owners, new_owners) = (owners(basis, before), owners(basis, after))

@@ -1,0 +1,56 @@
+// Works out a plan: a step that isn't taken yet, and the nodes that its keys would go to.
+import bytes { Bytes }
+import ./fleet { Hold, Name }
+import ./scoring { Weight }
+import ./steps { Basis, Step }
+
+pub data Gain { node: Name, count: Size }
+
+pub data Plan {
+  number: Size,       // The fleet's first plan is 1.
+  step: Step,         // as it was counted when the plan was made
+  gains: List<Gain>,  // the nodes that gain tracked keys, in the fleet's order
+}
+
+pub Plan is Bytes
+
+pub fn next_plan(basis: Basis, node: Name, to: Weight) -> Plan {
+  _ = basis.fleet.lowered(node, to)  // A plan has the same checks as a step.
+  tally(basis, node, to, holds_of(basis, node))
+}
+
+// This is the slow part of a plan, so it's done just once.
+fn holds_of(basis: Basis, node: Name) -> List<Hold> {
+  basis.keys.map(key => basis.fleet.hold(node, key))
+}
+
+fn tally(basis: Basis, node: Name, to: Weight, holds: [Hold]) -> Plan {
+  step = Step {
+    number: basis.steps_taken + 1,
+    node,
+    from: basis.fleet.weight(node),
+    to,
+    moved: moved_at(holds, to),
+    kept: holds.count(hold => hold is not :elsewhere and not hold.is_lost_at(to)),
+    tracked: basis.keys.size,
+  }
+
+  Plan {
+    number: basis.plans_made + 1,
+    step,
+    gains: gains_at(basis.fleet.weights.keys(), holds, to),
+  }
+}
+
+fn moved_at(holds: [Hold], to: Weight) -> Size { holds.count(hold => hold.is_lost_at(to)) }
+
+fn gains_at(nodes: [Name], holds: [Hold], to: Weight) -> List<Gain> {
+  var gains = nodes.map(node => Gain { node, count: 0 })
+  for hold in holds {
+    if hold is :down_to(_, heir) and hold.is_lost_at(to) { gains[heir].count += 1 }
+  }
+
+  gains.filter(gain => gain.count > 0)
+}
+
+pub fn Plan.describe(self) -> Text { "plan={@number} {@step.describe_change()}" }
