@@ -3,7 +3,7 @@ import tasks
 import server/scenarios {
   checkpoint, close, power_loss, send_sigterm, set_disk_fault, start, wait, write_bytes,
 }
-import ./scenes { field, owners, send, sign_in, token, track_keys, with_server }
+import ./scenes { field, owners, restart, send, sign_in, token, track_keys, with_server }
 
 with scenarios
 
@@ -271,6 +271,10 @@ test "an operator's commands are refused until that connection has signed in" {
       expect send("client", request) == "ERR not_operator"
     }
 
+    for request in ["PLAN a 0", "PLANNED", "CANCEL 1"] {
+      expect send("client", request) == "ERR not_operator"
+    }
+
     expect send("op", "NODES") == "ERR no_fleet"
   })
 }
@@ -349,5 +353,99 @@ test "a shutdown doesn't wait for an idle client" {
     send_sigterm()
     expect since.exit_codes() == [0]
     expect checkpoint().at - since.at < 1000
+  })
+}
+
+// ## Plans
+
+test "a plan moves no key, holds back other steps, and stays as it was counted" {
+  with_server(() => {
+    sign_in("op")
+    for request in ["PLAN a 0", "PLANNED", "CANCEL 1"] {
+      expect send("op", request) == "ERR no_fleet"
+    }
+
+    expect send("op", "INIT b=9 old=0 a=9") == "OK"
+    track_keys("op")
+    before = owners("client")
+    held = before.count(owner => owner == "a")
+    expect send("op", "PLANNED") == "OK 0"
+
+    plan = "plan=1 node=a from=9 to=0 moved={held} kept=0 tracked=60"
+    expect send("op", "PLAN a 0") == "OK {plan}"
+    expect send("op", "TRACK j k l") == "OK 63"
+    expect send("op", "UNTRACK key-0") == "OK 62"
+    if each(true, false) { restart(is_clean: each(true, false)) }
+
+    expect send("op", "PLANNED") == "OK 2\n{plan}\nb {held}"
+    for command in ["DRAIN", "PLAN"] {
+      for step in ["b 5", "b 9", "nobody 0"] {
+        expect send("op", "{command} {step}") == "ERR plan_open"
+      }
+    }
+
+    expect owners("client") == before
+    expect send("op", "NODES") == "OK 3\nb 9\nold 0\na 9"
+    expect send("op", "STEPS") == "OK 0"
+  })
+}
+
+test "a plan's number is never used twice, and a refused plan uses none" {
+  with_server(() => {
+    sign_in("op")
+    expect send("op", "INIT a=9 b=0") == "OK"
+    expect send("op", "PLAN x 0") == "ERR unknown_node"
+    expect send("op", "PLAN a 9") == "ERR not_lower"
+    expect send("op", "PLAN a 0") == "ERR no_live_node"
+    expect send("op", "PLAN a 1") == "OK plan=1 node=a from=9 to=1 moved=0 kept=0 tracked=0"
+    for number in [0, 2] { expect send("op", "CANCEL {number}") == "ERR no_plan" }
+    expect send("op", "CANCEL 1") == "OK"
+    expect send("client", "OWNER k") == "OK a"
+
+    restart(is_clean: each(true, false))
+    expect send("op", "PLANNED") == "OK 0"
+    expect send("op", "DRAIN a 8").starts_with("OK step=1 ")
+    expect send("op", "PLAN a 7").starts_with("OK plan=2 ")
+    expect send("op", "CANCEL 1") == "ERR no_plan"
+  })
+}
+
+test "of a plan and another plan or step that are sent at once, nothing gets in behind the plan" {
+  with_server(() => {
+    requests = ["PLAN a 5", "PLAN b 5", "DRAIN c 5"]
+    for i in 0..3 { sign_in("op-{i}") }
+    expect send("op-0", "INIT a=9 b=9 c=9") == "OK"
+    replies = simulate(only: [], () => tasks.map_index(3, i => send("op-{i}", requests[i])))
+
+    made = if replies[0].starts_with("OK") { 0 } else { 1 }
+    expect replies[1 - made] == "ERR plan_open"
+    expect send("op-0", "PLANNED") == "OK 1\n{replies[made].trim_prefix("OK ")}"
+    expect field(replies[made], "plan") == 1
+    if replies[2] != "ERR plan_open" { expect replies[2].starts_with("OK step=1 ") }
+    expect send("op-0", "NODES").ends_with(if replies[2].starts_with("OK") { "c 5" } else { "c 9" })
+  })
+}
+
+test "a step or plan that was already waiting its turn gets plan_open, ahead of any other error" {
+  with_server(() => {
+    requests = ["PLAN a 5", "DRAIN b 5", "DRAIN nobody 0", "PLAN b 9"]
+    for i in 0..requests.size { sign_in("op-{i}") }
+    sign_in("op")
+    expect send("op", "INIT a=9 b=9") == "OK"
+
+    // They all arrive while a TRACK is being saved, and find no plan open.
+    set_disk_fault(:slow(1s))
+    expect write_bytes("op", "TRACK\n", 10ms).bytes() == ""
+    for i, request in requests {
+      expect write_bytes("op-{i}", "{request}\n", 10ms).bytes() == ""
+    }
+
+    wait(10s)
+    expect write_bytes("op-0", "", 1s).body.starts_with("OK plan=1 ")
+    for i in 1..requests.size {
+      expect write_bytes("op-{i}", "", 1s).body == "ERR plan_open\n"
+    }
+
+    expect send("op", "NODES") == "OK 0\nOK 2\na 9\nb 9"  // The TRACK's reply comes first.
   })
 }

@@ -1,7 +1,7 @@
 // Runs generated requests on the real server, and on a plain model that's written from README.md.
 // The model doesn't know the secret, so it takes each key's owner from what a client is told.
-import server/scenarios { close, power_loss, send_sigterm, start }
-import ./scenes { send, sign_in, with_server }
+import server/scenarios
+import ./scenes { restart, send, sign_in, with_server }
 
 with scenarios
 
@@ -75,12 +75,7 @@ fn Model.take_action(edit self, action: Action) {
       expect send("op", "UNTRACK {group.keys()[..5].join(" ")}") == "OK {@tracked.size}"
     }
     :drain(node, to) => @drain(node, to)
-    :restart(is_clean) => {
-      if is_clean { send_sigterm() } else { power_loss() }
-      start([])
-      for connection in ["op", "client"] { close(connection) }
-      sign_in("op")
-    }
+    :restart(is_clean) => restart(is_clean)
   }
 }
 

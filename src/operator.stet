@@ -1,12 +1,12 @@
 // Carries out an operator's requests, and returns the replies.
 import cores
-import error
 import semaphore
 import tasks
 import server/config
 import server/state_machine
 import ./fleet { Fleet, Name }
 import ./hashing { Secret }
+import ./plans { Plan }
 import ./protocol { OperatorRequest }
 import ./refusal { Refusal }
 import ./scoring { Weight }
@@ -14,13 +14,16 @@ import ./state { Answer, Command, Engine, Query, State, View }
 import ./steps { Basis, Step }
 
 // A step is counted on a copy of the keys.
-const copied_bytes_per_key = 8
+const step_bytes_per_key = 8
 
-// TRACK leaves room for that copy, even if the set of keys then doubles its own room.
+// A plan also notes how the node holds each of them.
+const plan_bytes_per_key = 16
+
+// TRACK leaves room for a count, even if the set of keys then doubles its own room.
 const spare_bytes_per_key = 32
 
-// Steps wait in line for one permit. If they were counted side by side, each would need its own
-// copy of the keys, and all but one would have to be counted again.
+// Steps and plans wait in line for one permit. If they were counted side by side, each would need
+// its own copy of the keys, and all but one would have to be counted again.
 pub shared port StepTurns = semaphore.Semaphore
 
 pub fn respond(request: OperatorRequest) -> Text {
@@ -31,17 +34,20 @@ pub fn respond(request: OperatorRequest) -> Text {
       :track(keys) => command is :track(sent) and sent == keys
       :untrack(keys) => command is :untrack(sent) and sent == keys
       :drain(_, _) => command is :drain(_)
-      :nodes | :steps(_) => false
+      :plan(_, _) => command is :plan(_)
+      :cancel(number) => command is :cancel(sent) and sent == number
+      :nodes | :steps(_) | :planned => false
     }
   }
 
   // Each fleet has a new random secret.
   claim before Fleet.new(secret, _) { last Secret.random returned drawn and secret == drawn }
 
-  // A reply is made from counts, steps and weights alone, so it can't hold the hash's secret.
+  // A reply is made from counts, steps, plans and weights alone, so it can't hold the hash's
+  // secret.
   claim if succeeds {
     match request {
-      :init(_) => state_machine.execute returned _ and result == "OK"
+      :init(_) | :cancel(_) => state_machine.execute returned _ and result == "OK"
       :track(_) | :untrack(_) =>
         last state_machine.execute<State, Command, Query, Answer> returned :tracking(count)
           and result == "OK {count}"
@@ -55,6 +61,8 @@ pub fn respond(request: OperatorRequest) -> Text {
         last state_machine.look_up<State, Command, Query, Answer, Refusal, View> returned :fleet(
           fleet
         ) and result == list_nodes(fleet.weights)
+      :plan(node, to) => last make_plan(node, to) returned plan and result == "OK {plan.describe()}"
+      :planned => last open_plan returned plan and result == list_plan(plan)
     }
   }
 
@@ -68,7 +76,19 @@ pub fn respond(request: OperatorRequest) -> Text {
       "OK {change_tracking(:track(keys))}"
     }
     :untrack(keys) => "OK {change_tracking(:untrack(keys))}"
-    :drain(node, to) => "OK {drain_in_turn(node, to).describe()}"
+    :drain(node, to) => {
+      check_no_plan()
+      "OK {in_turn(() => drain(node, to)).describe()}"
+    }
+    :plan(node, to) => {
+      check_no_plan()
+      "OK {in_turn(() => make_plan(node, to)).describe()}"
+    }
+    :planned => list_plan(open_plan())
+    :cancel(number) => {
+      _ = state_machine.execute(Engine, :cancel(number))
+      "OK"
+    }
     :steps(after) => {
       :steps(steps) = state_machine.look_up(Engine, :steps(after)) else fail Refusal.no_fleet
       list_steps(steps)
@@ -90,10 +110,20 @@ fn check_room_for(new_keys: Size) {
 
 // A restart with a lower limit can take that room away. A copy that didn't fit would stay in memory
 // after its connection was stopped, and leave none for clients.
-fn check_room_to_count() {
-  if not config.has_memory_for_growth(tracked_count() * copied_bytes_per_key) {
-    fail Refusal.try_later
-  }
+fn read_basis(bytes_per_key: Size) -> Basis {
+  if not config.has_memory_for_growth(tracked_count() * bytes_per_key) { fail Refusal.try_later }
+  :basis(basis) = state_machine.look_up(Engine, :basis) else fail Refusal.no_fleet
+  basis
+}
+
+fn open_plan() -> Plan? {
+  :open_plan(plan) = state_machine.look_up(Engine, :open_plan) else fail Refusal.no_fleet
+  plan
+}
+
+// The state has the last word on this. Asking first saves a wait for a turn, and then a count.
+fn check_no_plan() {
+  if open_plan() is not none { fail Refusal.plan_open }
 }
 
 fn tracked_count() -> Size {
@@ -107,10 +137,8 @@ fn change_tracking(take command: Command) -> Size {
   count
 }
 
-fn drain_in_turn(node: Name, to: Weight) -> Step {
-  claim if fails error.Error(_) { state_machine.execute failed or state_machine.look_up failed }
-
-  semaphore.with_permit(StepTurns, () => drain(node, to)) catch tasks.CancelReason(_) {
+fn in_turn<R, E>(count: fn() -> R fails E) -> R {
+  semaphore.with_permit(StepTurns, () => count()) catch tasks.CancelReason(_) {
     fail Refusal.try_later
   }
 }
@@ -139,9 +167,8 @@ fn drain(node: Name, to: Weight) -> Step {
   }
 
   loop {
-    check_room_to_count()
-    :basis(basis) = state_machine.look_up(Engine, :basis) else fail Refusal.no_fleet
-    step = count_step(basis, node, to)
+    check_no_plan()
+    step = count_step(read_basis(step_bytes_per_key), node, to)
     if state_machine.execute(Engine, :drain(step)) is not :overtaken { return step }
   }
 }
@@ -149,6 +176,24 @@ fn drain(node: Name, to: Weight) -> Step {
 // The prover can't see into `compute`, so it's only tested that this returns what `next_step` does.
 fn count_step(basis: Basis, node: Name, to: Weight) -> Step {
   cores.compute(() => basis.next_step(node, to)) else fail Refusal.try_later
+}
+
+// A plan is counted in the same way as a step.
+fn make_plan(node: Name, to: Weight) -> Plan {
+  loop {
+    check_no_plan()
+    plan = count_plan(read_basis(plan_bytes_per_key), node, to)
+    if state_machine.execute(Engine, :plan(plan)) is not :overtaken { return plan }
+  }
+}
+
+fn count_plan(basis: Basis, node: Name, to: Weight) -> Plan {
+  cores.compute(() => plans.next_plan(basis, node, to)) else fail Refusal.try_later
+}
+
+fn list_plan(open: Plan?) -> Text {
+  plan = open else return listing([])
+  listing([plan.describe()] + plan.gains.map(gain => "{gain.node} {gain.count}"))
 }
 
 fn list_steps(steps: [Step]) -> Text { listing(steps.map(step => step.describe())) }

@@ -15,6 +15,9 @@ pub type OperatorRequest =
   | untrack(keys: List<List<u8>>)
   | drain(node: Name, to: Weight)
   | steps(after: Size)
+  | plan(node: Name, to: Weight)
+  | planned
+  | cancel(number: Size)
 
 spec fn are_keys(words: [[u8]]) -> Bool {
   every word in words { word.size <= 1_024 }
@@ -57,8 +60,12 @@ pub fn parse(line: [u8]) -> Request {
     ["UNTRACK", ..] => :operator(:untrack(words[1..].map(parse_key)))
     ["DRAIN", node, to] => :operator(:drain(parse_name(node), parse_weight(to)))
     ["STEPS"] => :operator(:steps(0))
-    ["STEPS", after] => :operator(:steps(parse_step_number(after)))
+    ["STEPS", after] => :operator(:steps(parse_number(after)))
+    ["PLAN", node, to] => :operator(:plan(parse_name(node), parse_weight(to)))
+    ["PLANNED"] => :operator(:planned)
+    ["CANCEL", number] => :operator(:cancel(parse_number(number)))
     ["OWNER" | "AUTH" | "NODES" | "DRAIN" | "STEPS", ..] => fail Refusal.bad_arguments
+    ["PLAN" | "PLANNED" | "CANCEL", ..] => fail Refusal.bad_arguments
     else => fail Refusal.unknown_command
   }
 }
@@ -88,6 +95,6 @@ fn parse_weight(word: [u8]) -> Weight {
   Weight.of(word.parse_digits(10) else fail Refusal.bad_weight) else fail Refusal.bad_weight
 }
 
-fn parse_step_number(word: [u8]) -> Size {
+fn parse_number(word: [u8]) -> Size {
   Size.of(word.parse_digits(10) else fail Refusal.bad_arguments) else fail Refusal.bad_arguments
 }

@@ -14,6 +14,13 @@ test "a malformed request is told what's wrong" {
     ("DRAIN a/b 1", "bad_name"),
     ("STEPS -1", "bad_arguments"),
     ("STEPS 1 2", "bad_arguments"),
+    ("PLAN a", "bad_arguments"),
+    ("PLAN a -1", "bad_weight"),
+    ("PLAN a/b 1", "bad_name"),
+    ("PLANNED 1", "bad_arguments"),
+    ("CANCEL", "bad_arguments"),
+    ("CANCEL -1", "bad_arguments"),
+    ("CANCEL 1 2", "bad_arguments"),
     ("INIT a", "bad_weight"),
     ("INIT a=", "bad_weight"),
     ("INIT a=-1", "bad_weight"),

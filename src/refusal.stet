@@ -17,6 +17,8 @@ pub type Refusal =
   | no_live_node
   | no_fleet
   | fleet_exists
+  | plan_open
+  | no_plan
 
 // After an unknown command the client may be speaking another protocol, and after a wrong token it
 // may be guessing. Either way, its later lines mustn't run.

@@ -1,5 +1,5 @@
 // Helpers for the tests that run the real main on a simulated network, disk and clock.
-import server/scenarios { write_bytes }
+import server/scenarios { close, power_loss, send_sigterm, start, write_bytes }
 import ./main
 
 pub const token = "0123456789abcdef0123456789abcdef"
@@ -21,6 +21,15 @@ pub fn send(connection: Str, request: Str) -> Text {
 }
 
 pub fn sign_in(connection: Str) { expect send(connection, "AUTH {token}") == "OK" }
+
+// A clean stop leaves a snapshot, and a power failure leaves the log. The connections "op" and
+// "client" have to be open, and can be used again afterwards.
+pub fn restart(is_clean: Bool) {
+  if is_clean { send_sigterm() } else { power_loss() }
+  start([])
+  for connection in ["op", "client"] { close(connection) }
+  sign_in("op")
+}
 
 // Asks about 60 keys in one go, and returns their owners.
 pub fn owners(connection: Str) -> List<Text> {

@@ -4,6 +4,7 @@ import bytes { Bytes }
 import server/state_machine
 import ./fleet { Fleet, Name }
 import ./hashing { KeyDigest }
+import ./plans { Plan }
 import ./refusal { Refusal }
 import ./steps { Basis, Step }
 import ./tracking { TrackedKeys }
@@ -17,6 +18,7 @@ pub type State {
   tracked: TrackedKeys = TrackedKeys.new(),
   steps: List<Step> = [],
   plans_made: Size = 0,
+  open_plan: Plan? = none,
 }
 
 pub type Command =
@@ -24,11 +26,13 @@ pub type Command =
   | track(keys: List<List<u8>>)
   | untrack(keys: List<List<u8>>)
   | drain(Step)
+  | plan(Plan)
+  | cancel(number: Size)
 
-// A step is `overtaken`, and isn't taken, if another was taken after it was counted.
+// A step or a plan is `overtaken`, and does nothing, if its count is out of date.
 pub type Answer = done | tracking(count: Size) | overtaken
 
-pub type Query = owner(key: List<u8>) | fleet | tracking | basis | steps(after: Size)
+pub type Query = owner(key: List<u8>) | fleet | tracking | basis | steps(after: Size) | open_plan
 
 pub type View =
   | no_fleet
@@ -37,6 +41,7 @@ pub type View =
   | tracking(count: Size)
   | basis(Basis)
   | steps(List<Step>)
+  | open_plan(Plan?)
 
 pub Command is Bytes
 
@@ -44,7 +49,7 @@ pub fn State.new() -> State { State {} }
 
 pub fn may_grow(command: Command) -> Bool {
   // When memory is short, an operator can still drain nodes and make room, but can't use up more.
-  claim if command is :drain(_) | :untrack(_) { not result }
+  claim if command is :drain(_) | :untrack(_) | :plan(_) | :cancel(_) { not result }
   claim if command is :track(_) { result }
 
   command is :track(_)
@@ -65,8 +70,16 @@ spec fn State.accepts(self, command: Command) -> Bool {
     :init(_) => false
     :track(keys) => @tracked.size_with(digests_of(fleet, keys)) <= 1_000_000
     :untrack(_) => true
-    :drain(step) => step.number != @steps.size + 1 or fleet.can_lower(step.node, step.to)
+    :drain(step) =>
+      @open_plan is none and (step.number != @steps.size + 1 or fleet.can_lower(step.node, step.to))
+    :plan(plan) =>
+      @open_plan is none and (not @is_next(plan) or fleet.can_lower(plan.step.node, plan.step.to))
+    :cancel(number) => @open_plan is some(plan) and plan.number == number
   }
+}
+
+spec fn State.is_next(self, plan: Plan) -> Bool {
+  plan.number == @plans_made + 1 and plan.step.number == @steps.size + 1
 }
 
 // The state machine doesn't roll back, so a command has to be refused before its first edit.
@@ -118,6 +131,22 @@ pub fn State.execute(edit self, command: Command) -> Answer {
     }
   }
 
+  // Making or cancelling a plan changes nothing else, and a number is never used twice.
+  claim if succeeds and command is :plan(plan) {
+    if (old self).is_next(plan) {
+      result is :done
+        and identical(self, State { ..old self, plans_made: plan.number, open_plan: plan })
+    } else {
+      result is :overtaken and identical(self, old self)
+    }
+  }
+
+  claim if succeeds and command is :cancel(_) {
+    identical(self, State { ..old self, open_plan: none })
+  }
+
+  claim @plans_made >= old @plans_made
+
   match command {
     :init(fleet) => {
       if @fleet is not none { fail Refusal.fleet_exists }
@@ -134,9 +163,25 @@ pub fn State.execute(edit self, command: Command) -> Answer {
     }
     :drain(step) => {
       fleet = @fleet else fail Refusal.no_fleet
+      if @open_plan is not none { fail Refusal.plan_open }
       if step.number != @steps.size + 1 { return :overtaken }
       @fleet = fleet.lowered(step.node, step.to)
       @steps.push(step)
+      :done
+    }
+    :plan(plan) => {
+      fleet = @fleet else fail Refusal.no_fleet
+      if @open_plan is not none { fail Refusal.plan_open }
+      if plan.number != @plans_made + 1 or plan.step.number != @steps.size + 1 { return :overtaken }
+      _ = fleet.lowered(plan.step.node, plan.step.to)  // Only a step that can be taken is planned.
+      @plans_made = plan.number
+      @open_plan = plan
+      :done
+    }
+    :cancel(number) => {
+      if @fleet is none { fail Refusal.no_fleet }
+      if @open_plan?.number != number { fail Refusal.no_plan }
+      @open_plan = none
       :done
     }
   }
@@ -160,6 +205,7 @@ pub fn State.look_up(self, query: Query) -> View {
       :steps(after) => result is :steps(page)
         and page.size == (@steps.size - after).clamp(0, 100)
         and every i, step in page { step == @steps[after + i] }
+      :open_plan => result is :open_plan(shown) and shown == @open_plan
     }
   }
 
@@ -175,6 +221,7 @@ pub fn State.look_up(self, query: Query) -> View {
       plans_made: @plans_made,
     })
     :steps(after) => :steps(copy @steps[min(after, @steps.size)..].first_items(steps_per_page))
+    :open_plan => :open_plan(@open_plan)
   }
 }
 
@@ -204,7 +251,12 @@ const keys_per_row = 1_000
 
 // Saved whole, the state would need several times its own memory, and the server would end if a
 // step took that room meanwhile.
-pub type Row = fleet(Fleet) | keys(List<KeyDigest>) | step(Step)
+pub type Row =
+  | fleet(Fleet)
+  | keys(List<KeyDigest>)
+  | step(Step)
+  | plans_made(Size)
+  | open_plan(Plan)
 
 // Earlier builds saved the state whole, like this.
 data WholeState {
@@ -228,6 +280,8 @@ pub State is state_machine.InRows {
     }
 
     for step in @steps { save(:step(step)) }
+    if @plans_made > 0 { save(:plans_made(@plans_made)) }
+    if @open_plan is some(plan) { save(:open_plan(plan)) }
   }
 
   fn restore(edit self, row: Row) {
@@ -235,6 +289,8 @@ pub State is state_machine.InRows {
       :fleet(fleet) => @fleet = fleet
       :keys(keys) => @tracked.add(keys) catch _ { panic("the saved keys were within the limit") }
       :step(step) => @steps.push(step)
+      :plans_made(count) => @plans_made = count
+      :open_plan(plan) => @open_plan = plan
     }
   }
 

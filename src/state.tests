@@ -21,3 +21,29 @@ test "a snapshot's rows hold the fleet, every tracked key and every step" {
 
   expect restored(state) == state
 }
+
+fn State.basis(self) -> Basis {
+  :basis(basis) = @look_up(:basis) else panic("there's a fleet")
+  basis
+}
+
+fn with_two_nodes() -> State {
+  State { fleet: Fleet.new(Secret.new([7; 16]), Map.of_pairs([("b", 9), ("a", 9)])) }
+}
+
+// Taking turns keeps these from happening, but the state doesn't rely on that.
+test "a count that's out of date is never used" {
+  var state = with_two_nodes()
+  first = state.basis()
+  expect state.execute(:plan(plans.next_plan(first, "a", 5))) is :done
+  expect state.execute(:drain(first.next_step("b", 5))) fails :plan_open
+  expect state.execute(:plan(plans.next_plan(state.basis(), "b", 5))) fails :plan_open
+
+  expect state.execute(:cancel(1)) is :done
+  expect state.execute(:plan(plans.next_plan(first, "b", 5))) is :overtaken
+
+  second = state.basis()
+  expect state.execute(:drain(second.next_step("a", 5))) is :done
+  expect state.execute(:plan(plans.next_plan(second, "b", 5))) is :overtaken
+  expect state.open_plan is none
+}
