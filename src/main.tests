@@ -3,7 +3,7 @@ import tasks
 import server/scenarios {
   checkpoint, close, power_loss, send_sigterm, set_disk_fault, start, wait, write_bytes,
 }
-import ./scenes { field, owners, restart, send, sign_in, token, track_keys, with_server }
+import ./scenes { field, owners, restart, routes, send, sign_in, token, track_keys, with_server }
 
 with scenarios
 
@@ -447,5 +447,31 @@ test "a step or plan that was already waiting its turn gets plan_open, ahead of 
     }
 
     expect send("op", "NODES") == "OK 0\nOK 2\na 9\nb 9"  // The TRACK's reply comes first.
+  })
+}
+
+test "anyone can ask where the open plan would move a key, whether or not it's tracked" {
+  with_server(() => {
+    expect send("client", "ROUTE k") == "ERR no_fleet"
+    sign_in("op")
+    expect send("op", "INIT a=9 b=9 c=9") == "OK"
+    before = owners("client")
+    expect routes("client") == before
+
+    expect send("op", "PLAN a 2").starts_with("OK plan=1 ")
+    planned = routes("client")
+    expect planned != before
+    track_keys("op")
+    restart(is_clean: each(true, false))
+    expect routes("client") == planned
+
+    expect send("op", "CANCEL 1") == "OK"
+    expect routes("client") == before
+
+    // The same step, taken without a plan, moves those very keys.
+    expect send("op", "DRAIN a 2").starts_with("OK step=1 ")
+    for i, owner in owners("client") {
+      expect planned[i] == if owner == before[i] { owner } else { "{before[i]} {owner}" }
+    }
   })
 }

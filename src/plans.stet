@@ -1,6 +1,7 @@
 // Works out a plan: a step that isn't taken yet, and the nodes that its keys would go to.
 import bytes { Bytes }
-import ./fleet { Hold, Name }
+import ./fleet { Fleet, Hold, Name }
+import ./hashing { KeyDigest }
 import ./scoring { Weight }
 import ./steps { Basis, Step }
 
@@ -51,6 +52,14 @@ fn gains_at(nodes: [Name], holds: [Hold], to: Weight) -> List<Gain> {
   }
 
   gains.filter(gain => gain.count > 0)
+}
+
+// Returns the node that the plan would move a key to, or none if it would stay with its owner.
+pub fn Plan.next_owner(self, fleet: Fleet, key: KeyDigest, owner: Name) -> Name? {
+  if owner != @step.node { return none }
+  after = fleet.lowered(@step.node, @step.to) catch _ { panic("an open plan can be taken") }
+  next = after.owner(key)
+  if next == owner { none } else { next }
 }
 
 pub fn Plan.describe(self) -> Text { "plan={@number} {@step.describe_change()}" }

@@ -5,7 +5,11 @@ import ./scoring { Weight }
 
 const max_key_size = 1_024
 
-pub type Request = owner(key: List<u8>) | auth(token: Text) | operator(OperatorRequest)
+pub type Request =
+  | owner(key: List<u8>)
+  | route(key: List<u8>)
+  | auth(token: Text)
+  | operator(OperatorRequest)
 
 // These need a connection that has signed in.
 pub type OperatorRequest =
@@ -34,6 +38,10 @@ pub fn parse(line: [u8]) -> Request {
     succeeds and result is :owner(key) and key == word
   }
 
+  claim if sent is ["ROUTE", word] and word.size <= 1_024 {
+    succeeds and result is :route(key) and key == word
+  }
+
   claim if sent is ["TRACK", ..] and are_keys(sent[1..]) {
     succeeds and result is :operator(:track(keys)) and is_copy_of(keys, sent[1..])
   }
@@ -43,7 +51,9 @@ pub fn parse(line: [u8]) -> Request {
   }
 
   // A key that's too long is refused, and never cut short.
-  claim if sent is ["OWNER" | "TRACK" | "UNTRACK", ..] and not are_keys(sent[1..]) { fails }
+  claim if sent is ["OWNER" | "ROUTE" | "TRACK" | "UNTRACK", ..] and not are_keys(sent[1..]) {
+    fails
+  }
 
   // A node is drained only by a line that names it and its new weight.
   claim if succeeds and result is :operator(:drain(node, to)) {
@@ -53,6 +63,7 @@ pub fn parse(line: [u8]) -> Request {
   words = line.words().list()
   match words {
     ["OWNER", key] => :owner(parse_key(key))
+    ["ROUTE", key] => :route(parse_key(key))
     ["AUTH", token] => :auth(token.utf8() else fail Refusal.bad_token)
     ["INIT", ..] => :operator(:init(parse_weights(words[1..])))
     ["NODES"] => :operator(:nodes)
@@ -65,7 +76,7 @@ pub fn parse(line: [u8]) -> Request {
     ["PLANNED"] => :operator(:planned)
     ["CANCEL", number] => :operator(:cancel(parse_number(number)))
     ["OWNER" | "AUTH" | "NODES" | "DRAIN" | "STEPS", ..] => fail Refusal.bad_arguments
-    ["PLAN" | "PLANNED" | "CANCEL", ..] => fail Refusal.bad_arguments
+    ["ROUTE" | "PLAN" | "PLANNED" | "CANCEL", ..] => fail Refusal.bad_arguments
     else => fail Refusal.unknown_command
   }
 }

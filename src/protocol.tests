@@ -7,6 +7,8 @@ test "a malformed request is told what's wrong" {
     ("nodes", "unknown_command"),
     ("OWNER", "bad_arguments"),
     ("OWNER a b", "bad_arguments"),
+    ("ROUTE", "bad_arguments"),
+    ("ROUTE a b", "bad_arguments"),
     ("AUTH", "bad_arguments"),
     ("NODES a", "bad_arguments"),
     ("DRAIN a", "bad_arguments"),
@@ -43,6 +45,7 @@ test "a name has up to 64 bytes" {
 test "a key has up to 1,024 bytes, which needn't be text" {
   key = List.filled(1_024, u8(0xff))
   expect parse(concat(["OWNER ", key])) == :owner(key)
-  expect parse(concat(["OWNER x", key])) fails :bad_key
+  expect parse(concat(["ROUTE ", key])) == :route(key)
+  expect parse(concat([each("OWNER", "ROUTE"), " x", key])) fails :bad_key
   expect parse(concat([each("TRACK", "UNTRACK"), " a x", key])) fails :bad_key
 }

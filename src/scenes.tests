@@ -31,16 +31,22 @@ pub fn restart(is_clean: Bool) {
   sign_in("op")
 }
 
-// Asks about 60 keys in one go, and returns their owners.
-pub fn owners(connection: Str) -> List<Text> {
-  replies = send(connection, List.filled_by(60, i => "OWNER key-{i}").join("\n"))
-  expect replies.lines().size == 60
+// Sends a command for each key in one go, and returns what follows each `OK`.
+pub fn ask_each(connection: Str, command: Str, keys: [Text]) -> List<Text> {
+  replies = send(connection, keys.map(key => "{command} {key}").join("\n"))
+  expect replies.lines().size == keys.size
   replies.lines().map(reply => Text(reply.strip_prefix("OK ") else panic("refused: {reply}")))
 }
 
-// Tracks the keys that `owners` asks about.
+fn sample_keys() -> List<Text> { List.filled_by(60, i => "key-{i}") }
+
+pub fn owners(connection: Str) -> List<Text> { ask_each(connection, "OWNER", sample_keys()) }
+
+pub fn routes(connection: Str) -> List<Text> { ask_each(connection, "ROUTE", sample_keys()) }
+
+// Tracks the keys that `owners` and `routes` ask about.
 pub fn track_keys(connection: Str) {
-  expect send(connection, "TRACK {List.filled_by(60, i => "key-{i}").join(" ")}") == "OK 60"
+  expect send(connection, "TRACK {sample_keys().join(" ")}") == "OK 60"
 }
 
 // Returns the number after `name=` in a step's description.

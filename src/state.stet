@@ -32,11 +32,19 @@ pub type Command =
 // A step or a plan is `overtaken`, and does nothing, if its count is out of date.
 pub type Answer = done | tracking(count: Size) | overtaken
 
-pub type Query = owner(key: List<u8>) | fleet | tracking | basis | steps(after: Size) | open_plan
+pub type Query =
+  | owner(key: List<u8>)
+  | route(key: List<u8>)
+  | fleet
+  | tracking
+  | basis
+  | steps(after: Size)
+  | open_plan
 
 pub type View =
   | no_fleet
   | owner(Name)
+  | route(owner: Name, next: Name?)
   | fleet(Fleet)
   | tracking(count: Size)
   | basis(Basis)
@@ -193,6 +201,7 @@ pub fn State.look_up(self, query: Query) -> View {
     match query {
       // The owner is that of the whole key's digest, which is also what TRACK stores.
       :owner(key) => result is :owner(node) and node == fleet.owner(fleet.digest(key))
+      :route(key) => result is :route(owner, _) and owner == fleet.owner(fleet.digest(key))
       :fleet => result is :fleet(shown) and identical(shown, fleet)
       :tracking => result is :tracking(count) and count == @tracked.digests.size
 
@@ -212,6 +221,14 @@ pub fn State.look_up(self, query: Query) -> View {
   fleet = @fleet else return :no_fleet
   match query {
     :owner(key) => :owner(fleet.owner(fleet.digest(key)))
+    :route(key) => {
+      digest = fleet.digest(key)
+      owner = fleet.owner(digest)
+      :route(
+        owner,
+        if @open_plan is some(plan) { plan.next_owner(fleet, digest, owner) } else { none },
+      )
+    }
     :fleet => :fleet(fleet)
     :tracking => :tracking(@tracked.digests.size)
     :basis => :basis(Basis {

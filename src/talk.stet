@@ -35,6 +35,7 @@ spec fn is_error(sent: [u8]) -> Bool {
 spec fn is_reply_to(request: protocol.Request, sent: [u8]) -> Bool {
   match request {
     :owner(key) => last owner_reply(asked) returned reply and asked == key and sent == "{reply}\n"
+    :route(key) => last route_reply(asked) returned reply and asked == key and sent == "{reply}\n"
     :auth(_) => sent == "OK\n"
     :operator(wanted) => last operator.respond(asked) returned reply
       and identical(asked, wanted)
@@ -64,6 +65,7 @@ pub fn handle_connection(edit connection: listener.Connection, tokens: config.To
     reply: Text = {
       match protocol.parse(line) {
         :owner(key) => owner_reply(key)
+        :route(key) => route_reply(key)
         :auth(token) => {
           sign_in(connection.socket, token, tokens)
           is_operator = true
@@ -107,6 +109,21 @@ fn owner_reply(key: List<u8>) -> Text {
 
   :owner(node) = state_machine.look_up(Engine, :owner(key)) else fail Refusal.no_fleet
   "OK {node}"
+}
+
+// Both nodes come from one query, so a commit can't get in between them.
+fn route_reply(key: List<u8>) -> Text {
+  claim if succeeds {
+    any state_machine.look_up<State, Command, Query, Answer, Refusal, View>(
+      _, query,
+    ) returned :route(owner, next) {
+      query == :route(key)
+        and if next is some(node) { result == "OK {owner} {node}" } else { result == "OK {owner}" }
+    }
+  }
+
+  :route(owner, next) = state_machine.look_up(Engine, :route(key)) else fail Refusal.no_fleet
+  if next is some(node) { "OK {owner} {node}" } else { "OK {owner}" }
 }
 
 pub fn log_failure(failure: error.Error) uses Log {
