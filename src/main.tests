@@ -3,7 +3,9 @@ import tasks
 import server/scenarios {
   checkpoint, close, power_loss, send_sigterm, set_disk_fault, start, wait, write_bytes,
 }
-import ./scenes { field, owners, restart, routes, send, sign_in, token, track_keys, with_server }
+import ./scenes {
+  field, last_node, owners, restart, routes, send, sign_in, token, track_keys, with_server,
+}
 
 with scenarios
 
@@ -271,7 +273,7 @@ test "an operator's commands are refused until that connection has signed in" {
       expect send("client", request) == "ERR not_operator"
     }
 
-    for request in ["PLAN a 0", "PLANNED", "CANCEL 1"] {
+    for request in ["PLAN a 0", "PLANNED", "COMMIT 1", "CANCEL 1"] {
       expect send("client", request) == "ERR not_operator"
     }
 
@@ -361,7 +363,7 @@ test "a shutdown doesn't wait for an idle client" {
 test "a plan moves no key, holds back other steps, and stays as it was counted" {
   with_server(() => {
     sign_in("op")
-    for request in ["PLAN a 0", "PLANNED", "CANCEL 1"] {
+    for request in ["PLAN a 0", "PLANNED", "COMMIT 1", "CANCEL 1"] {
       expect send("op", request) == "ERR no_fleet"
     }
 
@@ -472,6 +474,50 @@ test "anyone can ask where the open plan would move a key, whether or not it's t
     expect send("op", "DRAIN a 2").starts_with("OK step=1 ")
     for i, owner in owners("client") {
       expect planned[i] == if owner == before[i] { owner } else { "{before[i]} {owner}" }
+    }
+  })
+}
+
+test "a commit is counted afresh, and sends each key where ROUTE said" {
+  with_server(() => {
+    sign_in("op")
+    expect send("op", "INIT a=9 b=9 c=9") == "OK"
+    expect send("op", "PLAN a 3") == "OK plan=1 node=a from=9 to=3 moved=0 kept=0 tracked=0"
+    planned = routes("client")
+    track_keys("op")
+    for number in [0, 2] { expect send("op", "COMMIT {number}") == "ERR no_plan" }
+
+    moved = planned.count(route => route.contains(" "))
+    kept = planned.count(route => route == "a")
+    step = "step=1 node=a from=9 to=3 moved={moved} kept={kept} tracked=60"
+    expect send("op", "COMMIT 1") == "OK {step}"
+    if each(true, false) { restart(is_clean: each(true, false)) }
+
+    expect owners("client") == planned.map(last_node)
+    expect routes("client") == owners("client")
+    expect send("op", "STEPS") == "OK 1\n{step}"
+    expect send("op", "PLANNED") == "OK 0"
+    expect send("op", "{each("COMMIT", "CANCEL")} 1") == "ERR no_plan"
+  })
+}
+
+test "of a commit and a cancel or a second commit that are sent at once, just one works" {
+  with_server(() => {
+    requests = ["COMMIT 1", each("CANCEL 1", "COMMIT 1")]
+    for i in 0..2 { sign_in("op-{i}") }
+    expect send("op-0", "INIT a=9") == "OK"
+    expect send("op-0", "PLAN a 5").starts_with("OK plan=1 ")
+    replies = simulate(only: [], () => tasks.map_index(2, i => send("op-{i}", requests[i])))
+
+    winner = if replies[0].starts_with("OK") { 0 } else { 1 }
+    expect replies[1 - winner] == "ERR no_plan"
+    expect send("op-0", "PLANNED") == "OK 0"
+    if requests[winner] == "COMMIT 1" {
+      expect replies[winner] == "OK step=1 node=a from=9 to=5 moved=0 kept=0 tracked=0"
+      expect send("op-0", "NODES") == "OK 1\na 5"
+    } else {
+      expect replies[winner] == "OK"
+      expect send("op-0", "NODES") == "OK 1\na 9"
     }
   })
 }

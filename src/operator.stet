@@ -35,6 +35,7 @@ pub fn respond(request: OperatorRequest) -> Text {
       :untrack(keys) => command is :untrack(sent) and sent == keys
       :drain(_, _) => command is :drain(_)
       :plan(_, _) => command is :plan(_)
+      :commit(number) => command is :commit(sent, _) and sent == number
       :cancel(number) => command is :cancel(sent) and sent == number
       :nodes | :steps(_) | :planned => false
     }
@@ -62,6 +63,7 @@ pub fn respond(request: OperatorRequest) -> Text {
           fleet
         ) and result == list_nodes(fleet.weights)
       :plan(node, to) => last make_plan(node, to) returned plan and result == "OK {plan.describe()}"
+      :commit(number) => last commit(number) returned step and result == "OK {step.describe()}"
       :planned => last open_plan returned plan and result == list_plan(plan)
     }
   }
@@ -85,6 +87,10 @@ pub fn respond(request: OperatorRequest) -> Text {
       "OK {in_turn(() => make_plan(node, to)).describe()}"
     }
     :planned => list_plan(open_plan())
+    :commit(number) => {
+      _ = planned_step(number)
+      "OK {in_turn(() => commit(number)).describe()}"
+    }
     :cancel(number) => {
       _ = state_machine.execute(Engine, :cancel(number))
       "OK"
@@ -121,9 +127,16 @@ fn open_plan() -> Plan? {
   plan
 }
 
-// The state has the last word on this. Asking first saves a wait for a turn, and then a count.
+// The state has the last word on these two refusals. They're also checked before the wait for a
+// turn, and before the count, since each of those can be long.
 fn check_no_plan() {
   if open_plan() is not none { fail Refusal.plan_open }
+}
+
+fn planned_step(number: Size) -> Step {
+  plan = open_plan() else fail Refusal.no_plan
+  if plan.number != number { fail Refusal.no_plan }
+  plan.step
 }
 
 fn tracked_count() -> Size {
@@ -189,6 +202,15 @@ fn make_plan(node: Name, to: Weight) -> Plan {
 
 fn count_plan(basis: Basis, node: Name, to: Weight) -> Plan {
   cores.compute(() => plans.next_plan(basis, node, to)) else fail Refusal.try_later
+}
+
+// No step can overtake this one while its plan is open. If the plan is cancelled during the count,
+// the state refuses it.
+fn commit(number: Size) -> Step {
+  planned = planned_step(number)
+  step = count_step(read_basis(step_bytes_per_key), planned.node, planned.to)
+  _ = state_machine.execute(Engine, :commit(number, step))
+  step
 }
 
 fn list_plan(open: Plan?) -> Text {

@@ -54,6 +54,11 @@ fn gains_at(nodes: [Name], holds: [Hold], to: Weight) -> List<Gain> {
   gains.filter(gain => gain.count > 0)
 }
 
+// Only the counts may differ, since keys can be tracked while a plan is open.
+pub fn Plan.is_taken_by(self, step: Step) -> Bool {
+  step.number == @step.number and step.node == @step.node and step.to == @step.to
+}
+
 // Returns the node that the plan would move a key to, or none if it would stay with its owner.
 pub fn Plan.next_owner(self, fleet: Fleet, key: KeyDigest, owner: Name) -> Name? {
   if owner != @step.node { return none }

@@ -21,6 +21,7 @@ pub type OperatorRequest =
   | steps(after: Size)
   | plan(node: Name, to: Weight)
   | planned
+  | commit(number: Size)
   | cancel(number: Size)
 
 spec fn are_keys(words: [[u8]]) -> Bool {
@@ -55,9 +56,13 @@ pub fn parse(line: [u8]) -> Request {
     fails
   }
 
-  // A node is drained only by a line that names it and its new weight.
+  // A node is drained only by a line that names it and its new weight, or the plan to do so.
   claim if succeeds and result is :operator(:drain(node, to)) {
     sent is ["DRAIN", name, weight] and node.bytes == name and weight.parse_digits(10) == to
+  }
+
+  claim if succeeds and result is :operator(:commit(number)) {
+    sent is ["COMMIT", word] and word.parse_digits(10) == number
   }
 
   words = line.words().list()
@@ -74,9 +79,10 @@ pub fn parse(line: [u8]) -> Request {
     ["STEPS", after] => :operator(:steps(parse_number(after)))
     ["PLAN", node, to] => :operator(:plan(parse_name(node), parse_weight(to)))
     ["PLANNED"] => :operator(:planned)
+    ["COMMIT", number] => :operator(:commit(parse_number(number)))
     ["CANCEL", number] => :operator(:cancel(parse_number(number)))
     ["OWNER" | "AUTH" | "NODES" | "DRAIN" | "STEPS", ..] => fail Refusal.bad_arguments
-    ["ROUTE" | "PLAN" | "PLANNED" | "CANCEL", ..] => fail Refusal.bad_arguments
+    ["ROUTE" | "PLAN" | "PLANNED" | "COMMIT" | "CANCEL", ..] => fail Refusal.bad_arguments
     else => fail Refusal.unknown_command
   }
 }

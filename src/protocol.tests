@@ -20,6 +20,9 @@ test "a malformed request is told what's wrong" {
     ("PLAN a -1", "bad_weight"),
     ("PLAN a/b 1", "bad_name"),
     ("PLANNED 1", "bad_arguments"),
+    ("COMMIT", "bad_arguments"),
+    ("COMMIT x", "bad_arguments"),
+    ("COMMIT 99999999999999999999", "bad_arguments"),
     ("CANCEL", "bad_arguments"),
     ("CANCEL -1", "bad_arguments"),
     ("CANCEL 1 2", "bad_arguments"),

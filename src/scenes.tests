@@ -44,6 +44,9 @@ pub fn owners(connection: Str) -> List<Text> { ask_each(connection, "OWNER", sam
 
 pub fn routes(connection: Str) -> List<Text> { ask_each(connection, "ROUTE", sample_keys()) }
 
+// Returns the node that a key ends up on, given its route.
+pub fn last_node(route: Text) -> Text { Text(route.words().last() else panic("an empty route")) }
+
 // Tracks the keys that `owners` and `routes` ask about.
 pub fn track_keys(connection: Str) {
   expect send(connection, "TRACK {sample_keys().join(" ")}") == "OK 60"

@@ -27,6 +27,7 @@ pub type Command =
   | untrack(keys: List<List<u8>>)
   | drain(Step)
   | plan(Plan)
+  | commit(number: Size, step: Step)  // The step is the plan's, counted afresh.
   | cancel(number: Size)
 
 // A step or a plan is `overtaken`, and does nothing, if its count is out of date.
@@ -57,7 +58,7 @@ pub fn State.new() -> State { State {} }
 
 pub fn may_grow(command: Command) -> Bool {
   // When memory is short, an operator can still drain nodes and make room, but can't use up more.
-  claim if command is :drain(_) | :untrack(_) | :plan(_) | :cancel(_) { not result }
+  claim if command is :drain(_) | :untrack(_) | :plan(_) | :commit(_, _) | :cancel(_) { not result }
   claim if command is :track(_) { result }
 
   command is :track(_)
@@ -82,6 +83,11 @@ spec fn State.accepts(self, command: Command) -> Bool {
       @open_plan is none and (step.number != @steps.size + 1 or fleet.can_lower(step.node, step.to))
     :plan(plan) =>
       @open_plan is none and (not @is_next(plan) or fleet.can_lower(plan.step.node, plan.step.to))
+    :commit(number, step) => @open_plan is some(plan)
+      and plan.number == number
+      and step.number == @steps.size + 1
+      and step.node == plan.step.node
+      and step.to == plan.step.to
     :cancel(number) => @open_plan is some(plan) and plan.number == number
   }
 }
@@ -99,7 +105,8 @@ pub fn State.execute(edit self, command: Command) -> Answer {
   claim if old @fleet is some(before) {
     @fleet is some(after)
       and (identical(after, before)
-        or (command is :drain(step) and after.is_lowered_from(before, step.node)))
+        or (command is :drain(step) | :commit(_, step)
+          and after.is_lowered_from(before, step.node)))
   }
 
   // So while the number of steps is the same, a step's basis still has the current fleet.
@@ -155,6 +162,14 @@ pub fn State.execute(edit self, command: Command) -> Answer {
 
   claim @plans_made >= old @plans_made
 
+  // A commit takes the step and closes the plan.
+  claim if succeeds and command is :commit(_, step) {
+    @fleet is some(after)
+      and after.weights.get(step.node) == step.to
+      and @steps == old @steps + [step]
+      and identical(self, State { ..old self, fleet: @fleet, steps: @steps, open_plan: none })
+  }
+
   match command {
     :init(fleet) => {
       if @fleet is not none { fail Refusal.fleet_exists }
@@ -184,6 +199,15 @@ pub fn State.execute(edit self, command: Command) -> Answer {
       _ = fleet.lowered(plan.step.node, plan.step.to)  // Only a step that can be taken is planned.
       @plans_made = plan.number
       @open_plan = plan
+      :done
+    }
+    :commit(number, step) => {
+      fleet = @fleet else fail Refusal.no_fleet
+      plan = @open_plan else fail Refusal.no_plan
+      if plan.number != number or not plan.is_taken_by(step) { fail Refusal.no_plan }
+      @fleet = fleet.lowered(step.node, step.to)
+      @steps.push(step)
+      @open_plan = none
       :done
     }
     :cancel(number) => {
@@ -252,14 +276,14 @@ pub fn only_a_drain_moves_a_key(edit state: State, command: Command, key: List<u
   spec before = state.fleet
   _ = state.execute(command) catch _ {}
   :owner(new_owner) = state.look_up(:owner(key)) else return false
-  proof if command is :drain(step)
+  proof if command is :drain(step) | :commit(_, step)
       and before is some(was)
       and state.fleet is some(now)
       and now.is_lowered_from(was, step.node) {
     fleet.only_drained_keys_move(was, now, step.node, was.digest(key))
   }
 
-  new_owner == old_owner or (command is :drain(step) and step.node == old_owner)
+  new_owner == old_owner or (command is :drain(step) | :commit(_, step) and step.node == old_owner)
 }
 
 // ## Snapshots

@@ -47,3 +47,15 @@ test "a count that's out of date is never used" {
   expect state.execute(:plan(plans.next_plan(second, "b", 5))) is :overtaken
   expect state.open_plan is none
 }
+
+test "a commit can only take the step that was planned" {
+  var state = with_two_nodes()
+  expect state.execute(:plan(plans.next_plan(state.basis(), "a", 5))) is :done
+  step = state.basis().next_step("a", 5)
+  for other in [Step { ..step, node: "b" }, Step { ..step, to: 4 }, Step { ..step, number: 2 }] {
+    expect state.execute(:commit(1, other)) fails :no_plan
+  }
+
+  expect state.execute(:commit(2, step)) fails :no_plan
+  expect state.execute(:commit(1, step)) is :done
+}
