@@ -109,6 +109,20 @@ pub spec fn Fleet.can_lower(self, node: Name, to: Weight) -> Bool {
   to < @weight_of(node) and (to > 0 or has_other_live_node)
 }
 
+// Returns the lowest and the highest weight that a step could give the node.
+pub fn Fleet.lower_weights(self, node: Name) -> (Weight, Weight) {
+  claim succeeds == (@weight_of(node) > 0 and @can_lower(node, @weight_of(node) - 1))
+  claim if succeeds {
+    every to: Weight { @can_lower(node, to) == (result.0 <= to <= result.1) }
+  }
+
+  from = @weight(node)
+  if from == 0 { fail Refusal.not_lower }
+  if @weights.any((other, weight) => other != node and weight > 0) { return (0, from - 1) }
+  if from == 1 { fail Refusal.no_live_node }
+  (1, from - 1)
+}
+
 // Returns the fleet as it is after a drain step.
 pub fn Fleet.lowered(self, node: Name, to: Weight) -> Fleet {
   claim succeeds == @can_lower(node, to)

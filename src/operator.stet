@@ -6,7 +6,7 @@ import server/config
 import server/state_machine
 import ./fleet { Fleet, Name }
 import ./hashing { Secret }
-import ./plans { Plan }
+import ./plans { Plan, Target }
 import ./protocol { OperatorRequest }
 import ./refusal { Refusal }
 import ./scoring { Weight }
@@ -62,7 +62,8 @@ pub fn respond(request: OperatorRequest) -> Text {
         last state_machine.look_up<State, Command, Query, Answer, Refusal, View> returned :fleet(
           fleet
         ) and result == list_nodes(fleet.weights)
-      :plan(node, to) => last make_plan(node, to) returned plan and result == "OK {plan.describe()}"
+      :plan(node, target) =>
+        last make_plan(node, target) returned plan and result == "OK {plan.describe()}"
       :commit(number) => last commit(number) returned step and result == "OK {step.describe()}"
       :planned => last open_plan returned plan and result == list_plan(plan)
     }
@@ -82,9 +83,9 @@ pub fn respond(request: OperatorRequest) -> Text {
       check_no_plan()
       "OK {in_turn(() => drain(node, to)).describe()}"
     }
-    :plan(node, to) => {
+    :plan(node, target) => {
       check_no_plan()
-      "OK {in_turn(() => make_plan(node, to)).describe()}"
+      "OK {in_turn(() => make_plan(node, target)).describe()}"
     }
     :planned => list_plan(open_plan())
     :commit(number) => {
@@ -192,16 +193,16 @@ fn count_step(basis: Basis, node: Name, to: Weight) -> Step {
 }
 
 // A plan is counted in the same way as a step.
-fn make_plan(node: Name, to: Weight) -> Plan {
+fn make_plan(node: Name, target: Target) -> Plan {
   loop {
     check_no_plan()
-    plan = count_plan(read_basis(plan_bytes_per_key), node, to)
+    plan = count_plan(read_basis(plan_bytes_per_key), node, target)
     if state_machine.execute(Engine, :plan(plan)) is not :overtaken { return plan }
   }
 }
 
-fn count_plan(basis: Basis, node: Name, to: Weight) -> Plan {
-  cores.compute(() => plans.next_plan(basis, node, to)) else fail Refusal.try_later
+fn count_plan(basis: Basis, node: Name, target: Target) -> Plan {
+  cores.compute(() => plans.next_plan(basis, node, target)) else fail Refusal.try_later
 }
 
 // No step can overtake this one while its plan is open. If the plan is cancelled during the count,

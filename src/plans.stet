@@ -2,8 +2,14 @@
 import bytes { Bytes }
 import ./fleet { Fleet, Hold, Name }
 import ./hashing { KeyDigest }
+import ./refusal { Refusal }
 import ./scoring { Weight }
 import ./steps { Basis, Step }
+
+pub type Budget = Int where 0 <= it <= 1_000_000
+
+// How far to lower a node: to a given weight, or as far as it can go without moving too many keys.
+pub type Target = weight(Weight) | max_moved(Budget)
 
 pub data Gain { node: Name, count: Size }
 
@@ -15,9 +21,35 @@ pub data Plan {
 
 pub Plan is Bytes
 
-pub fn next_plan(basis: Basis, node: Name, to: Weight) -> Plan {
+pub fn next_plan(basis: Basis, node: Name, target: Target) -> Plan {
+  match target {
+    :weight(to) => plan_to(basis, node, to)
+    :max_moved(budget) => plan_within(basis, node, budget)
+  }
+}
+
+fn plan_to(basis: Basis, node: Name, to: Weight) -> Plan {
   _ = basis.fleet.lowered(node, to)  // A plan has the same checks as a step.
   tally(basis, node, to, holds_of(basis, node))
+}
+
+fn plan_within(basis: Basis, node: Name, budget: Budget) -> Plan {
+  (lowest, highest) = basis.fleet.lower_weights(node)
+  if basis.keys.is_empty() { fail Refusal.nothing_tracked }
+  holds = holds_of(basis, node)
+  if moved_at(holds, highest) > budget { fail Refusal.over_budget }
+  tally(basis, node, lowest_within(holds, budget, lowest, highest), holds)
+}
+
+// This is a binary search, since a higher weight never moves more keys.
+fn lowest_within(holds: [Hold], budget: Budget, lowest: Weight, highest: Weight) -> Weight {
+  var low = lowest, high = highest
+  while low < high {
+    middle = (low + high) / 2
+    if moved_at(holds, middle) <= budget { high = middle } else { low = middle + 1 }
+  }
+
+  high
 }
 
 // This is the slow part of a plan, so it's done just once.

@@ -30,19 +30,64 @@ test "a plan has a step's checks and counts, and says where the keys go" (
   basis = basis_of(secret, weights, 50)
   for node in names + ["nobody"] {
     step = basis.next_step(node, to) catch refusal {
-      expect next_plan(basis, node, to) fails same and same == refusal
+      expect plan_to(basis, node, to) fails same and same == refusal
       continue
     }
 
-    expect next_plan(basis, node, to)
-      == Plan { number: 3, step, gains: plain_gains(basis, node, to) }
+    expect plan_to(basis, node, to) == Plan { number: 3, step, gains: plain_gains(basis, node, to) }
   }
 }
 
 test "the last live node can be planned down to 1, which moves nothing" {
   basis = basis_of([7; 16], [0, 5, 0], 3)
-  plan = next_plan(basis, "b", 1)
+  plan = plan_to(basis, "b", 1)
   expect plan.describe() == "plan=3 node=b from=5 to=1 moved=0 kept=3 tracked=3"
   expect plan.gains == []
-  expect next_plan(basis, "b", 0) fails :no_live_node
+  expect plan_to(basis, "b", 0) fails :no_live_node
+}
+
+type SmallWeight = Int where 0 <= it <= 6
+type SmallCount = Int where 0 <= it <= 12
+
+// Tries every weight from zero up.
+fn plain_plan_within(basis: Basis, node: Name, budget: Budget) -> Plan {
+  from = basis.fleet.weights.get(node) else fail Refusal.unknown_node
+  if from == 0 { fail Refusal.not_lower }
+  is_last = basis.fleet.weights.values().sum() == from
+  if is_last and from == 1 { fail Refusal.no_live_node }
+  if basis.keys.is_empty() { fail Refusal.nothing_tracked }
+  for to in Int(is_last)..from {
+    step = basis.next_step(node, to)
+    if step.moved <= budget {
+      return Plan { number: 3, step, gains: plain_gains(basis, node, to) }
+    }
+  }
+
+  fail Refusal.over_budget
+}
+
+test "a budget gets the same plan or refusal as trying every weight would" (
+  secret: [u8; 16],
+  weights: [SmallWeight; 3],
+  key_count: SmallCount,
+  budget: SmallCount,
+) {
+  if weights.sum() == 0 { return }
+  basis = basis_of(secret, weights.map(weight => weight), 3 * key_count)
+  for node in names {
+    plan = plain_plan_within(basis, node, budget) catch refusal {
+      expect plan_within(basis, node, budget) fails same and same == refusal
+      continue
+    }
+
+    expect plan_within(basis, node, budget) == plan
+  }
+}
+
+test "among the largest weights, one less than the weight that's picked moves too many keys" {
+  basis = basis_of([7; 16], [1_000_000, 1, 999_999, 1_000], 300)
+  budget = each(0, 1, 50, 140)
+  step = plan_within(basis, "d", budget).step
+  expect step == basis.next_step("d", step.to) and step.moved <= budget
+  expect basis.next_step("d", step.to - 1).moved > budget
 }

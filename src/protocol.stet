@@ -1,5 +1,6 @@
 // Parses a line into a request. README.md describes the protocol.
 import ./fleet { Name }
+import ./plans { Budget, Target }
 import ./refusal { Refusal }
 import ./scoring { Weight }
 
@@ -19,7 +20,7 @@ pub type OperatorRequest =
   | untrack(keys: List<List<u8>>)
   | drain(node: Name, to: Weight)
   | steps(after: Size)
-  | plan(node: Name, to: Weight)
+  | plan(node: Name, target: Target)
   | planned
   | commit(number: Size)
   | cancel(number: Size)
@@ -77,7 +78,8 @@ pub fn parse(line: [u8]) -> Request {
     ["DRAIN", node, to] => :operator(:drain(parse_name(node), parse_weight(to)))
     ["STEPS"] => :operator(:steps(0))
     ["STEPS", after] => :operator(:steps(parse_number(after)))
-    ["PLAN", node, to] => :operator(:plan(parse_name(node), parse_weight(to)))
+    ["PLAN", node, to] => :operator(:plan(parse_name(node), :weight(parse_weight(to))))
+    ["PLAN", node, "MAX", n] => :operator(:plan(parse_name(node), :max_moved(parse_budget(n))))
     ["PLANNED"] => :operator(:planned)
     ["COMMIT", number] => :operator(:commit(parse_number(number)))
     ["CANCEL", number] => :operator(:cancel(parse_number(number)))
@@ -114,4 +116,8 @@ fn parse_weight(word: [u8]) -> Weight {
 
 fn parse_number(word: [u8]) -> Size {
   Size.of(word.parse_digits(10) else fail Refusal.bad_arguments) else fail Refusal.bad_arguments
+}
+
+fn parse_budget(word: [u8]) -> Budget {
+  Budget.of(parse_number(word)) else fail Refusal.bad_arguments
 }

@@ -1,6 +1,9 @@
 expect parse("INIT a=1  10.0.0.7:11211=1000000")
   == :operator(:init(Map.of_pairs([("a", 1), ("10.0.0.7:11211", 1_000_000)])))
 
+expect parse("PLAN MAX 5") == :operator(:plan("MAX", :weight(5)))
+expect parse("PLAN a MAX 1000000") == :operator(:plan("a", :max_moved(1_000_000)))
+
 test "a malformed request is told what's wrong" {
   for (line, reason) in [
     ("", "unknown_command"),
@@ -19,6 +22,12 @@ test "a malformed request is told what's wrong" {
     ("PLAN a", "bad_arguments"),
     ("PLAN a -1", "bad_weight"),
     ("PLAN a/b 1", "bad_name"),
+    ("PLAN a MAX", "bad_weight"),
+    ("PLAN a MAX -1", "bad_arguments"),
+    ("PLAN a MAX 1000001", "bad_arguments"),
+    ("PLAN a MAX 1 2", "bad_arguments"),
+    ("PLAN a max 1", "bad_arguments"),
+    ("PLAN a/b MAX 1", "bad_name"),
     ("PLANNED 1", "bad_arguments"),
     ("COMMIT", "bad_arguments"),
     ("COMMIT x", "bad_arguments"),

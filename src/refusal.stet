@@ -19,6 +19,8 @@ pub type Refusal =
   | fleet_exists
   | plan_open
   | no_plan
+  | nothing_tracked
+  | over_budget
 
 // After an unknown command the client may be speaking another protocol, and after a wrong token it
 // may be guessing. Either way, its later lines mustn't run.

@@ -35,22 +35,22 @@ fn with_two_nodes() -> State {
 test "a count that's out of date is never used" {
   var state = with_two_nodes()
   first = state.basis()
-  expect state.execute(:plan(plans.next_plan(first, "a", 5))) is :done
+  expect state.execute(:plan(plans.next_plan(first, "a", :weight(5)))) is :done
   expect state.execute(:drain(first.next_step("b", 5))) fails :plan_open
-  expect state.execute(:plan(plans.next_plan(state.basis(), "b", 5))) fails :plan_open
+  expect state.execute(:plan(plans.next_plan(state.basis(), "b", :weight(5)))) fails :plan_open
 
   expect state.execute(:cancel(1)) is :done
-  expect state.execute(:plan(plans.next_plan(first, "b", 5))) is :overtaken
+  expect state.execute(:plan(plans.next_plan(first, "b", :weight(5)))) is :overtaken
 
   second = state.basis()
   expect state.execute(:drain(second.next_step("a", 5))) is :done
-  expect state.execute(:plan(plans.next_plan(second, "b", 5))) is :overtaken
+  expect state.execute(:plan(plans.next_plan(second, "b", :weight(5)))) is :overtaken
   expect state.open_plan is none
 }
 
 test "a commit can only take the step that was planned" {
   var state = with_two_nodes()
-  expect state.execute(:plan(plans.next_plan(state.basis(), "a", 5))) is :done
+  expect state.execute(:plan(plans.next_plan(state.basis(), "a", :weight(5)))) is :done
   step = state.basis().next_step("a", 5)
   for other in [Step { ..step, node: "b" }, Step { ..step, to: 4 }, Step { ..step, number: 2 }] {
     expect state.execute(:commit(1, other)) fails :no_plan
