@@ -1,7 +1,7 @@
 // Runs generated requests on the real server, and on a plain model that's written from README.md.
 // The model doesn't know the secret, so it takes each key's owner from what a client is told.
 import server/scenarios
-import ./scenes { restart, send, sign_in, with_server }
+import ./scenes { ask_each, field, last_node, restart, send, sign_in, with_server }
 
 with scenarios
 
@@ -13,7 +13,17 @@ table Node | first_weight: Int {
 
 type SmallWeight = Int where 0 <= it <= 3
 type Group = short | long | cased
-type Action = track(Group) | untrack(Group) | drain(Node, SmallWeight) | restart(is_clean: Bool)
+
+type Action =
+  | track(Group)
+  | untrack(Group)
+  | drain(Node, SmallWeight)
+  | plan(Node, SmallWeight)
+  | plan_within(Node, budget: SmallWeight)
+  | commit(is_stale: Bool)
+  | cancel(is_stale: Bool)
+  | restart(is_clean: Bool)
+
 type Actions = List<Action> where it.size <= 10
 
 // The keys in a group are nearly the same, so a server that read only part of each would mix them
@@ -26,42 +36,125 @@ fn Group.keys(self) -> List<Text> {
   })
 }
 
-fn ask_owners() -> Map<Text, Text> {
+// Returns what OWNER or ROUTE says of each key.
+fn ask(command: Str) -> Map<Text, Text> {
   keys = Group.all.flat_map(group => group.keys())
-  replies = send("client", keys.map(key => "OWNER {key}").join("\n"))
-  var owners = Map<Text, Text>()
-  for i, reply in replies.lines() { owners[keys[i]] = reply.trim_prefix("OK ") }
-  expect owners.size == keys.size
-  owners
+  var answers = Map<Text, Text>()
+  for i, answer in ask_each("client", command, keys) { answers[keys[i]] = answer }
+  answers
 }
+
+data OpenPlan { node: Node, to: Int, routes: Map<Text, Text>, listing: Text }
 
 data Model {
   weights: List<Int>,
   owners: Map<Text, Text>,
   tracked: Set<Text> = Set(),
   steps: List<Text> = [],
+  plans_made: Int = 0,
+  open_plan: OpenPlan? = none,
+}
+
+fn Model.refusal(self, node: Node, to: Int) -> Str? {
+  from = @weights[Int(node)]
+  if @open_plan is not none { return "plan_open" }
+  if to >= from { return "not_lower" }
+  if @weights.sum() - from + to == 0 { "no_live_node" } else { none }
+}
+
+// Describes a step after which the keys have the owners in `after`.
+fn Model.counts(self, node: Node, to: Int, after: Map<Text, Text>) -> Text {
+  expect after.all((key, owner) => owner == @owners[key] or @owners[key] == node.name)
+  moved = @tracked.count(key => after[key] != @owners[key])
+  kept = @tracked.count(key => after[key] == node.name)
+  change = "node={node.name} from={@weights[Int(node)]} to={to}"
+  "{change} moved={moved} kept={kept} tracked={@tracked.size}"
+}
+
+fn Model.take_step(edit self, reply: Str, node: Node, to: Int, after: Map<Text, Text>) {
+  step = "step={@steps.size + 1} {@counts(node, to, after)}"
+  expect reply == "OK {step}"
+  @weights[Int(node)] = to
+  @owners = after
+  @steps.push(step)
 }
 
 fn Model.drain(edit self, node: Node, to: Int) {
   reply = send("op", "DRAIN {node.name} {to}")
-  from = @weights[Int(node)]
-  if to >= from {
-    expect reply == "ERR not_lower"
-  } else if @weights.sum() - from + to == 0 {
-    expect reply == "ERR no_live_node"
+  if @refusal(node, to) is some(reason) {
+    expect reply == "ERR {reason}"
   } else {
-    after = ask_owners()
-    expect after.all((key, owner) => owner == @owners[key] or @owners[key] == node.name)
-    moved = @tracked.count(key => after[key] != @owners[key])
-    kept = @tracked.count(key => after[key] == node.name)
-    counts = "moved={moved} kept={kept} tracked={@tracked.size}"
-    step = "step={@steps.size + 1} node={node.name} from={from} to={to} {counts}"
-    expect reply == "OK {step}"
-
-    @weights[Int(node)] = to
-    @owners = after
-    @steps.push(step)
+    @take_step(reply, node, to, ask("OWNER"))
   }
+}
+
+fn last_nodes(routes: Map<Text, Text>) -> Map<Text, Text> {
+  Map.of_pairs(routes.map((key, route) => (key, last_node(route))))
+}
+
+fn Model.open(edit self, reply: Str, node: Node, to: Int) {
+  routes = ask("ROUTE")
+  after = last_nodes(routes)
+  for key, route in routes {
+    expect route
+      == if after[key] == @owners[key] { after[key] } else { "{@owners[key]} {after[key]}" }
+  }
+
+  @plans_made += 1
+  var rows: List<Text> = ["plan={@plans_made} {@counts(node, to, after)}"]
+  expect reply == "OK {rows[0]}"
+  for other in Node.all {
+    gain = @tracked.count(key => routes[key] == "{node.name} {other.name}")
+    if gain > 0 { rows.push("{other.name} {gain}") }
+  }
+
+  @open_plan = OpenPlan { node, to, routes, listing: "OK {rows.size}\n{rows.join("\n")}" }
+}
+
+// Returns how many keys the plan moves, or none if it's refused.
+fn Model.plan(edit self, node: Node, to: Int) -> Int? {
+  reply = send("op", "PLAN {node.name} {to}")
+  if @refusal(node, to) is some(reason) {
+    expect reply == "ERR {reason}"
+    return none
+  }
+
+  @open(reply, node, to)
+  field(reply, "moved")
+}
+
+// The model finds the weight by planning each one in turn.
+fn Model.plan_within(edit self, node: Node, budget: Int) {
+  request = "PLAN {node.name} MAX {budget}"
+  from = @weights[Int(node)]
+  refusal = @refusal(node, max(from - 1, 0))
+    else if @tracked.is_empty() { some("nothing_tracked") } else { none }
+  if refusal is some(reason) {
+    expect send("op", request) == "ERR {reason}"
+    return
+  }
+
+  for to in 0..from {
+    moved = @plan(node, to) else continue
+    @cancel(@plans_made)
+    if moved <= budget { return @open(send("op", request), node, to) }
+  }
+
+  expect send("op", request) == "ERR over_budget"
+}
+
+fn Model.commit(edit self, number: Int) {
+  reply = send("op", "COMMIT {number}")
+  if number == @plans_made and @open_plan.take() is some(plan) {
+    @take_step(reply, plan.node, plan.to, last_nodes(plan.routes))
+  } else {
+    expect reply == "ERR no_plan"
+  }
+}
+
+fn Model.cancel(edit self, number: Int) {
+  was_open = number == @plans_made and @open_plan.take() is not none
+  expect send("op", "CANCEL {number}") == if was_open { "OK" } else { "ERR no_plan" }
 }
 
 fn Model.take_action(edit self, action: Action) {
@@ -75,6 +168,10 @@ fn Model.take_action(edit self, action: Action) {
       expect send("op", "UNTRACK {group.keys()[..5].join(" ")}") == "OK {@tracked.size}"
     }
     :drain(node, to) => @drain(node, to)
+    :plan(node, to) => _ = @plan(node, to)
+    :plan_within(node, budget) => @plan_within(node, budget)
+    :commit(is_stale) => @commit(max(@plans_made - Int(is_stale), 0))
+    :cancel(is_stale) => @cancel(max(@plans_made - Int(is_stale), 0))
     :restart(is_clean) => restart(is_clean)
   }
 }
@@ -83,7 +180,9 @@ fn Model.expect_agreement(self) {
   nodes = Node.all.map(node => "\n{node.name} {@weights[Int(node)]}")
   expect send("op", "NODES") == "OK 3{nodes.join("")}"
   expect send("op", "STEPS") == "OK {@steps.size}{@steps.map(step => "\n{step}").join("")}"
-  expect ask_owners() == @owners
+  expect send("op", "PLANNED") == (@open_plan?.listing else "OK 0")
+  expect ask("OWNER") == @owners
+  expect ask("ROUTE") == (@open_plan?.routes else @owners)
   expect @owners.all((_, owner) => Node.from_name(owner) is some(node) and @weights[Int(node)] > 0)
 }
 
@@ -92,7 +191,7 @@ fn play(actions: [Action]) {
     sign_in("op")
     nodes = Node.all.map(node => "{node.name}={node.first_weight}")
     expect send("op", "INIT {nodes.join(" ")}") == "OK"
-    var model = Model { weights: Node.all.map(node => node.first_weight), owners: ask_owners() }
+    var model = Model { weights: Node.all.map(node => node.first_weight), owners: ask("OWNER") }
     for action in actions {
       model.take_action(action)
       model.expect_agreement()
@@ -104,4 +203,21 @@ test "the server agrees with a plain model" (actions: Actions) { play(actions) }
 
 test "each step counts the very keys that a client sees move, however long they are" {
   play([:track(:long), :drain(:a, 1), :track(:short), :track(:cased), :drain(:b, 0), :drain(:a, 0)])
+}
+
+test "plans agree with the model while keys come and go" {
+  play([
+    :track(:long),
+    :plan(:a, 1),
+    :track(:short),
+    :restart(true),
+    :commit(false),
+    :plan_within(:b, 3),
+    :untrack(:long),
+    :commit(true),
+    :restart(false),
+    :commit(false),
+    :plan_within(:a, 0),
+    :cancel(false),
+  ])
 }

@@ -34,6 +34,12 @@ fn run_new_server(token: Str) -> Seen {
     "DRAIN a 8",
     "DRAIN a 0",
     "DRAIN c 0",
+    "PLAN a MAX 0",
+    "PLANNED",
+    "ROUTE k",
+    "CANCEL 1",
+    "PLAN a 7",
+    "COMMIT 2",
     "NODES",
     "STEPS",
   ] {
@@ -41,7 +47,7 @@ fn run_new_server(token: Str) -> Seen {
   }
 
   set_disk_fault(:full)
-  replies.push(send("op", "DRAIN a 7"))
+  replies.push(send("op", "DRAIN a 6"))
   set_disk_fault(:ok)
   wait(10s)
 
