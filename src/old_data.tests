@@ -13,13 +13,16 @@
 //     DRAIN c 300, which was refused
 //     DRAIN d 0
 //     DRAIN c 150
+//
+// old_rows/ is the snapshot that the last build without plans made of the stopped folder.
 import server/scenarios { checkpoint, power_loss, send_sigterm, start, write_bytes, write_file }
 import ./main
-import ./scenes { owners, send, settings, sign_in }
+import ./scenes { owners, routes, send, settings, sign_in }
 
 with scenarios
 
 const stopped = embed "old_data/stopped/"
+const rows = embed "old_rows/"
 const killed = embed "old_data/killed/"
 
 fn with_folder(files: [(Str, [u8])], scenario: fn()) {
@@ -49,12 +52,17 @@ fn expect_the_old_answers() {
   expect owners("op").join("") == "cbabbbbbabcbbbbbcacbbbccbaacbccbbcabababccbabcbccabbcbcabccb"
   expect unusual_keys().map(key => send_key("OWNER", key)) == ["OK a", "OK a", "OK b"]
 
+  expect send("op", "PLANNED") == "OK 0"
+  expect routes("op") == owners("op")
+
   // There are 63 tracked keys, and none of these 63 is new.
   expect send("op", "TRACK") == "OK 63"
   expect send("op", "TRACK {List.filled_by(60, i => "key-{i}").join(" ")}") == "OK 63"
   for key in unusual_keys() { expect send_key("TRACK", key) == "OK 63" }
 
   // The drain goes on as it would have, and what this build then saves can be read too.
+  expect send("op", "PLAN b 50") == "OK plan=1 node=b from=200 to=50 moved=16 kept=15 tracked=63"
+  expect send("op", "CANCEL 1") == "OK"
   expect send("op", "DRAIN b 50") == "OK step=4 node=b from=200 to=50 moved=16 kept=15 tracked=63"
   power_loss()
   start([])
@@ -62,7 +70,7 @@ fn expect_the_old_answers() {
 }
 
 test "an old build's snapshot gives the same owners, tracked keys and steps" {
-  with_folder(stopped, () => {
+  with_folder(if each(true, false) { stopped } else { rows }, () => {
     start([])
     expect_the_old_answers()
   })
