@@ -52,9 +52,12 @@ fn lowest_within(holds: [Hold], budget: Budget, lowest: Weight, highest: Weight)
   high
 }
 
-// This is the slow part of a plan, so it's done just once.
+// Returns the holds on the node's own keys. This is the slow part of a plan, so it's done just
+// once.
 fn holds_of(basis: Basis, node: Name) -> List<Hold> {
-  basis.keys.map(key => basis.fleet.hold(node, key))
+  var holds = basis.keys.map(key => basis.fleet.hold(node, key))
+  holds.retain(hold => hold is not :elsewhere)  // `filter_map` could take thrice the memory.
+  holds
 }
 
 fn tally(basis: Basis, node: Name, to: Weight, holds: [Hold]) -> Plan {
@@ -64,7 +67,7 @@ fn tally(basis: Basis, node: Name, to: Weight, holds: [Hold]) -> Plan {
     from: basis.fleet.weight(node),
     to,
     moved: moved_at(holds, to),
-    kept: holds.count(hold => hold is not :elsewhere and not hold.is_lost_at(to)),
+    kept: holds.count(hold => not hold.is_lost_at(to)),
     tracked: basis.keys.size,
   }
 
