@@ -11,6 +11,7 @@ NODE = "n" * 64
 # All that a stranger can make a connection hold: answers, refusals, long requests and part of one.
 FLOODS = [
     b"OWNER k\n" * 25_000,
+    b"ROUTE k\n" * 25_000,
     b"NODES\n" * 30_000,
     (b"OWNER " + b"k" * 1_024 + b"\n") * 200,
     b"OWNER ".ljust(2_048),

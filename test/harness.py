@@ -25,8 +25,17 @@ class Client:
         self.send(request)
         return self.read()
 
+    def listing(self, request):
+        return [self.read() for _ in range(int(self.ask(request).removeprefix("OK ")))]
+
     def owners(self):
-        self.send("\n".join(f"OWNER {i}" for i in range(200)))
+        return self.ask_about_keys("OWNER")
+
+    def routes(self):
+        return self.ask_about_keys("ROUTE")
+
+    def ask_about_keys(self, command):
+        self.send("\n".join(f"{command} {i}" for i in range(200)))
         return [self.read() for _ in range(200)]
 
 

@@ -34,10 +34,22 @@ try:
     first_step = op.read()
     moved, kept = counts(first_step)
     assert 19_000 < moved + kept < 21_000 and 9_400 < kept < 10_800, first_step
+
+    # The keys that are left would go to nearly all of the other nodes.
+    plan = op.ask(f"PLAN {NODES[0]} MAX 1000000")
+    row, *gains = op.listing("PLANNED")
+    assert row == plan[3:] and counts(plan) == (kept, 0), plan
+    gainers = [gain.split()[0] for gain in gains]
+    assert len(gainers) > 990 and gainers == [node for node in NODES if node in gainers]
+    assert sum(int(gain.split()[1]) for gain in gains) == kept
+    routes = clients[0].routes()
+    assert op.ask("CANCEL 1") == "OK"
+
     last_step = op.ask(f"DRAIN {NODES[0]} 0")
     assert counts(last_step) == (kept, 0), last_step
 
     after = clients[0].owners()
+    assert after == [f"OK {route.split()[-1]}" for route in routes]
     for old, new in zip(before, after):
         assert (old != new) == (old == f"OK {NODES[0]}")
 

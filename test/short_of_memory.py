@@ -1,5 +1,5 @@
 #!/usr/bin/env python3
-"""Tracks keys until memory is short, and checks that an operator can still drain and make room."""
+"""Tracks keys until memory is short, and checks that an operator can still plan, drain and make room."""
 from harness import Client, counts, operator, start
 
 BATCH = 2_000
@@ -25,6 +25,8 @@ for megabytes in [16, 22, 40]:
         first_step = op.ask("DRAIN a 50")
         assert first_step.endswith(f" tracked={tracked}"), first_step
         _, kept = counts(first_step)
+        assert counts(op.ask("PLAN a MAX 1000000")) == (kept, 0)
+        assert op.ask("CANCEL 1") == "OK"
         assert counts(op.ask("DRAIN a 0")) == (kept, 0)
         assert Client().ask("OWNER k") == "OK b"
 
