@@ -38,8 +38,12 @@ claim never uses network except [
 
 claim never uses files except [state_machine.run, system.private_file_modes]
 
-// A step's keys are copied and counted within one turn, so there's only ever one such copy.
+// The keys are copied and counted within one turn, so there's only ever one such copy.
 claim before operator.count_step inside semaphore.with_permit {
+  state_machine.look_up<State, Command, Query, Answer, Refusal, View> returned :basis(_)
+}
+
+claim before operator.count_plan inside semaphore.with_permit {
   state_machine.look_up<State, Command, Query, Answer, Refusal, View> returned :basis(_)
 }
 

@@ -1,5 +1,6 @@
 // Carries out an operator's requests, and returns the replies.
 import cores
+import error
 import semaphore
 import tasks
 import server/config
@@ -40,6 +41,8 @@ pub fn respond(request: OperatorRequest) -> Text {
       :nodes | :steps(_) | :planned => false
     }
   }
+
+  claim if fails error.Error(_) { state_machine.execute failed or state_machine.look_up failed }
 
   // Each fleet has a new random secret.
   claim before Fleet.new(secret, _) { last Secret.random returned drawn and secret == drawn }
@@ -194,6 +197,23 @@ fn count_step(basis: Basis, node: Name, to: Weight) -> Step {
 
 // A plan is counted in the same way as a step.
 fn make_plan(node: Name, target: Target) -> Plan {
+  claim before count_plan(counted, counted_node, counted_target) {
+    last state_machine.look_up<State, Command, Query, Answer, Refusal, View> returned :basis(basis)
+      and identical(counted, basis)
+      and counted_node == node
+      and counted_target == target
+  }
+
+  claim before state_machine.execute<State, Command>(_, command) {
+    last count_plan returned plan and command is :plan(sent) and sent == plan
+  }
+
+  claim if succeeds {
+    any state_machine.execute<State, Command, Query, Answer>(_, command) returned answer {
+      answer is not :overtaken and command is :plan(sent) and sent == result
+    }
+  }
+
   loop {
     check_no_plan()
     plan = count_plan(read_basis(plan_bytes_per_key), node, target)
@@ -208,6 +228,22 @@ fn count_plan(basis: Basis, node: Name, target: Target) -> Plan {
 // No step can overtake this one while its plan is open. If the plan is cancelled during the count,
 // the state refuses it.
 fn commit(number: Size) -> Step {
+  // The step is counted afresh, and the one that's reported is the one that was taken.
+  claim before count_step(counted, _, _) {
+    last state_machine.look_up<State, Command, Query, Answer, Refusal, View> returned :basis(basis)
+      and identical(counted, basis)
+  }
+
+  claim before state_machine.execute<State, Command>(_, command) {
+    last count_step returned step and command == :commit(number, step)
+  }
+
+  claim if succeeds {
+    any state_machine.execute<State, Command, Query, Answer>(_, command) returned _ {
+      command == :commit(number, result)
+    }
+  }
+
   planned = planned_step(number)
   step = count_step(read_basis(step_bytes_per_key), planned.node, planned.to)
   _ = state_machine.execute(Engine, :commit(number, step))

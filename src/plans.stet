@@ -1,6 +1,6 @@
 // Works out a plan: a step that isn't taken yet, and the nodes that its keys would go to.
 import bytes { Bytes }
-import ./fleet { Fleet, Hold, Name }
+import ./fleet { Fleet, Hold, Name, only_drained_keys_move }
 import ./hashing { KeyDigest }
 import ./refusal { Refusal }
 import ./scoring { Weight }
@@ -94,12 +94,26 @@ pub fn Plan.is_taken_by(self, step: Step) -> Bool {
   step.number == @step.number and step.node == @step.node and step.to == @step.to
 }
 
-// Returns the node that the plan would move a key to, or none if it would stay with its owner.
-pub fn Plan.next_owner(self, fleet: Fleet, key: KeyDigest, owner: Name) -> Name? {
-  if owner != @step.node { return none }
-  after = fleet.lowered(@step.node, @step.to) catch _ { panic("an open plan can be taken") }
-  next = after.owner(key)
-  if next == owner { none } else { next }
+// Returns the fleet as it will be once the plan is committed.
+pub fn Plan.applied_to(self, fleet: Fleet) -> Fleet {
+  fleet.lowered(@step.node, @step.to) catch _ { panic("an open plan can be taken") }
+}
+
+// Returns a key's owner, and the node that the plan would move it to, if any.
+pub fn Plan.route(self, fleet: Fleet, key: KeyDigest) -> (Name, Name?) {
+  claim result.0 == fleet.owner(key) and result.1 != result.0
+  claim if fleet.lowered(@step.node, @step.to) returns after and after.owner(key) returns last {
+    (result.1 else result.0) == last
+  }
+
+  proof if fleet.lowered(@step.node, @step.to) returns after {
+    only_drained_keys_move(fleet, after, @step.node, key)
+  }
+
+  owner = fleet.owner(key)
+  if owner != @step.node { return (owner, none) }  // This saves scoring the nodes again.
+  next = @applied_to(fleet).owner(key)
+  (owner, if next == owner { none } else { next })
 }
 
 pub fn Plan.describe(self) -> Text { "plan={@number} {@step.describe_change()}" }

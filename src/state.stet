@@ -20,6 +20,12 @@ pub type State {
   plans_made: Size = 0,
   open_plan: Plan? = none,
 }
+  // An open plan can always be taken as the next step.
+  claim if @open_plan is some(plan) {
+    @fleet is some(fleet)
+      and fleet.can_lower(plan.step.node, plan.step.to)
+      and plan.step.number == @steps.size + 1
+  }
 
 pub type Command =
   | init(Fleet)
@@ -225,7 +231,17 @@ pub fn State.look_up(self, query: Query) -> View {
     match query {
       // The owner is that of the whole key's digest, which is also what TRACK stores.
       :owner(key) => result is :owner(node) and node == fleet.owner(fleet.digest(key))
-      :route(key) => result is :route(owner, _) and owner == fleet.owner(fleet.digest(key))
+      :route(key) => result is :route(owner, next)
+        and owner == fleet.owner(fleet.digest(key))
+        and next != owner
+        and if @open_plan is some(plan) {
+          if fleet.lowered(plan.step.node, plan.step.to) returns after
+              and after.owner(fleet.digest(key)) returns last {
+            (next else owner) == last
+          }
+        } else {
+          next is none
+        }
       :fleet => result is :fleet(shown) and identical(shown, fleet)
       :tracking => result is :tracking(count) and count == @tracked.digests.size
 
@@ -246,12 +262,9 @@ pub fn State.look_up(self, query: Query) -> View {
   match query {
     :owner(key) => :owner(fleet.owner(fleet.digest(key)))
     :route(key) => {
-      digest = fleet.digest(key)
-      owner = fleet.owner(digest)
-      :route(
-        owner,
-        if @open_plan is some(plan) { plan.next_owner(fleet, digest, owner) } else { none },
-      )
+      plan = @open_plan else return :route(fleet.owner(fleet.digest(key)), none)
+      (owner, next) = plan.route(fleet, fleet.digest(key))
+      :route(owner, next)
     }
     :fleet => :fleet(fleet)
     :tracking => :tracking(@tracked.digests.size)
@@ -284,6 +297,30 @@ pub fn only_a_drain_moves_a_key(edit state: State, command: Command, key: List<u
   }
 
   new_owner == old_owner or (command is :drain(step) | :commit(_, step) and step.node == old_owner)
+}
+
+// Whatever the command, ROUTE's answer is the same if a plan was open before it and still is.
+// Nothing calls this or the next function either.
+pub fn route_stays_while_a_plan_is_open(edit state: State, command: Command, key: List<u8>) -> Bool
+    fails nothing {
+  claim result
+
+  if state.open_plan is none { return true }
+  :route(old_owner, old_next) = state.look_up(:route(key)) else return false
+  _ = state.execute(command) catch _ {}
+  if state.open_plan is none { return true }
+  :route(owner, next) = state.look_up(:route(key)) else return false
+  owner == old_owner and next == old_next
+}
+
+pub fn commit_follows_the_route(edit state: State, number: Size, step: Step, key: List<u8>) -> Bool
+    fails nothing {
+  claim result
+
+  :route(old_owner, next) = state.look_up(:route(key)) else return true
+  _ = state.execute(:commit(number, step)) catch _ { return true }
+  :owner(owner) = state.look_up(:owner(key)) else return false
+  owner == (next else old_owner)
 }
 
 // ## Snapshots
@@ -326,12 +363,18 @@ pub State is state_machine.InRows {
   }
 
   fn restore(edit self, row: Row) {
+    if @open_plan is not none { panic("the open plan is the last row") }
     match row {
       :fleet(fleet) => @fleet = fleet
       :keys(keys) => @tracked.add(keys) catch _ { panic("the saved keys were within the limit") }
       :step(step) => @steps.push(step)
       :plans_made(count) => @plans_made = count
-      :open_plan(plan) => @open_plan = plan
+      :open_plan(plan) => {
+        fleet = @fleet else panic("the fleet is the first row")
+        _ = plan.applied_to(fleet)
+        if plan.step.number != @steps.size + 1 { panic("an open plan is for the next step") }
+        @open_plan = plan
+      }
     }
   }
 
