@@ -1,10 +1,10 @@
 // Works out a plan: a step that isn't taken yet, and the nodes that its keys would go to.
 import bytes { Bytes }
-import ./fleet { Fleet, Hold, Name, only_drained_keys_move }
+import ./fleet { Fleet, Hold, Name, hold_foretells_owner, only_drained_keys_move }
 import ./hashing { KeyDigest }
 import ./refusal { Refusal }
 import ./scoring { Weight }
-import ./steps { Basis, Step }
+import ./steps { Basis, Step, has_owners, known_owner }
 
 pub type Budget = Int where 0 <= it <= 1_000_000
 
@@ -21,7 +21,26 @@ pub data Plan {
 
 pub Plan is Bytes
 
+// ## Counting
+
 pub fn next_plan(basis: Basis, node: Name, target: Target) -> Plan {
+  claim if succeeds {
+    basis.fleet.can_lower(node, result.step.to) and is_plan_for(result, basis, node, result.step.to)
+  }
+
+  claim if target is :weight(to) {
+    succeeds == basis.fleet.can_lower(node, to) and if succeeds { result.step.to == to }
+  }
+
+  // A budget gets the lowest weight that it allows, and is refused only if it allows none.
+  claim if target is :max_moved(budget) and succeeds {
+    result.step.moved <= budget and is_over_budget_below(result.step.to, basis, node, budget)
+  }
+
+  claim if target is :max_moved(budget) and fails and not basis.keys.is_empty() {
+    is_over_budget_below(basis.fleet.weight_of(node), basis, node, budget)
+  }
+
   match target {
     :weight(to) => plan_to(basis, node, to)
     :max_moved(budget) => plan_within(basis, node, budget)
@@ -34,18 +53,46 @@ fn plan_to(basis: Basis, node: Name, to: Weight) -> Plan {
 }
 
 fn plan_within(basis: Basis, node: Name, budget: Budget) -> Plan {
+  claim if succeeds { is_over_budget_below(result.step.to, basis, node, budget) }
+
   (lowest, highest) = basis.fleet.lower_weights(node)
   if basis.keys.is_empty() { fail Refusal.nothing_tracked }
   holds = holds_of(basis, node)
   if moved_at(holds, highest) > budget { fail Refusal.over_budget }
-  tally(basis, node, lowest_within(holds, budget, lowest, highest), holds)
+  to = lowest_within(holds, budget, lowest, highest)
+  prove is_over_budget_below(to, basis, node, budget) by {
+    prove every after: Fleet {
+      if is_step(basis, after, node) { basis.fleet.can_lower(node, after.weight_of(node)) }
+    }
+
+    prove every after: Fleet {
+      if is_step(basis, after, node) {
+        lowest <= after.weight_of(node)
+          and moved_keys(basis, after) == moved_at(holds, after.weight_of(node))
+      }
+    }
+  }
+
+  tally(basis, node, to, holds)
 }
 
 // This is a binary search, since a higher weight never moves more keys.
 fn lowest_within(holds: [Hold], budget: Budget, lowest: Weight, highest: Weight) -> Weight {
+  proved require lowest <= highest and moved_at(holds, highest) <= budget
+
+  claim lowest <= result <= highest and moved_at(holds, result) <= budget
+  claim every lower in lowest..result { moved_at(holds, lower) > budget }
+
   var low = lowest, high = highest
   while low < high {
+    invariant lowest <= low <= high <= highest and moved_at(holds, high) <= budget
+    invariant every lower in lowest..low { moved_at(holds, lower) > budget }
+
     middle = (low + high) / 2
+    prove every lower in 0..=middle { moved_at(holds, lower) >= moved_at(holds, middle) } by {
+      lower_moves_more(holds, lower, middle)
+    }
+
     if moved_at(holds, middle) <= budget { high = middle } else { low = middle + 1 }
   }
 
@@ -55,12 +102,33 @@ fn lowest_within(holds: [Hold], budget: Budget, lowest: Weight, highest: Weight)
 // Returns the holds on the node's own keys. This is the slow part of a plan, so it's done just
 // once.
 fn holds_of(basis: Basis, node: Name) -> List<Hold> {
+  claim every after: Fleet {
+    if is_step(basis, after, node) { foretell(result, basis, after, node) }
+  }
+
   var holds = basis.keys.map(key => basis.fleet.hold(node, key))
+  prove every after: Fleet {
+    if is_step(basis, after, node) {
+      foretell(holds.filter(hold => hold is not :elsewhere), basis, after, node)
+    }
+  } by {
+    if is_step(basis, after, node) { holds_foretell_counts(holds, basis, after, node) }
+  }
+
   holds.retain(hold => hold is not :elsewhere)  // `filter_map` could take thrice the memory.
   holds
 }
 
 fn tally(basis: Basis, node: Name, to: Weight, holds: [Hold]) -> Plan {
+  proved require basis.fleet.weights.has(node)
+  proved require every after: Fleet {
+    if is_step(basis, after, node) { foretell(holds, basis, after, node) }
+  }
+
+  claim succeeds
+    and is_plan_for(result, basis, node, to)
+    and result.step.moved == moved_at(holds, to)
+
   step = Step {
     number: basis.steps_taken + 1,
     node,
@@ -74,20 +142,33 @@ fn tally(basis: Basis, node: Name, to: Weight, holds: [Hold]) -> Plan {
   Plan {
     number: basis.plans_made + 1,
     step,
-    gains: gains_at(basis.fleet.weights.keys(), holds, to),
+    gains: gains_at(basis.fleet.weights.keys(), holds, to).filter(gain => gain.count > 0),
   }
 }
 
 fn moved_at(holds: [Hold], to: Weight) -> Size { holds.count(hold => hold.is_lost_at(to)) }
 
+// Returns a gain for every node, even if it's zero.
 fn gains_at(nodes: [Name], holds: [Hold], to: Weight) -> List<Gain> {
+  claim result.sum(gain => gain.count) == moved_at(holds, to)
+  claim result.size == nodes.size and every at, gain in result {
+    gain.node == nodes[at] and gain.count == holds.count(hold => goes_to(hold, at, to))
+  }
+
   var gains = nodes.map(node => Gain { node, count: 0 })
-  for hold in holds {
+  for i, hold in holds {
+    invariant gains.sum(gain => gain.count) == holds[..i].count(each => each.is_lost_at(to))
+    invariant gains.size == nodes.size and every at, gain in gains {
+      gain.node == nodes[at] and gain.count == holds[..i].count(each => goes_to(each, at, to))
+    }
+
     if hold is :down_to(_, heir) and hold.is_lost_at(to) { gains[heir].count += 1 }
   }
 
-  gains.filter(gain => gain.count > 0)
+  gains
 }
+
+// ## An open plan
 
 // Only the counts may differ, since keys can be tracked while a plan is open.
 pub fn Plan.is_taken_by(self, step: Step) -> Bool {
@@ -117,3 +198,127 @@ pub fn Plan.route(self, fleet: Fleet, key: KeyDigest) -> (Name, Name?) {
 }
 
 pub fn Plan.describe(self) -> Text { "plan={@number} {@step.describe_change()}" }
+
+// ## What a plan has to say, going by each key's owner before and after
+
+spec fn is_step(basis: Basis, after: Fleet, node: Name) -> Bool {
+  after.is_lowered_from(basis.fleet, node)
+    and has_owners(basis.fleet, basis.keys)
+    and has_owners(after, basis.keys)
+}
+
+spec fn moved_keys(basis: Basis, after: Fleet) -> Int {
+  basis.keys.count(key => known_owner(after, key) != known_owner(basis.fleet, key))
+}
+
+spec fn kept_keys(basis: Basis, after: Fleet, node: Name) -> Int {
+  basis.keys.count(key => known_owner(after, key) == node)
+}
+
+spec fn gained_keys(basis: Basis, after: Fleet, node: Name) -> Int {
+  basis.keys.count(key => known_owner(after, key) == node and known_owner(basis.fleet, key) != node)
+}
+
+spec fn has_true_counts(plan: Plan, basis: Basis, after: Fleet) -> Bool {
+  plan.step.moved == moved_keys(basis, after)
+    and plan.step.kept == kept_keys(basis, after, plan.step.node)
+    and plan.gains.sum(gain => gain.count) == plan.step.moved
+    and every gain in plan.gains {
+      gain.count > 0 and gain.count == gained_keys(basis, after, gain.node)
+    }
+}
+
+spec fn is_plan_for(plan: Plan, basis: Basis, node: Name, to: Weight) -> Bool {
+  plan.number == basis.plans_made + 1
+    and plan.step.number == basis.steps_taken + 1
+    and plan.step.node == node
+    and basis.fleet.weights.get(node) == plan.step.from
+    and plan.step.to == to
+    and plan.step.tracked == basis.keys.size
+    and every after: Fleet {
+      if is_step(basis, after, node) and after.weight_of(node) == to {
+        has_true_counts(plan, basis, after)
+      }
+    }
+}
+
+// Every step to a weight below this one moves too many keys.
+spec fn is_over_budget_below(weight: Int, basis: Basis, node: Name, budget: Budget) -> Bool {
+  every after: Fleet {
+    if is_step(basis, after, node) and after.weight_of(node) < weight {
+      moved_keys(basis, after) > budget
+    }
+  }
+}
+
+// ## Why counting holds gives the same numbers
+
+spec fn goes_to(hold: Hold, at: Int, to: Weight) -> Bool {
+  hold is :down_to(_, heir) and heir == at and hold.is_lost_at(to)
+}
+
+spec fn foretell(holds: [Hold], basis: Basis, after: Fleet, node: Name) -> Bool {
+  to = after.weight_of(node)
+  holds.count(hold => hold.is_lost_at(to)) == moved_keys(basis, after)
+    and holds.count(hold => not hold.is_lost_at(to)) == kept_keys(basis, after, node)
+    and every at in 0..basis.fleet.weights.size {
+      holds.count(hold => goes_to(hold, at, to))
+        == gained_keys(basis, after, basis.fleet.weights.key_at(at))
+    }
+}
+
+proof fn count_of_held(holds: [Hold], test: fn(Hold) -> Bool, answers: [Bool]) {
+  require holds.size == answers.size
+  require every i, hold in holds { (hold is not :elsewhere and test(hold)) == answers[i] }
+
+  claim holds.filter(hold => hold is not :elsewhere).count(test) == answers.count(answer => answer)
+}
+
+proof fn holds_foretell_counts(holds: [Hold], basis: Basis, after: Fleet, node: Name) {
+  require is_step(basis, after, node), holds.size == basis.keys.size
+  require every i, hold in holds { basis.fleet.has_hold(node, basis.keys[i], hold) }
+
+  claim foretell(holds.filter(hold => hold is not :elsewhere), basis, after, node)
+
+  spec to = after.weight_of(node)
+  spec before = basis.fleet
+  prove every i, hold in holds {
+    known_owner(before, basis.keys[i]) is some(old_owner)
+      and known_owner(after, basis.keys[i]) is some(new_owner)
+      and (hold is :elsewhere) == (old_owner != node)
+      and hold.is_lost_at(to) == (new_owner != old_owner)
+      and if hold is :down_to(_, heir) and new_owner != old_owner {
+        heir < before.weights.size and new_owner == before.weights.key_at(heir)
+      }
+  } by {
+    hold_foretells_owner(before, after, node, basis.keys[i], hold)
+  }
+
+  count_of_held(
+    holds,
+    hold => hold.is_lost_at(to),
+    basis.keys.map(key => known_owner(after, key) != known_owner(before, key)),
+  )
+  count_of_held(
+    holds,
+    hold => not hold.is_lost_at(to),
+    basis.keys.map(key => known_owner(after, key) == node),
+  )
+  prove every at in 0..before.weights.size {
+    holds.filter(hold => hold is not :elsewhere).count(hold => goes_to(hold, at, to))
+      == gained_keys(basis, after, before.weights.key_at(at))
+  } by {
+    spec heir = before.weights.key_at(at)
+    count_of_held(
+      holds,
+      hold => goes_to(hold, at, to),
+      basis.keys.map(key => known_owner(after, key) == heir and known_owner(before, key) != heir),
+    )
+  }
+}
+
+proof fn lower_moves_more(holds: [Hold], lower: Weight, higher: Weight) {
+  require lower <= higher
+
+  claim holds.count(hold => hold.is_lost_at(lower)) >= holds.count(hold => hold.is_lost_at(higher))
+}

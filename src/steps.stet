@@ -21,9 +21,9 @@ pub Step is Bytes
 pub data Basis { fleet: Fleet, keys: List<KeyDigest>, steps_taken: Size, plans_made: Size }
 
 // To a proof, this is none if `owner` panics, as it would if a logarithm were out of its range.
-fn known_owner(fleet: Fleet, key: KeyDigest) -> Name? { fleet.owner(key) }
+pub fn known_owner(fleet: Fleet, key: KeyDigest) -> Name? { fleet.owner(key) }
 
-spec fn has_owners(fleet: Fleet, keys: [KeyDigest]) -> Bool {
+pub spec fn has_owners(fleet: Fleet, keys: [KeyDigest]) -> Bool {
   every key in keys { known_owner(fleet, key) is not none }
 }
 
