@@ -375,11 +375,5 @@ proof fn node_or_runner_up_owns(fleet: Fleet, node: Name, heir: Name, key: KeyDi
     owner == if weight > 0 and fleet.would_win_at(weight, node, heir, key) { node } else { heir }
   }
 
-  if fleet.owner(key) returns owner {
-    prove fleet.wins_against(owner, heir, key)
-    prove owner == node or fleet.wins_against(heir, owner, key)
-    prove owner == node or (owner <= heir and heir <= owner)
-    prove owner == node or owner == heir
-    prove fleet.weight_of(node) == 0 or fleet.wins_against(owner, node, key)
-  }
+  if fleet.owner(key) returns owner { prove fleet.wins_against(owner, heir, key) }
 }

@@ -85,14 +85,11 @@ fn lowest_within(holds: [Hold], budget: Budget, lowest: Weight, highest: Weight)
 
   var low = lowest, high = highest
   while low < high {
+    // `high` is within the budget, and nothing below `low` is.
     invariant lowest <= low <= high <= highest and moved_at(holds, high) <= budget
     invariant every lower in lowest..low { moved_at(holds, lower) > budget }
 
     middle = (low + high) / 2
-    prove every lower in 0..=middle { moved_at(holds, lower) >= moved_at(holds, middle) } by {
-      lower_moves_more(holds, lower, middle)
-    }
-
     if moved_at(holds, middle) <= budget { high = middle } else { low = middle + 1 }
   }
 
@@ -157,7 +154,6 @@ fn gains_at(nodes: [Name], holds: [Hold], to: Weight) -> List<Gain> {
 
   var gains = nodes.map(node => Gain { node, count: 0 })
   for i, hold in holds {
-    invariant gains.sum(gain => gain.count) == holds[..i].count(each => each.is_lost_at(to))
     invariant gains.size == nodes.size and every at, gain in gains {
       gain.node == nodes[at] and gain.count == holds[..i].count(each => goes_to(each, at, to))
     }
@@ -315,10 +311,4 @@ proof fn holds_foretell_counts(holds: [Hold], basis: Basis, after: Fleet, node: 
       basis.keys.map(key => known_owner(after, key) == heir and known_owner(before, key) != heir),
     )
   }
-}
-
-proof fn lower_moves_more(holds: [Hold], lower: Weight, higher: Weight) {
-  require lower <= higher
-
-  claim holds.count(hold => hold.is_lost_at(lower)) >= holds.count(hold => hold.is_lost_at(higher))
 }
