@@ -1,7 +1,7 @@
 #!/usr/bin/env python3
-"""Checks that the slowest step is counted to its end, within a connection's limit on CPU time.
+"""Checks that the slowest plan and step are counted to their ends, within the limit on CPU time.
 
-It takes about a minute, so the gate doesn't run it:
+It takes about two minutes, so the gate doesn't run it:
 
     stet build && PROGRAM=tmp/main PORT=7000 slow/slowest_step.py
 """
@@ -17,7 +17,11 @@ with tempfile.TemporaryDirectory() as folder:
     try:
         op = operator()
         op.socket.settimeout(600)
-        step = op.ask(set_up_slowest_step(op))
+        drain = set_up_slowest_step(op)
+        plan = op.ask("PLAN big MAX 500000")
+        assert 499_000 < counts(plan)[0] <= 500_000, plan
+        assert op.ask("CANCEL 1") == "OK"
+        step = op.ask(drain)
 
         # The node's share falls from 99.9% to 50.0%.
         moved, kept = counts(step)
