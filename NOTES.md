@@ -29,6 +29,7 @@ There are none.
 - Steps, plans and commits are counted one at a time, in the order that they came, so a quick one waits for a slow one that's ahead of it.
 - `plan_open` and `no_plan` are checked when a request arrives, and again in its turn. So a DRAIN that's sent while a COMMIT is being counted gets `plan_open` at once.
 - CANCEL doesn't wait for a turn. If it closes a plan whose COMMIT is being counted, that count runs to its end, and the COMMIT then gets `no_plan`.
+- A plan needs more memory to count than a step, so under a low limit PLAN can get `try_later` where DRAIN and COMMIT don't.
 - A plan stays open until an operator commits or cancels it, and any operator may.
 - A step, a plan or a commit goes ahead even if its operator disconnects. A shutdown abandons one that's still waiting or being counted after 4 s.
 - Keys are compared byte by byte. Tracked keys are kept as 64-bit hashes, so two with the same hash count as one. Among a million keys, the chance of any such pair is about 1 in 37 million. The keys themselves stay in the data folder's log until the next snapshot.

@@ -21,9 +21,35 @@ Once it prints `listening on`, set up a fleet and drain a node, here from bash:
 
 Your owners and counts will differ, since INIT makes a new secret for the hash. **The data folder holds that secret, so keep it private and back it up.** Without it, the same fleet would have different owners. After the first start, set `DATA_THERE=1`, and the server will refuse to start if the folder is empty. The token has to be one word of up to 2,043 bytes, or the server won't start. The connection isn't encrypted, so send the token only over a network that you trust.
 
-To upgrade, stop the old build with SIGTERM. After a crash, a different build won't start on the folder until the old one has been started and stopped, or you set `DATA_NEW_RULES=1` for one start. A build that saved its snapshots whole won't start on a folder that this one has used, so copy the folder first if you may go back.
+To upgrade, stop the old build with SIGTERM. After a crash, a different build won't start on the folder until the old one has been started and stopped, or you set `DATA_NEW_RULES=1` for one start. A build without plans won't start on a folder in which one has been made, and a build that saved its snapshots whole won't start on any that this one has used. So copy the folder first if you may go back.
 
-If you limit its memory, allow 128 MB for a million tracked keys. Below about 80 MB, TRACK stops short of a million. Don't lower the limit of a server that has them: below about 52 MB it refuses steps, and below 40 MB it may cut off any request. Steps are counted one at a time, which takes about 17 bytes for each tracked key. There's room for about 10 connections for each MB of the limit, and any more get `try_later`.
+If you limit its memory, allow 128 MB for a million tracked keys. Below about 80 MB, TRACK stops short of a million. Don't lower the limit of a server that has them: below about 58 MB it refuses plans, below about 52 MB steps and commits too, and below 40 MB it may cut off any request. Steps and plans are counted one at a time. A step takes about 17 bytes for each tracked key, and a plan up to 8 more. There's room for about 10 connections for each MB of the limit, and any more get `try_later`.
+
+## A planned drain
+A step can't be undone, and a store has to copy a key's data before its owner changes. So plan the step first. Starting from the fleet above, before either DRAIN:
+
+    rows() { echo "$*" >&3; read -r _ n <&3; for _ in $(seq "$n"); do read -r row <&3; echo "$row"; done; }
+
+    ask PLAN cache-c MAX 200  # OK plan=1 node=cache-c from=200 to=86 moved=199 kept=301 tracked=1000
+    rows PLANNED              # plan=1 node=cache-c from=200 to=86 moved=199 kept=301 tracked=1000
+                              # cache-a 103
+                              # cache-b 96
+    ask ROUTE user:1          # OK cache-c cache-a
+    ask ROUTE user:2          # OK cache-b
+    ask COMMIT 1              # OK step=1 node=cache-c from=200 to=86 moved=199 kept=301 tracked=1000
+
+1. **Plan.** Give PLAN a weight, or the most tracked keys that may move. No key moves yet, and PLANNED shows how many each node would gain. If that's too many, send `CANCEL 1` and plan again.
+2. **Copy.** For each key that the node stores, tracked or not, ask ROUTE, which needs no token. If it names two nodes, copy the data from the first to the second. The first is still the owner, so keep the copy up to date with any writes. The answers stay the same until the plan is closed, even across restarts.
+3. **Commit.** Each key now belongs to the last node that ROUTE gave, and the old copies can go. The step is counted afresh, so if keys were tracked meanwhile, it may report more than the plan's limit.
+
+### After a lost reply
+After `outcome_unknown` or no reply, it's safe to send the same request again. The first may still be being counted, so PLANNED or STEPS alone can't tell you that it failed. The second waits behind it.
+
+| Sent again | If it gets | Then |
+|-|-|-|
+| PLAN | `plan_open` | PLANNED shows the open plan and its number. Check that it's yours and not another operator's |
+| COMMIT or CANCEL | `no_plan` | The plan is closed, perhaps by another operator. It was committed if STEPS has a step with its `node`, `from` and `to`, or else cancelled. Look before you delete any copies |
+| DRAIN | `not_lower` or `plan_open` | STEPS shows what was taken |
 
 ## The protocol
 A request is one line of words, and its reply is `OK …` or `ERR reason`. A listing is `OK n` followed by n lines. You can send many requests without waiting, and the replies come in order. Read them as you go, or after every 1,000 or so: the server stops reading from a client whose replies have piled up, and cuts it off after a minute.
@@ -31,14 +57,20 @@ A request is one line of words, and its reply is `OK …` or `ERR reason`. A lis
 | Request | Who | Reply |
 |-|-|-|
 | `OWNER key` | anyone | `OK node` |
+| `ROUTE key` | anyone | `OK owner next` if the open plan would move the key to `next`, or else `OK owner` |
 | `AUTH token` | anyone | `OK`, and the connection is now an operator's |
 | `INIT node=weight …` | operator | `OK`. This sets the fleet, once. Nodes can't be added later |
 | `NODES` | operator | A listing of `node weight` |
 | `TRACK key …`, `UNTRACK key …` | operator | `OK n`, where n keys are now tracked |
 | `DRAIN node weight` | operator | `OK` and the step, as above. The new weight has to be lower, and it can't be raised again |
 | `STEPS [after]` | operator | A listing of the first 100 steps after that number |
+| `PLAN node weight` | operator | `OK` and the plan, as above. It's checked and counted as DRAIN is, but only saved as the open plan |
+| `PLAN node MAX n` | operator | The same, for the lowest weight that moves at most n tracked keys. n is from 0 to 1,000,000 |
+| `PLANNED` | operator | A listing of the open plan as it was counted, and then `node count` for each node that gains tracked keys. `OK 0` if no plan is open |
+| `COMMIT number` | operator | DRAIN's reply. It takes the open plan as the next step, and closes the plan |
+| `CANCEL number` | operator | `OK`. It closes the open plan, even if memory is too short to count a step |
 
-A step counts only the tracked keys, so track all of your keys or a fair sample. `moved` is how many left the node, `kept` is how many it still owns, and `tracked` is how many there are on all nodes.
+Plans are numbered from 1, apart from steps, and no number is used twice. A step or a plan counts only the tracked keys, so track all of your keys or a fair sample. `moved` is how many left the node, `kept` is how many it still owns, and `tracked` is how many there are on all nodes.
 
 A key is up to 1,024 bytes, with no ASCII whitespace. A node's name is up to 64 ASCII letters, digits and `.:-_`, and its weight is a whole number from 0 to 1,000,000. There can be 1,000 nodes and a million tracked keys. A line is up to 2 KiB, or 128 KiB for an operator.
 
@@ -49,12 +81,13 @@ A key is up to 1,024 bytes, with no ASCII whitespace. A node's name is up to 64 
 | `too_many_nodes`, `too_many_keys` | It would pass a limit above |
 | `not_operator` | Send AUTH first |
 | `no_fleet`, `fleet_exists` | INIT hasn't been sent yet, or already has |
-| `unknown_node`, `not_lower` | DRAIN didn't name a node, or a lower weight for it |
+| `plan_open` | DRAIN and PLAN are refused until the open plan is committed or cancelled |
+| `no_plan` | That isn't the open plan's number |
+| `unknown_node`, `not_lower` | DRAIN or PLAN didn't name a node, or a lower weight for it |
 | `no_live_node` | Every weight would be zero |
+| `nothing_tracked`, `over_budget` | `PLAN node MAX n` has no keys to count, or even lowering the weight by one moves more than n |
 | `try_later` | The server is short of disk or memory, is full, or is stopping |
 | `outcome_unknown` | The change may have been saved. After any other error, nothing has changed |
-
-After `outcome_unknown` or no reply, it's safe to send the request again. If a DRAIN then gets `not_lower`, STEPS shows what was taken.
 
 ## What's proved
 A node's score is `weight / -ln(u)`, where u is a SipHash of the node and the key, as a fraction. That formula is only tested. The rules below hold for every fleet, secret and key, with the real floating-point arithmetic. They say nothing of a request that's stopped partway, as by a memory limit.
@@ -62,36 +95,44 @@ A node's score is `weight / -ln(u)`, where u is a SipHash of the node and the ke
 **Owners**
 - The fraction is strictly between 0 and 1. Every score is finite, given that the logarithm is in its expected range, which isn't proved but is checked on every call.
 - A key's owner is the live node with the best score. It's never a node at weight zero, and a fleet always has a live node.
-- OWNER is answered with an error, or with the owner of the key that was sent. That each line gets one reply, and that it's up to date, is only tested. OWNER, TRACK and UNTRACK all give the whole key to the same hash function. That the hash then reads all of it is only tested.
-- Lowering a node's weight never raises its score or changes another's. No command changes a key's owner, except a step that drains that owner.
+- OWNER is answered with an error, or with the owner of the key that was sent. That each line gets one reply, and that it's up to date, is only tested. OWNER, ROUTE, TRACK and UNTRACK all give the whole key to the same hash function. That the hash then reads all of it is only tested.
+- Lowering a node's weight never raises its score or changes another's. No command changes a key's owner, except a DRAIN or COMMIT that drains that owner.
 
 **Commands**
-- The saved state accepts a first INIT, any UNTRACK after that, a TRACK that stays within a million keys, and a step that lowers a weight and leaves a live node. A refused command changes nothing.
+- The saved state accepts a first INIT, any UNTRACK after that, a TRACK that stays within a million keys, and, while no plan is open, a step or a plan that lowers a weight and leaves a live node. A refused command changes nothing.
 - TRACK adds just its keys, and UNTRACK removes just its keys. A step sets the weight that was asked for, leaves the other weights alone, and is added to the steps that STEPS pages through.
 - A step's `moved` is exactly how many keys changed owner, and `kept` how many the node still owns, of those that were tracked when its count began. If another step is taken meanwhile, that count isn't used. The one line that runs the count on another thread is only tested.
-- A step is counted only when it's that step's turn. That just one has a turn at a time is only tested.
-- The saved state never holds back a counted step or an UNTRACK to save memory. That there's room to count the step is only tested.
+- A step, a plan or a commit is counted only in its turn. That just one has a turn at a time is only tested.
+- The saved state never holds back a counted step, plan or commit, a CANCEL or an UNTRACK to save memory. That there's room for the count is only tested.
+
+**Plans**
+- Making or cancelling a plan changes no owner, weight, step or tracked key. Each new plan gets the next number, and numbers never go back.
+- While a plan is open, no command changes ROUTE's answer for any key, and committing it gives every key the last node in that answer. With no plan open, ROUTE gives just the owner.
+- The saved state accepts a COMMIT or a CANCEL exactly when it has the open plan's number, and for a COMMIT, the plan's step. A COMMIT then takes the step and closes the plan, both at once. Its counts are made afresh, as a DRAIN's are.
+- A plan's `moved` and `kept` are exactly those of its step, on the keys that were tracked when its count began. Each gain is exactly how many of them would go to that node, and the gains add up to `moved`. They stay as they were counted. Their order is only tested, and so is the line that runs the count on another thread.
+- `PLAN node MAX n` moves at most n of those keys, and any lower weight that DRAIN would accept moves more. If keys are tracked, its count refuses it only when no such weight would do.
 
 **Access and secrets**
 - A connection can't change anything until the token check has accepted its token, and no other code sends the state a command.
 - A new fleet's secret is 16 bytes from the system's random source.
-- A reply is `OK`, one of the fixed errors, an owner's name, or text that's made from counts, steps and weights alone. Owners and counts depend on the secret, as they have to.
+- A reply is `OK`, one of the fixed errors, the names of a key's owner and next owner, or text that's made from counts, steps, plans and weights alone. Owners and counts depend on the secret, as they have to.
 - While it serves, the program's own code prints only `listening on`, and has just one log line, which follows a failure of the state machine. What that line says, and what `main`, the libraries or a panic log, is only tested.
 
 The proofs stop at Stet's libraries: the listener, the token check, SipHash, and the state machine that saves each command and joins a connection to the state. That `main` gives the state machine the proved functions is only tested, and so is writing the state to a snapshot and reading it back.
 
 ## What's only tested
-- Parsing INIT, AUTH, NODES and STEPS, that a well-formed DRAIN is parsed, which error a request gets, that NODES and STEPS need the token, and the wording of steps and listings.
+- Parsing INIT, AUTH, NODES, STEPS, PLAN, PLANNED and CANCEL, that a well-formed DRAIN or COMMIT is parsed, which error a request gets, that NODES, STEPS and PLANNED need the token, and the wording of steps, plans and listings.
 - That the parts fit together. Generated requests and restarts run on the whole server and on a plain model, and other tests have operators and clients act at the same time.
 - That shares follow the weights, and that hashes and owners match a separate implementation's.
-- That owners, steps and tracked keys survive restarts, and that a step survives crashes, power failures and a full disk whole or not at all.
-- That data folders from the build of 2027-01-07, in src/old_data, still give the same owners, tracked keys and steps.
+- That owners, steps, tracked keys, the open plan and the plans' numbers survive restarts. That a DRAIN, PLAN, COMMIT or CANCEL survives crashes, power failures and a full disk whole or not at all, and stays once anyone has seen it.
+- That clients, TRACK and CANCEL don't wait for a count, and that a PLAN takes at most three times as long as draining the node to zero.
+- That data folders from earlier builds, in src/old_data and src/old_rows, still give the same owners, tracked keys and steps, and open with no plan.
 - That a wrong token is refused, and that two servers with different tokens and secrets write the same log. Other users can't read the data folder's files.
 - The limits on a line's length, on a silent or slow connection, and on a shutdown.
 - That strangers who flood the server under a memory limit don't cut off an operator or a client who's already connected.
-- That an operator can drain and UNTRACK after TRACK has used all the memory that it may, and that a snapshot can then be saved and read back. That after a restart with a lower limit, a step is taken or refused, and clients are still answered.
+- That an operator can plan, drain and UNTRACK after TRACK has used all the memory that it may, and that a snapshot can then be saved and read back. That after a restart with a lower limit, a step, a plan or a commit is carried out or refused, CANCEL works, and clients are still answered.
 
-`stet test --scripts` runs all of those. slow/slowest_step.py is run by hand.
+`stet test --thorough --scripts` runs all of those. Without `--thorough`, the scripts get a development build, which needs about 8 MB more and fails test/lower_limit.py. slow/slowest_step.py is run by hand.
 
 ## Speed
-On a 4-core machine, one client got about 250,000 answers a second with 10 nodes, and 15,000 with 1,000. With a million tracked keys, the server used about 65 MB, and a step in a fleet of equal weights took under a second. A step took 55 s when one of 1,000 nodes owned nearly all the keys, and up to 104 s if their names had 64 bytes. Steps are counted on another thread, so clients waited under 10 ms throughout.
+On a 4-core machine, one client got about 250,000 answers a second with 10 nodes, and 15,000 with 1,000. With a million tracked keys, the server used about 65 MB, and a step in a fleet of equal weights took under a second. A step took 55 s when one of 1,000 nodes owned nearly all the keys, and up to 104 s if their names had 64 bytes. Steps are counted on another thread, so clients waited under 10 ms throughout. A plan took up to about 1.5 times as long as draining its node to zero, and clients waited up to 12 ms.
