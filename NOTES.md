@@ -1,7 +1,7 @@
 # Notes
 
 ## Open questions
-There are none.
+- Should a live node be renamed while a plan is open? The ticket for RENAME doesn't mention plans that are open, but the new name would change ROUTE's answers, which rule 9 forbids. So that RENAME gets `plan_open`, and the operator has to commit or cancel first. Allowing it would mean weakening rule 9, and a copy that's under way could then go to an address that has been handed on.
 
 ## Rules that must always hold
 1. Every client is told the same owner for a key: the live node with the best score.
@@ -14,6 +14,8 @@ There are none.
 8. Making or cancelling a plan moves no key.
 9. While a plan is open, ROUTE's answer for a key never changes, and committing the plan gives every key the last node in that answer.
 10. No crash or restart undoes a PLAN, COMMIT or CANCEL that anyone has seen.
+11. No two nodes ever have the same name.
+12. No crash or restart undoes a RENAME that anyone has seen.
 
 ## Other rules
 - The fleet is set once and weights only go down, so a step can't be undone.
@@ -23,17 +25,20 @@ There are none.
 - Clients need no sign-in, and have no rate limit.
 - There's one port. Anyone who can connect can take all of its connections, and a new operator or client then gets `try_later`.
 - Clients read their replies as they go. One that lets them pile up is cut off.
-- If two nodes have the same score for a key, the name that sorts first owns it.
+- A node is scored by the name that INIT gave it, whatever it's called now. So a RENAME moves no key (rule 2), and a node that takes over a name takes none of that name's keys.
+- If two nodes have the same score for a key, the one whose name in INIT sorts first owns it.
 - A node at weight zero stays in NODES, and INIT may list one.
 - A step takes effect only once it has been counted and saved. Until then, clients are told the old owners.
 - Steps, plans and commits are counted one at a time, in the order that they came, so a quick one waits for a slow one that's ahead of it.
-- `plan_open` and `no_plan` are checked when a request arrives, and again in its turn. So a DRAIN that's sent while a COMMIT is being counted gets `plan_open` at once.
+- A RENAME waits in that same line, even if it changes nothing. So a DRAIN or PLAN that came before it acts on the node that had the name then.
+- A RENAME is checked only in its turn, for `unknown_node`, `duplicate_node` and then `plan_open`. An open plan doesn't hold back a node at weight zero, which ROUTE never names, or a RENAME to the same name.
+- For other requests, `plan_open` and `no_plan` are checked on arrival, and again in its turn. So a DRAIN that's sent while a COMMIT is being counted gets `plan_open` at once.
 - CANCEL doesn't wait for a turn. If it closes a plan whose COMMIT is being counted, that count runs to its end, and the COMMIT then gets `no_plan`.
 - A plan needs more memory to count than a step, so under a low limit PLAN can get `try_later` where DRAIN and COMMIT don't.
 - A plan stays open until an operator commits or cancels it, and any operator may.
-- A step, a plan or a commit goes ahead even if its operator disconnects. A shutdown abandons one that's still waiting or being counted after 4 s.
+- A step, a plan, a commit or a rename goes ahead even if its operator disconnects. A shutdown abandons one that's still waiting or being counted after 4 s.
 - Keys are compared byte by byte. Tracked keys are kept as 64-bit hashes, so two with the same hash count as one. Among a million keys, the chance of any such pair is about 1 in 37 million. The keys themselves stay in the data folder's log until the next snapshot.
 - A TRACK that would pass the limit adds none of its keys. Tracking a key twice, or untracking one that isn't tracked, does nothing.
-- Under a memory limit, TRACK gets `try_later` while there's still room to count a step, so that an operator can still drain and UNTRACK. If a restart with a lower limit takes that room away, DRAIN, PLAN and COMMIT get `try_later` too, unless `plan_open` or `no_plan` applies. UNTRACK gives memory back once no key is left, or at the next restart.
+- Under a memory limit, TRACK gets `try_later` while there's still room to count a step, so that an operator can still drain, RENAME and UNTRACK. If a restart with a lower limit takes that room away, DRAIN, PLAN and COMMIT get `try_later` too, unless `plan_open` or `no_plan` applies. UNTRACK gives memory back once no key is left, or at the next restart.
 - A blank line is an unknown command, and commands are in capitals.
 - A connection that's silent for 10 minutes is closed, and so is one that takes over 30 s to send a line.
