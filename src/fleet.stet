@@ -10,15 +10,23 @@ pub const max_name_size = 64
 const name_bytes =
   ascii_set_where(c => c is 'a'..='z' | 'A'..='Z' | '0'..='9' | '.' | ':' | '-' | '_')
 
-pub type Name = Text where 1 <= it.size <= max_name_size and it.bytes.all(c => name_bytes.has(c))
+fn is_name(text: Str) -> Bool {
+  1 <= text.size <= max_name_size and text.bytes.all(c => name_bytes.has(c))
+}
 
-pub type Fleet { secret: Secret, pub readonly weights: Map<Name, Weight> }
+// What requests and replies call a node.
+pub type Name = Text where is_name(it)
+
+// What a node is scored and saved by. It's the name that INIT gave the node, and it never changes.
+pub type NodeId = distinct Text where is_name(Str(it))
+
+pub type Fleet { secret: Secret, pub readonly weights: Map<NodeId, Weight> }
   // There's always a live node to own the keys.
   claim any _, weight in @weights { weight > 0 }
 
 pub Fleet is Bytes
 
-pub fn Fleet.new(secret: Secret, take weights: Map<Name, Weight>) -> Fleet {
+pub fn Fleet.new(secret: Secret, take weights: Map<NodeId, Weight>) -> Fleet {
   claim succeeds == (weights.size <= max_nodes and any _, weight in weights { weight > 0 })
   claim if succeeds { result.secret == secret and result.weights == weights }
 
@@ -31,28 +39,28 @@ pub fn Fleet.new(secret: Secret, take weights: Map<Name, Weight>) -> Fleet {
 
 pub fn Fleet.digest(self, key: [u8]) -> KeyDigest { @secret.digest(key) }
 
-pub spec fn Fleet.weight_of(self, node: Name) -> Weight { @weights.get(node) else 0 }
+pub spec fn Fleet.weight_of(self, node: NodeId) -> Weight { @weights.get(node) else 0 }
 
-spec fn Fleet.score_of(self, node: Name, key: KeyDigest) -> F64 {
-  scoring.score(@weight_of(node), @secret.hash(node, key))
+spec fn Fleet.score_of(self, node: NodeId, key: KeyDigest) -> F64 {
+  scoring.score(@weight_of(node), @secret.hash(Str(node), key))
 }
 
-// A tie goes to the name that sorts first, so the order of the nodes never matters.
-spec fn Fleet.wins_against(self, node: Name, other: Name, key: KeyDigest) -> Bool {
+// A tie goes to the id that sorts first, so the order of the nodes never matters.
+spec fn Fleet.wins_against(self, node: NodeId, other: NodeId, key: KeyDigest) -> Bool {
   @score_of(node, key) > @score_of(other, key)
     or (@score_of(node, key) == @score_of(other, key) and node <= other)
 }
 
-spec fn Fleet.is_best_live_node(self, node: Name, key: KeyDigest) -> Bool {
+spec fn Fleet.is_best_live_node(self, node: NodeId, key: KeyDigest) -> Bool {
   @weight_of(node) > 0
     and every other, weight in @weights { weight == 0 or @wins_against(node, other, key) }
 }
 
-pub fn Fleet.owner(self, key: KeyDigest) -> Name {
+pub fn Fleet.owner(self, key: KeyDigest) -> NodeId {
   claim @is_best_live_node(result, key)
   claim @weights.get(result) is some(weight) and weight > 0
 
-  var best: Name? = none, best_score = 0.0
+  var best: NodeId? = none, best_score = 0.0
   for node, weight in @weights {
     invariant if best is some(leader) {
       @weight_of(leader) > 0 and identical(best_score, @score_of(leader, key))
@@ -65,7 +73,7 @@ pub fn Fleet.owner(self, key: KeyDigest) -> Name {
     }
 
     if weight == 0 { continue }
-    score = scoring.score(weight, @secret.hash(node, key))
+    score = scoring.score(weight, @secret.hash(Str(node), key))
     if best is some(leader) and (score < best_score or (score == best_score and leader < node)) {
       continue
     }
@@ -78,19 +86,19 @@ pub fn Fleet.owner(self, key: KeyDigest) -> Name {
 }
 
 // This is much quicker than `owner` for another node's key, since it stops at the first rival.
-fn Fleet.owns(self, node: Name, key: KeyDigest) -> Bool {
+fn Fleet.owns(self, node: NodeId, key: KeyDigest) -> Bool {
   claim result == @is_best_live_node(node, key)
 
   weight = @weights.get(node) else return false
   if weight == 0 { return false }
-  score = scoring.score(weight, @secret.hash(node, key))
+  score = scoring.score(weight, @secret.hash(Str(node), key))
   for other, other_weight in @weights {
     invariant every seen, seen_weight in @weights {
       _rest.has(seen) or seen_weight == 0 or @wins_against(node, seen, key)
     }
 
     if other_weight == 0 { continue }
-    other_score = scoring.score(other_weight, @secret.hash(other, key))
+    other_score = scoring.score(other_weight, @secret.hash(Str(other), key))
     if other_score > score or (other_score == score and other < node) { return false }
   }
 
@@ -99,18 +107,18 @@ fn Fleet.owns(self, node: Name, key: KeyDigest) -> Bool {
 
 // ## Draining
 
-pub fn Fleet.weight(self, node: Name) -> Weight {
+pub fn Fleet.weight(self, node: NodeId) -> Weight {
   @weights.get(node) else fail Refusal.unknown_node
 }
 
 // Any weight can be lowered, unless that leaves no live node.
-pub spec fn Fleet.can_lower(self, node: Name, to: Weight) -> Bool {
+pub spec fn Fleet.can_lower(self, node: NodeId, to: Weight) -> Bool {
   has_other_live_node = any other, weight in @weights { other != node and weight > 0 }
   to < @weight_of(node) and (to > 0 or has_other_live_node)
 }
 
 // Returns the lowest and the highest weight that a step could give the node.
-pub fn Fleet.lower_weights(self, node: Name) -> (Weight, Weight) {
+pub fn Fleet.lower_weights(self, node: NodeId) -> (Weight, Weight) {
   claim succeeds == (@weight_of(node) > 0 and @can_lower(node, @weight_of(node) - 1))
   claim if succeeds {
     every to: Weight { @can_lower(node, to) == (result.0 <= to <= result.1) }
@@ -124,7 +132,7 @@ pub fn Fleet.lower_weights(self, node: Name) -> (Weight, Weight) {
 }
 
 // Returns the fleet as it is after a drain step.
-pub fn Fleet.lowered(self, node: Name, to: Weight) -> Fleet {
+pub fn Fleet.lowered(self, node: NodeId, to: Weight) -> Fleet {
   claim succeeds == @can_lower(node, to)
   claim if succeeds {
     result.is_lowered_from(self, node) and result.weights.get(node) == to
@@ -137,28 +145,28 @@ pub fn Fleet.lowered(self, node: Name, to: Weight) -> Fleet {
   Fleet { secret: @secret, weights }
 }
 
-pub spec fn Fleet.is_lowered_from(self, before: Fleet, node: Name) -> Bool {
-  @secret == before.secret and @weight_of(node) < before.weight_of(node) and every other: Name {
+pub spec fn Fleet.is_lowered_from(self, before: Fleet, node: NodeId) -> Bool {
+  @secret == before.secret and @weight_of(node) < before.weight_of(node) and every other: NodeId {
     other == node or @weights.get(other) == before.weights.get(other)
   }
 }
 
-pub proof fn step_lowers_only_one_score(before: Fleet, after: Fleet, node: Name, key: KeyDigest) {
+pub proof fn step_lowers_only_one_score(before: Fleet, after: Fleet, node: NodeId, key: KeyDigest) {
   require after.is_lowered_from(before, node)
 
   claim after.score_of(node, key) <= before.score_of(node, key)
-  claim every other: Name {
+  claim every other: NodeId {
     other == node or after.score_of(other, key) == before.score_of(other, key)
   }
 
   scoring.lower_weight_never_raises_score(
     after.weight_of(node),
     before.weight_of(node),
-    before.secret.hash(node, key),
+    before.secret.hash(Str(node), key),
   )
 }
 
-pub proof fn only_drained_keys_move(before: Fleet, after: Fleet, node: Name, key: KeyDigest) {
+pub proof fn only_drained_keys_move(before: Fleet, after: Fleet, node: NodeId, key: KeyDigest) {
   require after.is_lowered_from(before, node)
 
   claim if before.owner(key) returns old_owner and after.owner(key) returns new_owner {
@@ -181,7 +189,7 @@ pub proof fn only_drained_keys_move(before: Fleet, after: Fleet, node: Name, key
 // What a drain step does to a key. It's `elsewhere` if the drained node didn't own it.
 pub type Fate = moved | kept | elsewhere
 
-pub fn fate(before: Fleet, after: Fleet, node: Name, key: KeyDigest) -> Fate {
+pub fn fate(before: Fleet, after: Fleet, node: NodeId, key: KeyDigest) -> Fate {
   proved require after.is_lowered_from(before, node)
 
   claim if before.owner(key) returns old_owner and after.owner(key) returns new_owner {
@@ -207,24 +215,30 @@ pub fn Hold.is_lost_at(self, weight: Weight) -> Bool {
 }
 
 // A node's score for a key.
-data Bid { node: Str, score: F64 }
+data Bid { node: read NodeId, score: F64 }
 
 fn Bid.beats(self, other: Bid) -> Bool {
   @score > other.score or (@score == other.score and @node < other.node)
 }
 
-spec fn Fleet.is_runner_up(self, heir: Name, node: Name, key: KeyDigest) -> Bool {
+spec fn Fleet.is_runner_up(self, heir: NodeId, node: NodeId, key: KeyDigest) -> Bool {
   heir != node and @weight_of(heir) > 0 and every other, weight in @weights {
     other == node or weight == 0 or @wins_against(heir, other, key)
   }
 }
 
-spec fn Fleet.would_win_at(self, weight: Weight, node: Name, rival: Name, key: KeyDigest) -> Bool {
-  score = scoring.score(weight, @secret.hash(node, key))
+spec fn Fleet.would_win_at(
+  self,
+  weight: Weight,
+  node: NodeId,
+  rival: NodeId,
+  key: KeyDigest,
+) -> Bool {
+  score = scoring.score(weight, @secret.hash(Str(node), key))
   score > @score_of(rival, key) or (score == @score_of(rival, key) and node < rival)
 }
 
-pub spec fn Fleet.has_hold(self, node: Name, key: KeyDigest, hold: Hold) -> Bool {
+pub spec fn Fleet.has_hold(self, node: NodeId, key: KeyDigest, hold: Hold) -> Bool {
   match hold {
     :elsewhere => not @is_best_live_node(node, key)
     :unrivaled => @weight_of(node) > 0
@@ -238,12 +252,12 @@ pub spec fn Fleet.has_hold(self, node: Name, key: KeyDigest, hold: Hold) -> Bool
 }
 
 // This scores each node at most once, like `owns`, and yet it answers for every lower weight.
-pub fn Fleet.hold(self, node: Name, key: KeyDigest) -> Hold {
+pub fn Fleet.hold(self, node: NodeId, key: KeyDigest) -> Hold {
   claim @has_hold(node, key, result)
 
   weight = @weights.get(node) else return :elsewhere
   if weight == 0 { return :elsewhere }
-  hash = @secret.hash(node, key)
+  hash = @secret.hash(Str(node), key)
   own = Bid { node, score: scoring.score(weight, hash) }
 
   var runner_up: Bid? = none, heir = 0
@@ -267,7 +281,7 @@ pub fn Fleet.hold(self, node: Name, key: KeyDigest) -> Hold {
     other = @weights.key_at(at)
     other_weight = @weights.value_at(at)
     if other_weight == 0 or other == node { continue }
-    bid = Bid { node: other, score: scoring.score(other_weight, @secret.hash(other, key)) }
+    bid = Bid { node: other, score: scoring.score(other_weight, @secret.hash(Str(other), key)) }
     if bid.beats(own) { return :elsewhere }
     if runner_up is some(leader) and leader.beats(bid) { continue }
     runner_up = bid
@@ -291,7 +305,7 @@ pub fn Fleet.hold(self, node: Name, key: KeyDigest) -> Hold {
 }
 
 // Rounding or a tie can put the guess off by one, so the real scores decide.
-fn lowest_winning_weight(node: Str, hash: u64, rival: Bid, guess: Weight) -> Weight {
+fn lowest_winning_weight(node: NodeId, hash: u64, rival: Bid, guess: Weight) -> Weight {
   claim wins_at(result, node, hash, rival)
   claim result == 0 or not wins_at(result - 1, node, hash, rival)
 
@@ -301,7 +315,7 @@ fn lowest_winning_weight(node: Str, hash: u64, rival: Bid, guess: Weight) -> Wei
   weight
 }
 
-fn wins_at(weight: Weight, node: Str, hash: u64, rival: Bid) -> Bool {
+fn wins_at(weight: Weight, node: NodeId, hash: u64, rival: Bid) -> Bool {
   Bid { node, score: scoring.score(weight, hash) }.beats(rival)
 }
 
@@ -309,7 +323,7 @@ fn wins_at(weight: Weight, node: Str, hash: u64, rival: Bid) -> Bool {
 pub proof fn hold_foretells_owner(
   before: Fleet,
   after: Fleet,
-  node: Name,
+  node: NodeId,
   key: KeyDigest,
   hold: Hold,
 ) {
@@ -347,8 +361,8 @@ pub proof fn hold_foretells_owner(
 
 proof fn wins_from_lowest_up(
   fleet: Fleet,
-  node: Name,
-  heir: Name,
+  node: NodeId,
+  heir: NodeId,
   key: KeyDigest,
   lowest: Weight,
   weight: Weight,
@@ -359,7 +373,7 @@ proof fn wins_from_lowest_up(
 
   claim fleet.would_win_at(weight, node, heir, key) == (weight >= lowest)
 
-  spec hash = fleet.secret.hash(node, key)
+  spec hash = fleet.secret.hash(Str(node), key)
   if weight >= lowest {
     scoring.lower_weight_never_raises_score(lowest, weight, hash)
   } else {
@@ -367,7 +381,7 @@ proof fn wins_from_lowest_up(
   }
 }
 
-proof fn node_or_runner_up_owns(fleet: Fleet, node: Name, heir: Name, key: KeyDigest) {
+proof fn node_or_runner_up_owns(fleet: Fleet, node: NodeId, heir: NodeId, key: KeyDigest) {
   require fleet.is_runner_up(heir, node, key)
 
   spec weight = fleet.weight_of(node)

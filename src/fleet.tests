@@ -1,18 +1,22 @@
 const test_secret: Secret = Secret.new([0, 1, 2, 3, 4, 5, 6, 7, 8, 9, 10, 11, 12, 13, 14, 15])
 
-fn fleet_of(weights: [(Name, Weight)]) -> Fleet {
+fn fleet_of(weights: [(NodeId, Weight)]) -> Fleet {
   Fleet.new(test_secret, Map.of_pairs(copy weights))
 }
 
-fn Fleet.owners(self, key_count: Size) -> List<Name> {
+fn Fleet.owners(self, key_count: Size) -> List<NodeId> {
   List.filled_by(key_count, i => @owner(@digest("key-{i}")))
+}
+
+fn Fleet.spell_owners(self, key_count: Size) -> Text {
+  @owners(key_count).map(id => Text(id)).join("")
 }
 
 // These came from a separate implementation. If they change, so do the owners in every saved fleet.
 test "owners match the reference, in whatever order the nodes are listed" {
   expected = "bcbbbccacbcbcabbbcbbcacbccbbbbababababcc"
-  expect fleet_of([("a", 100), ("b", 200), ("c", 300)]).owners(40).join("") == expected
-  expect fleet_of([("c", 300), ("z", 0), ("a", 100), ("b", 200)]).owners(40).join("") == expected
+  expect fleet_of([("a", 100), ("b", 200), ("c", 300)]).spell_owners(40) == expected
+  expect fleet_of([("c", 300), ("z", 0), ("a", 100), ("b", 200)]).spell_owners(40) == expected
 }
 
 test "each node's share of the keys follows its weight" {
@@ -25,7 +29,7 @@ test "each node's share of the keys follows its weight" {
 }
 
 test "a fleet has up to 1,000 nodes" {
-  nodes: List<(Name, Weight)> = List.filled_by(1_001, i => ("node-{i}", 1))
+  nodes: List<(NodeId, Weight)> = List.filled_by(1_001, i => (NodeId("node-{i}"), 1))
   expect fleet_of(nodes[..1_000]).weights.size == 1_000
   expect fleet_of(nodes) fails :too_many_nodes
 }
@@ -85,7 +89,7 @@ test "a hold gives the very weight at which a key leaves, and the node that gets
   }
 }
 
-test "a tie keeps a key only for the name that sorts first, wherever the search starts" {
+test "a tie keeps a key only for the id that sorts first, wherever the search starts" {
   hash = u64(1) << 63
   rival = Bid { node: "m", score: scoring.score(40, hash) }
   guess = each(1, 39, 40, 41, 42, 100)

@@ -5,7 +5,7 @@ import semaphore
 import tasks
 import server/config
 import server/state_machine
-import ./fleet { Fleet, Name }
+import ./fleet { Fleet, Name, NodeId }
 import ./hashing { Secret }
 import ./plans { Plan, Target }
 import ./protocol { OperatorRequest }
@@ -168,7 +168,7 @@ fn drain(node: Name, to: Weight) -> Step {
   claim before count_step(counted, counted_node, counted_to) {
     last state_machine.look_up<State, Command, Query, Answer, Refusal, View> returned :basis(basis)
       and identical(counted, basis)
-      and counted_node == node
+      and counted_node == NodeId(node)
       and counted_to == to
   }
 
@@ -185,13 +185,13 @@ fn drain(node: Name, to: Weight) -> Step {
 
   loop {
     check_no_plan()
-    step = count_step(read_basis(step_bytes_per_key), node, to)
+    step = count_step(read_basis(step_bytes_per_key), NodeId(node), to)
     if state_machine.execute(Engine, :drain(step)) is not :overtaken { return step }
   }
 }
 
 // The prover can't see into `compute`, so it's only tested that this returns what `next_step` does.
-fn count_step(basis: Basis, node: Name, to: Weight) -> Step {
+fn count_step(basis: Basis, node: NodeId, to: Weight) -> Step {
   cores.compute(() => basis.next_step(node, to)) else fail Refusal.try_later
 }
 
@@ -200,7 +200,7 @@ fn make_plan(node: Name, target: Target) -> Plan {
   claim before count_plan(counted, counted_node, counted_target) {
     last state_machine.look_up<State, Command, Query, Answer, Refusal, View> returned :basis(basis)
       and identical(counted, basis)
-      and counted_node == node
+      and counted_node == NodeId(node)
       and counted_target == target
   }
 
@@ -216,12 +216,12 @@ fn make_plan(node: Name, target: Target) -> Plan {
 
   loop {
     check_no_plan()
-    plan = count_plan(read_basis(plan_bytes_per_key), node, target)
+    plan = count_plan(read_basis(plan_bytes_per_key), NodeId(node), target)
     if state_machine.execute(Engine, :plan(plan)) is not :overtaken { return plan }
   }
 }
 
-fn count_plan(basis: Basis, node: Name, target: Target) -> Plan {
+fn count_plan(basis: Basis, node: NodeId, target: Target) -> Plan {
   cores.compute(() => plans.next_plan(basis, node, target)) else fail Refusal.try_later
 }
 
@@ -257,7 +257,7 @@ fn list_plan(open: Plan?) -> Text {
 
 fn list_steps(steps: [Step]) -> Text { listing(steps.map(step => step.describe())) }
 
-fn list_nodes(weights: Map<Name, Weight>) -> Text {
+fn list_nodes(weights: Map<NodeId, Weight>) -> Text {
   listing(weights.map((name, weight) => "{name} {weight}"))
 }
 

@@ -1,6 +1,6 @@
 // Works out a plan: a step that isn't taken yet, and the nodes that its keys would go to.
 import bytes { Bytes }
-import ./fleet { Fleet, Hold, Name, hold_foretells_owner, only_drained_keys_move }
+import ./fleet { Fleet, Hold, NodeId, hold_foretells_owner, only_drained_keys_move }
 import ./hashing { KeyDigest }
 import ./refusal { Refusal }
 import ./scoring { Weight }
@@ -11,7 +11,7 @@ pub type Budget = Int where 0 <= it <= 1_000_000
 // How far to lower a node: to a given weight, or as far as it can go without moving too many keys.
 pub type Target = weight(Weight) | max_moved(Budget)
 
-pub data Gain { node: Name, count: Size }
+pub data Gain { node: NodeId, count: Size }
 
 pub data Plan {
   number: Size,       // The fleet's first plan is 1.
@@ -23,7 +23,7 @@ pub Plan is Bytes
 
 // ## Counting
 
-pub fn next_plan(basis: Basis, node: Name, target: Target) -> Plan {
+pub fn next_plan(basis: Basis, node: NodeId, target: Target) -> Plan {
   claim if succeeds {
     basis.fleet.can_lower(node, result.step.to) and is_plan_for(result, basis, node, result.step.to)
   }
@@ -47,12 +47,12 @@ pub fn next_plan(basis: Basis, node: Name, target: Target) -> Plan {
   }
 }
 
-fn plan_to(basis: Basis, node: Name, to: Weight) -> Plan {
+fn plan_to(basis: Basis, node: NodeId, to: Weight) -> Plan {
   _ = basis.fleet.lowered(node, to)  // A plan has the same checks as a step.
   tally(basis, node, to, holds_of(basis, node))
 }
 
-fn plan_within(basis: Basis, node: Name, budget: Budget) -> Plan {
+fn plan_within(basis: Basis, node: NodeId, budget: Budget) -> Plan {
   claim if succeeds { is_over_budget_below(result.step.to, basis, node, budget) }
 
   (lowest, highest) = basis.fleet.lower_weights(node)
@@ -98,7 +98,7 @@ fn lowest_within(holds: [Hold], budget: Budget, lowest: Weight, highest: Weight)
 
 // Returns the holds on the node's own keys. This is the slow part of a plan, so it's done just
 // once.
-fn holds_of(basis: Basis, node: Name) -> List<Hold> {
+fn holds_of(basis: Basis, node: NodeId) -> List<Hold> {
   claim every after: Fleet {
     if is_step(basis, after, node) { foretell(result, basis, after, node) }
   }
@@ -116,7 +116,7 @@ fn holds_of(basis: Basis, node: Name) -> List<Hold> {
   holds
 }
 
-fn tally(basis: Basis, node: Name, to: Weight, holds: [Hold]) -> Plan {
+fn tally(basis: Basis, node: NodeId, to: Weight, holds: [Hold]) -> Plan {
   proved require basis.fleet.weights.has(node)
   proved require every after: Fleet {
     if is_step(basis, after, node) { foretell(holds, basis, after, node) }
@@ -146,7 +146,7 @@ fn tally(basis: Basis, node: Name, to: Weight, holds: [Hold]) -> Plan {
 fn moved_at(holds: [Hold], to: Weight) -> Size { holds.count(hold => hold.is_lost_at(to)) }
 
 // Returns a gain for every node, even if it's zero.
-fn gains_at(nodes: [Name], holds: [Hold], to: Weight) -> List<Gain> {
+fn gains_at(nodes: [NodeId], holds: [Hold], to: Weight) -> List<Gain> {
   claim result.sum(gain => gain.count) == moved_at(holds, to)
   claim result.size == nodes.size and every at, gain in result {
     gain.node == nodes[at] and gain.count == holds.count(hold => goes_to(hold, at, to))
@@ -177,7 +177,7 @@ pub fn Plan.applied_to(self, fleet: Fleet) -> Fleet {
 }
 
 // Returns a key's owner, and the node that the plan would move it to, if any.
-pub fn Plan.route(self, fleet: Fleet, key: KeyDigest) -> (Name, Name?) {
+pub fn Plan.route(self, fleet: Fleet, key: KeyDigest) -> (NodeId, NodeId?) {
   claim result.0 == fleet.owner(key) and result.1 != result.0
   claim if fleet.lowered(@step.node, @step.to) returns after and after.owner(key) returns last {
     (result.1 else result.0) == last
@@ -197,7 +197,7 @@ pub fn Plan.describe(self) -> Text { "plan={@number} {@step.describe_change()}" 
 
 // ## What a plan has to say, going by each key's owner before and after
 
-spec fn is_step(basis: Basis, after: Fleet, node: Name) -> Bool {
+spec fn is_step(basis: Basis, after: Fleet, node: NodeId) -> Bool {
   after.is_lowered_from(basis.fleet, node)
     and has_owners(basis.fleet, basis.keys)
     and has_owners(after, basis.keys)
@@ -207,11 +207,11 @@ spec fn moved_keys(basis: Basis, after: Fleet) -> Int {
   basis.keys.count(key => known_owner(after, key) != known_owner(basis.fleet, key))
 }
 
-spec fn kept_keys(basis: Basis, after: Fleet, node: Name) -> Int {
+spec fn kept_keys(basis: Basis, after: Fleet, node: NodeId) -> Int {
   basis.keys.count(key => known_owner(after, key) == node)
 }
 
-spec fn gained_keys(basis: Basis, after: Fleet, node: Name) -> Int {
+spec fn gained_keys(basis: Basis, after: Fleet, node: NodeId) -> Int {
   basis.keys.count(key => known_owner(after, key) == node and known_owner(basis.fleet, key) != node)
 }
 
@@ -224,7 +224,7 @@ spec fn has_true_counts(plan: Plan, basis: Basis, after: Fleet) -> Bool {
     }
 }
 
-spec fn is_plan_for(plan: Plan, basis: Basis, node: Name, to: Weight) -> Bool {
+spec fn is_plan_for(plan: Plan, basis: Basis, node: NodeId, to: Weight) -> Bool {
   plan.number == basis.plans_made + 1
     and plan.step.number == basis.steps_taken + 1
     and plan.step.node == node
@@ -239,7 +239,7 @@ spec fn is_plan_for(plan: Plan, basis: Basis, node: Name, to: Weight) -> Bool {
 }
 
 // Every step to a weight below this one moves too many keys.
-spec fn is_over_budget_below(weight: Int, basis: Basis, node: Name, budget: Budget) -> Bool {
+spec fn is_over_budget_below(weight: Int, basis: Basis, node: NodeId, budget: Budget) -> Bool {
   every after: Fleet {
     if is_step(basis, after, node) and after.weight_of(node) < weight {
       moved_keys(basis, after) > budget
@@ -253,7 +253,7 @@ spec fn goes_to(hold: Hold, at: Int, to: Weight) -> Bool {
   hold is :down_to(_, heir) and heir == at and hold.is_lost_at(to)
 }
 
-spec fn foretell(holds: [Hold], basis: Basis, after: Fleet, node: Name) -> Bool {
+spec fn foretell(holds: [Hold], basis: Basis, after: Fleet, node: NodeId) -> Bool {
   to = after.weight_of(node)
   holds.count(hold => hold.is_lost_at(to)) == moved_keys(basis, after)
     and holds.count(hold => not hold.is_lost_at(to)) == kept_keys(basis, after, node)
@@ -270,7 +270,7 @@ proof fn count_of_held(holds: [Hold], test: fn(Hold) -> Bool, answers: [Bool]) {
   claim holds.filter(hold => hold is not :elsewhere).count(test) == answers.count(answer => answer)
 }
 
-proof fn holds_foretell_counts(holds: [Hold], basis: Basis, after: Fleet, node: Name) {
+proof fn holds_foretell_counts(holds: [Hold], basis: Basis, after: Fleet, node: NodeId) {
   require is_step(basis, after, node), holds.size == basis.keys.size
   require every i, hold in holds { basis.fleet.has_hold(node, basis.keys[i], hold) }
 

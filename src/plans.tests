@@ -2,10 +2,10 @@ import ./fleet { Fleet }
 import ./hashing { Secret }
 
 // The fleet's order isn't that of its names.
-const names: List<Name> = ["d", "b", "a", "c"]
+const names: List<NodeId> = ["d", "b", "a", "c"]
 
 fn basis_of(secret: [u8; 16], weights: [Weight], key_count: Size) -> Basis {
-  var nodes = Map<Name, Weight>()
+  var nodes = Map<NodeId, Weight>()
   for i, weight in weights { nodes[names[i]] = weight }
   fleet = Fleet.new(Secret.new(secret), nodes)
   keys = List.filled_by(key_count, i => fleet.digest("k{i}"))
@@ -13,7 +13,7 @@ fn basis_of(secret: [u8; 16], weights: [Weight], key_count: Size) -> Basis {
 }
 
 // Compares every key's owner before and after the step.
-fn plain_gains(basis: Basis, node: Name, to: Weight) -> List<Gain> {
+fn plain_gains(basis: Basis, node: NodeId, to: Weight) -> List<Gain> {
   after = basis.fleet.lowered(node, to)
   moved = basis.keys.filter(key => after.owner(key) != basis.fleet.owner(key))
   names
@@ -50,7 +50,7 @@ type SmallWeight = Int where 0 <= it <= 6
 type SmallCount = Int where 0 <= it <= 12
 
 // Tries every weight from zero up.
-fn plain_plan_within(basis: Basis, node: Name, budget: Budget) -> Plan {
+fn plain_plan_within(basis: Basis, node: NodeId, budget: Budget) -> Plan {
   from = basis.fleet.weights.get(node) else fail Refusal.unknown_node
   if from == 0 { fail Refusal.not_lower }
   is_last = basis.fleet.weights.values().sum() == from

@@ -1,5 +1,5 @@
 // Parses a line into a request. README.md describes the protocol.
-import ./fleet { Name }
+import ./fleet { Name, NodeId }
 import ./plans { Budget, Target }
 import ./refusal { Refusal }
 import ./scoring { Weight }
@@ -14,7 +14,7 @@ pub type Request =
 
 // These need a connection that has signed in.
 pub type OperatorRequest =
-  | init(Map<Name, Weight>)
+  | init(Map<NodeId, Weight>)
   | nodes
   | track(keys: List<List<u8>>)
   | untrack(keys: List<List<u8>>)
@@ -89,13 +89,13 @@ pub fn parse(line: [u8]) -> Request {
   }
 }
 
-fn parse_weights(nodes: [[u8]]) -> Map<Name, Weight> {
-  var weights = Map<Name, Weight>()
+fn parse_weights(nodes: [[u8]]) -> Map<NodeId, Weight> {
+  var weights = Map<NodeId, Weight>()
   for node in nodes {
     (name_word, weight_word) = node.cut('=')
-    name = parse_name(name_word)
-    if weights.has(name) { fail Refusal.duplicate_node }
-    weights[name] = parse_weight(weight_word else fail Refusal.bad_weight)
+    id = NodeId(parse_name(name_word))
+    if weights.has(id) { fail Refusal.duplicate_node }
+    weights[id] = parse_weight(weight_word else fail Refusal.bad_weight)
   }
 
   weights

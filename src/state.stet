@@ -2,7 +2,7 @@
 // here waits or uses a port, so running the logged commands again gives the same state.
 import bytes { Bytes }
 import server/state_machine
-import ./fleet { Fleet, Name }
+import ./fleet { Fleet, NodeId }
 import ./hashing { KeyDigest }
 import ./plans { Plan }
 import ./refusal { Refusal }
@@ -50,8 +50,8 @@ pub type Query =
 
 pub type View =
   | no_fleet
-  | owner(Name)
-  | route(owner: Name, next: Name?)
+  | owner(NodeId)
+  | route(owner: NodeId, next: NodeId?)
   | fleet(Fleet)
   | tracking(count: Size)
   | basis(Basis)

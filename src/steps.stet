@@ -1,12 +1,12 @@
 // Works out a drain step, including how many of the tracked keys it moves.
 import bytes { Bytes }
-import ./fleet { Fleet, Name }
+import ./fleet { Fleet, NodeId }
 import ./hashing { KeyDigest }
 import ./scoring { Weight }
 
 pub data Step {
   number: Size,  // The fleet's first step is 1.
-  node: Name,
+  node: NodeId,
   from: Weight,
   to: Weight,
   moved: Size,    // the tracked keys that left the node
@@ -21,13 +21,13 @@ pub Step is Bytes
 pub data Basis { fleet: Fleet, keys: List<KeyDigest>, steps_taken: Size, plans_made: Size }
 
 // To a proof, this is none if `owner` panics, as it would if a logarithm were out of its range.
-pub fn known_owner(fleet: Fleet, key: KeyDigest) -> Name? { fleet.owner(key) }
+pub fn known_owner(fleet: Fleet, key: KeyDigest) -> NodeId? { fleet.owner(key) }
 
 pub spec fn has_owners(fleet: Fleet, keys: [KeyDigest]) -> Bool {
   every key in keys { known_owner(fleet, key) is not none }
 }
 
-pub fn Basis.next_step(self, node: Name, to: Weight) -> Step {
+pub fn Basis.next_step(self, node: NodeId, to: Weight) -> Step {
   claim succeeds == @fleet.can_lower(node, to)
   claim if succeeds {
     result.number == @steps_taken + 1

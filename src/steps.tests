@@ -1,6 +1,6 @@
 import ./hashing { Secret }
 
-fn owners(basis: Basis, fleet: Fleet) -> List<Name> { basis.keys.map(key => fleet.owner(key)) }
+fn owners(basis: Basis, fleet: Fleet) -> List<NodeId> { basis.keys.map(key => fleet.owner(key)) }
 
 test "a step's counts match a comparison of every key's owner before and after" (
   secret: [u8; 16],
@@ -8,8 +8,8 @@ test "a step's counts match a comparison of every key's owner before and after" 
   to: Weight,
 ) {
   if to >= weights[1] or to + weights[0] + weights[2] + weights[3] == 0 { return }
-  var nodes = Map<Name, Weight>()
-  for i, weight in weights { nodes["n{i}"] = weight }
+  var nodes = Map<NodeId, Weight>()
+  for i, weight in weights { nodes[NodeId("n{i}")] = weight }
   before = Fleet.new(Secret.new(secret), nodes)
   nodes["n1"] = to
   after = Fleet.new(Secret.new(secret), nodes)
