@@ -7,6 +7,7 @@ import server/config
 import server/state_machine
 import ./fleet { Fleet, Name, NodeId }
 import ./hashing { Secret }
+import ./names { Names }
 import ./plans { Plan, Target }
 import ./protocol { OperatorRequest }
 import ./refusal { Refusal }
@@ -55,20 +56,22 @@ pub fn respond(request: OperatorRequest) -> Text {
       :track(_) | :untrack(_) =>
         last state_machine.execute<State, Command, Query, Answer> returned :tracking(count)
           and result == "OK {count}"
-      :drain(node, to) => last drain(node, to) returned step and result == "OK {step.describe()}"
+      :drain(name, to) =>
+        last drain(name, to) returned step and result == "OK {step.describe(name)}"
       :steps(after) => last state_machine.look_up<State, Command, Query, Answer, Refusal, View>(
         _, query,
-      ) returned :steps(steps)
+      ) returned :steps(steps, names)
         and query == :steps(after)
-        and result == list_steps(steps)
+        and result == list_steps(steps, names)
       :nodes =>
         last state_machine.look_up<State, Command, Query, Answer, Refusal, View> returned :fleet(
-          fleet
-        ) and result == list_nodes(fleet.weights)
-      :plan(node, target) =>
-        last make_plan(node, target) returned plan and result == "OK {plan.describe()}"
-      :commit(number) => last commit(number) returned step and result == "OK {step.describe()}"
-      :planned => last open_plan returned plan and result == list_plan(plan)
+          fleet, names,
+        ) and result == list_nodes(fleet.weights, names)
+      :plan(name, target) =>
+        last make_plan(name, target) returned plan and result == "OK {plan.describe(name)}"
+      :commit(number) =>
+        last commit(number) returned (step, name) and result == "OK {step.describe(name)}"
+      :planned => last open_plan returned (plan, names) and result == list_plan(plan, names)
     }
   }
 
@@ -82,30 +85,34 @@ pub fn respond(request: OperatorRequest) -> Text {
       "OK {change_tracking(:track(keys))}"
     }
     :untrack(keys) => "OK {change_tracking(:untrack(keys))}"
-    :drain(node, to) => {
+    :drain(name, to) => {
       check_no_plan()
-      "OK {in_turn(() => drain(node, to)).describe()}"
+      "OK {in_turn(() => drain(name, to)).describe(name)}"
     }
-    :plan(node, target) => {
+    :plan(name, target) => {
       check_no_plan()
-      "OK {in_turn(() => make_plan(node, target)).describe()}"
+      "OK {in_turn(() => make_plan(name, target)).describe(name)}"
     }
-    :planned => list_plan(open_plan())
+    :planned => {
+      (plan, names) = open_plan()
+      list_plan(plan, names)
+    }
     :commit(number) => {
       _ = planned_step(number)
-      "OK {in_turn(() => commit(number)).describe()}"
+      (step, name) = in_turn(() => commit(number))
+      "OK {step.describe(name)}"
     }
     :cancel(number) => {
       _ = state_machine.execute(Engine, :cancel(number))
       "OK"
     }
     :steps(after) => {
-      :steps(steps) = state_machine.look_up(Engine, :steps(after)) else fail Refusal.no_fleet
-      list_steps(steps)
+      :steps(steps, names) = state_machine.look_up(Engine, :steps(after)) else fail Refusal.no_fleet
+      list_steps(steps, names)
     }
     :nodes => {
-      :fleet(fleet) = state_machine.look_up(Engine, :fleet) else fail Refusal.no_fleet
-      list_nodes(fleet.weights)
+      :fleet(fleet, names) = state_machine.look_up(Engine, :fleet) else fail Refusal.no_fleet
+      list_nodes(fleet.weights, names)
     }
   }
 }
@@ -126,21 +133,23 @@ fn read_basis(bytes_per_key: Size) -> Basis {
   basis
 }
 
-fn open_plan() -> Plan? {
-  :open_plan(plan) = state_machine.look_up(Engine, :open_plan) else fail Refusal.no_fleet
-  plan
+fn open_plan() -> (Plan?, Names) {
+  :open_plan(plan, names) = state_machine.look_up(Engine, :open_plan) else fail Refusal.no_fleet
+  (plan, names)
 }
 
 // The state has the last word on these two refusals. They're also checked before the wait for a
 // turn, and before the count, since each of those can be long.
 fn check_no_plan() {
-  if open_plan() is not none { fail Refusal.plan_open }
+  if open_plan().0 is not none { fail Refusal.plan_open }
 }
 
-fn planned_step(number: Size) -> Step {
-  plan = open_plan() else fail Refusal.no_plan
+// Also returns the name of the step's node, which can't change while the plan is open.
+fn planned_step(number: Size) -> (Step, Name) {
+  (open, names) = open_plan()
+  plan = open else fail Refusal.no_plan
   if plan.number != number { fail Refusal.no_plan }
-  plan.step
+  (plan.step, names.name_of(plan.step.node))
 }
 
 fn tracked_count() -> Size {
@@ -163,12 +172,12 @@ fn in_turn<R, E>(count: fn() -> R fails E) -> R {
 // Counting can take seconds, so it runs on another thread and not in the state machine, where every
 // client would wait for it. Steps take turns, but the counts don't rely on that: if another step
 // did get in first, this one would be counted again.
-fn drain(node: Name, to: Weight) -> Step {
+fn drain(name: Name, to: Weight) -> Step {
   // Each try counts the step that was asked for on the state that was just read, and offers that.
   claim before count_step(counted, counted_node, counted_to) {
     last state_machine.look_up<State, Command, Query, Answer, Refusal, View> returned :basis(basis)
       and identical(counted, basis)
-      and counted_node == NodeId(node)
+      and basis.names.name_of(counted_node) == name
       and counted_to == to
   }
 
@@ -185,7 +194,8 @@ fn drain(node: Name, to: Weight) -> Step {
 
   loop {
     check_no_plan()
-    step = count_step(read_basis(step_bytes_per_key), NodeId(node), to)
+    basis = read_basis(step_bytes_per_key)
+    step = count_step(basis, basis.node_called(name), to)
     if state_machine.execute(Engine, :drain(step)) is not :overtaken { return step }
   }
 }
@@ -196,11 +206,11 @@ fn count_step(basis: Basis, node: NodeId, to: Weight) -> Step {
 }
 
 // A plan is counted in the same way as a step.
-fn make_plan(node: Name, target: Target) -> Plan {
+fn make_plan(name: Name, target: Target) -> Plan {
   claim before count_plan(counted, counted_node, counted_target) {
     last state_machine.look_up<State, Command, Query, Answer, Refusal, View> returned :basis(basis)
       and identical(counted, basis)
-      and counted_node == NodeId(node)
+      and basis.names.name_of(counted_node) == name
       and counted_target == target
   }
 
@@ -216,7 +226,8 @@ fn make_plan(node: Name, target: Target) -> Plan {
 
   loop {
     check_no_plan()
-    plan = count_plan(read_basis(plan_bytes_per_key), NodeId(node), target)
+    basis = read_basis(plan_bytes_per_key)
+    plan = count_plan(basis, basis.node_called(name), target)
     if state_machine.execute(Engine, :plan(plan)) is not :overtaken { return plan }
   }
 }
@@ -227,7 +238,7 @@ fn count_plan(basis: Basis, node: NodeId, target: Target) -> Plan {
 
 // No step can overtake this one while its plan is open. If the plan is cancelled during the count,
 // the state refuses it.
-fn commit(number: Size) -> Step {
+fn commit(number: Size) -> (Step, Name) {
   // The step is counted afresh, and the one that's reported is the one that was taken.
   claim before count_step(counted, _, _) {
     last state_machine.look_up<State, Command, Query, Answer, Refusal, View> returned :basis(basis)
@@ -240,25 +251,28 @@ fn commit(number: Size) -> Step {
 
   claim if succeeds {
     any state_machine.execute<State, Command, Query, Answer>(_, command) returned _ {
-      command == :commit(number, result)
+      command == :commit(number, result.0)
     }
   }
 
-  planned = planned_step(number)
+  (planned, name) = planned_step(number)
   step = count_step(read_basis(step_bytes_per_key), planned.node, planned.to)
   _ = state_machine.execute(Engine, :commit(number, step))
-  step
+  (step, name)
 }
 
-fn list_plan(open: Plan?) -> Text {
+fn list_plan(open: Plan?, names: Names) -> Text {
   plan = open else return listing([])
-  listing([plan.describe()] + plan.gains.map(gain => "{gain.node} {gain.count}"))
+  gains = plan.gains.map(gain => "{names.name_of(gain.node)} {gain.count}")
+  listing([plan.describe(names.name_of(plan.step.node))] + gains)
 }
 
-fn list_steps(steps: [Step]) -> Text { listing(steps.map(step => step.describe())) }
+fn list_steps(steps: [Step], names: Names) -> Text {
+  listing(steps.map(step => step.describe(names.name_of(step.node))))
+}
 
-fn list_nodes(weights: Map<NodeId, Weight>) -> Text {
-  listing(weights.map((name, weight) => "{name} {weight}"))
+fn list_nodes(weights: Map<NodeId, Weight>, names: Names) -> Text {
+  listing(weights.map((node, weight) => "{names.name_of(node)} {weight}"))
 }
 
 fn listing(rows: [Text]) -> Text {

@@ -1,6 +1,6 @@
 // Works out a plan: a step that isn't taken yet, and the nodes that its keys would go to.
 import bytes { Bytes }
-import ./fleet { Fleet, Hold, NodeId, hold_foretells_owner, only_drained_keys_move }
+import ./fleet { Fleet, Hold, Name, NodeId, hold_foretells_owner, only_drained_keys_move }
 import ./hashing { KeyDigest }
 import ./refusal { Refusal }
 import ./scoring { Weight }
@@ -193,7 +193,7 @@ pub fn Plan.route(self, fleet: Fleet, key: KeyDigest) -> (NodeId, NodeId?) {
   (owner, if next == owner { none } else { next })
 }
 
-pub fn Plan.describe(self) -> Text { "plan={@number} {@step.describe_change()}" }
+pub fn Plan.describe(self, name: Name) -> Text { "plan={@number} {@step.describe_change(name)}" }
 
 // ## What a plan has to say, going by each key's owner before and after
 

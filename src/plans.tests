@@ -1,23 +1,24 @@
 import ./fleet { Fleet }
 import ./hashing { Secret }
+import ./names { Names }
 
-// The fleet's order isn't that of its names.
-const names: List<NodeId> = ["d", "b", "a", "c"]
+// The fleet's order isn't that of its ids.
+const ids: List<NodeId> = ["d", "b", "a", "c"]
 
 fn basis_of(secret: [u8; 16], weights: [Weight], key_count: Size) -> Basis {
   var nodes = Map<NodeId, Weight>()
-  for i, weight in weights { nodes[names[i]] = weight }
+  for i, weight in weights { nodes[ids[i]] = weight }
   fleet = Fleet.new(Secret.new(secret), nodes)
   keys = List.filled_by(key_count, i => fleet.digest("k{i}"))
-  Basis { fleet, keys, steps_taken: 6, plans_made: 2 }
+  Basis { fleet, names: Names.new(), keys, steps_taken: 6, plans_made: 2 }
 }
 
 // Compares every key's owner before and after the step.
 fn plain_gains(basis: Basis, node: NodeId, to: Weight) -> List<Gain> {
   after = basis.fleet.lowered(node, to)
   moved = basis.keys.filter(key => after.owner(key) != basis.fleet.owner(key))
-  names
-    .map(name => Gain { node: name, count: moved.count(key => after.owner(key) == name) })
+  ids
+    .map(id => Gain { node: id, count: moved.count(key => after.owner(key) == id) })
     .filter(gain => gain.count > 0)
 }
 
@@ -28,7 +29,7 @@ test "a plan has a step's checks and counts, and says where the keys go" (
 ) {
   if weights.sum() == 0 { return }
   basis = basis_of(secret, weights, 50)
-  for node in names + ["nobody"] {
+  for node in ids + ["nobody"] {
     step = basis.next_step(node, to) catch refusal {
       expect plan_to(basis, node, to) fails same and same == refusal
       continue
@@ -41,7 +42,7 @@ test "a plan has a step's checks and counts, and says where the keys go" (
 test "the last live node can be planned down to 1, which moves nothing" {
   basis = basis_of([7; 16], [0, 5, 0], 3)
   plan = plan_to(basis, "b", 1)
-  expect plan.describe() == "plan=3 node=b from=5 to=1 moved=0 kept=3 tracked=3"
+  expect plan.describe("b") == "plan=3 node=b from=5 to=1 moved=0 kept=3 tracked=3"
   expect plan.gains == []
   expect plan_to(basis, "b", 0) fails :no_live_node
 }
@@ -74,7 +75,7 @@ test "a budget gets the same plan or refusal as trying every weight would" (
 ) {
   if weights.sum() == 0 { return }
   basis = basis_of(secret, weights.map(weight => weight), 3 * key_count)
-  for node in names {
+  for node in ids {
     plan = plain_plan_within(basis, node, budget) catch refusal {
       expect plan_within(basis, node, budget) fails same and same == refusal
       continue

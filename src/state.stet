@@ -2,8 +2,9 @@
 // here waits or uses a port, so running the logged commands again gives the same state.
 import bytes { Bytes }
 import server/state_machine
-import ./fleet { Fleet, NodeId }
+import ./fleet { Fleet, Name }
 import ./hashing { KeyDigest }
+import ./names { Names }
 import ./plans { Plan }
 import ./refusal { Refusal }
 import ./steps { Basis, Step }
@@ -15,6 +16,7 @@ pub shared port Engine = state_machine.Machine<State, Command, Query, Answer, Re
 
 pub type State {
   fleet: Fleet? = none,
+  names: Names = Names.new(),
   tracked: TrackedKeys = TrackedKeys.new(),
   steps: List<Step> = [],
   plans_made: Size = 0,
@@ -35,6 +37,7 @@ pub type Command =
   | plan(Plan)
   | commit(number: Size, step: Step)  // The step is the plan's, counted afresh.
   | cancel(number: Size)
+  | rename(name: Name, new_name: Name)
 
 // A step or a plan is `overtaken`, and does nothing, if its count is out of date.
 pub type Answer = done | tracking(count: Size) | overtaken
@@ -50,13 +53,13 @@ pub type Query =
 
 pub type View =
   | no_fleet
-  | owner(NodeId)
-  | route(owner: NodeId, next: NodeId?)
-  | fleet(Fleet)
+  | owner(Name)
+  | route(owner: Name, next: Name?)
+  | fleet(Fleet, Names)
   | tracking(count: Size)
   | basis(Basis)
-  | steps(List<Step>)
-  | open_plan(Plan?)
+  | steps(List<Step>, Names)
+  | open_plan(Plan?, Names)
 
 pub Command is Bytes
 
@@ -66,6 +69,9 @@ pub fn may_grow(command: Command) -> Bool {
   // When memory is short, an operator can still drain nodes and make room, but can't use up more.
   claim if command is :drain(_) | :untrack(_) | :plan(_) | :commit(_, _) | :cancel(_) { not result }
   claim if command is :track(_) { result }
+
+  // Each node has one name, so renaming can't use up memory either.
+  claim if command is :rename(_, _) { not result }
 
   command is :track(_)
 }
@@ -95,6 +101,11 @@ spec fn State.accepts(self, command: Command) -> Bool {
       and step.node == plan.step.node
       and step.to == plan.step.to
     :cancel(number) => @open_plan is some(plan) and plan.number == number
+    :rename(name, new_name) => any node, weight in fleet.weights {
+      is_free = every other, _ in fleet.weights { @names.name_of(other) != new_name }
+      @names.name_of(node) == name
+        and (new_name == name or (is_free and (@open_plan is none or weight == 0)))
+    }
   }
 }
 
@@ -222,6 +233,17 @@ pub fn State.execute(edit self, command: Command) -> Answer {
       @open_plan = none
       :done
     }
+    :rename(name, new_name) => {
+      fleet = @fleet else fail Refusal.no_fleet
+      node = @names.node_called(name, fleet) else fail Refusal.unknown_node
+      if new_name == name { return :done }
+      if @names.node_called(new_name, fleet) is not none { fail Refusal.duplicate_node }
+
+      // ROUTE's answers can't change while a plan is open, and they may name any live node.
+      if @open_plan is not none and fleet.weight(node) > 0 { fail Refusal.plan_open }
+      @names.set(node, new_name)
+      :done
+    }
   }
 }
 
@@ -230,56 +252,65 @@ pub fn State.look_up(self, query: Query) -> View {
   claim if @fleet is some(fleet) {
     match query {
       // The owner is that of the whole key's digest, which is also what TRACK stores.
-      :owner(key) => result is :owner(node) and node == fleet.owner(fleet.digest(key))
+      :owner(key) =>
+        result is :owner(name) and name == @names.name_of(fleet.owner(fleet.digest(key)))
       :route(key) => result is :route(owner, next)
-        and owner == fleet.owner(fleet.digest(key))
+        and owner == @names.name_of(fleet.owner(fleet.digest(key)))
         and next != owner
         and if @open_plan is some(plan) {
           if fleet.lowered(plan.step.node, plan.step.to) returns after
               and after.owner(fleet.digest(key)) returns last {
-            (next else owner) == last
+            (next else owner) == @names.name_of(last)
           }
         } else {
           next is none
         }
-      :fleet => result is :fleet(shown) and identical(shown, fleet)
+      :fleet =>
+        result is :fleet(shown, names) and identical(shown, fleet) and identical(names, @names)
       :tracking => result is :tracking(count) and count == @tracked.digests.size
 
       // A step is counted on the current fleet, with each tracked key once.
       :basis => result is :basis(basis)
         and identical(basis.fleet, fleet)
+        and identical(basis.names, @names)
         and basis.keys == @tracked.digests.keys()
         and basis.steps_taken == @steps.size
         and basis.plans_made == @plans_made
-      :steps(after) => result is :steps(page)
+      :steps(after) => result is :steps(page, names)
+        and identical(names, @names)
         and page.size == (@steps.size - after).clamp(0, 100)
         and every i, step in page { step == @steps[after + i] }
-      :open_plan => result is :open_plan(shown) and shown == @open_plan
+      :open_plan =>
+        result is :open_plan(shown, names) and shown == @open_plan and identical(names, @names)
     }
   }
 
   fleet = @fleet else return :no_fleet
   match query {
-    :owner(key) => :owner(fleet.owner(fleet.digest(key)))
+    :owner(key) => :owner(@names.name_of(fleet.owner(fleet.digest(key))))
     :route(key) => {
-      plan = @open_plan else return :route(fleet.owner(fleet.digest(key)), none)
-      (owner, next) = plan.route(fleet, fleet.digest(key))
-      :route(owner, next)
+      digest = fleet.digest(key)
+      plan = @open_plan else return :route(@names.name_of(fleet.owner(digest)), none)
+      (owner, next) = plan.route(fleet, digest)
+      :route(@names.name_of(owner), next.map(node => @names.name_of(node)))
     }
-    :fleet => :fleet(fleet)
+    :fleet => :fleet(fleet, @names)
     :tracking => :tracking(@tracked.digests.size)
     :basis => :basis(Basis {
       fleet,
+      names: @names,
       keys: @tracked.digests.keys(),
       steps_taken: @steps.size,
       plans_made: @plans_made,
     })
-    :steps(after) => :steps(copy @steps[min(after, @steps.size)..].first_items(steps_per_page))
-    :open_plan => :open_plan(@open_plan)
+    :steps(after) =>
+      :steps(copy @steps[min(after, @steps.size)..].first_items(steps_per_page), @names)
+    :open_plan => :open_plan(@open_plan, @names)
   }
 }
 
 // Whatever the command, a client is told the same owner after it, unless it drained that owner.
+// If the owner was renamed, the client is told its new name.
 // Nothing calls this. It's here to be proved.
 pub fn only_a_drain_moves_a_key(edit state: State, command: Command, key: List<u8>) -> Bool
     fails nothing {
@@ -287,7 +318,9 @@ pub fn only_a_drain_moves_a_key(edit state: State, command: Command, key: List<u
 
   :owner(old_owner) = state.look_up(:owner(key)) else return true
   spec before = state.fleet
-  _ = state.execute(command) catch _ {}
+  may_move =
+    command is :drain(step) | :commit(_, step) and state.names.name_of(step.node) == old_owner
+  is_done = (state.execute(command) is :done) catch _ { false }
   :owner(new_owner) = state.look_up(:owner(key)) else return false
   proof if command is :drain(step) | :commit(_, step)
       and before is some(was)
@@ -296,7 +329,11 @@ pub fn only_a_drain_moves_a_key(edit state: State, command: Command, key: List<u
     fleet.only_drained_keys_move(was, now, step.node, was.digest(key))
   }
 
-  new_owner == old_owner or (command is :drain(step) | :commit(_, step) and step.node == old_owner)
+  if is_done and command is :rename(name, new_name) and name == old_owner {
+    new_owner == new_name
+  } else {
+    new_owner == old_owner or may_move
+  }
 }
 
 // Whatever the command, ROUTE's answer is the same if a plan was open before it and still is.
@@ -335,6 +372,7 @@ pub type Row =
   | step(Step)
   | plans_made(Size)
   | open_plan(Plan)
+  | names(Names)
 
 // Earlier builds saved the state whole, like this.
 data WholeState {
@@ -351,6 +389,7 @@ pub State is state_machine.InRows {
 
   fn each_row(self, save: fn(take Row)) {
     if @fleet is some(fleet) { save(:fleet(fleet)) }
+    if not @names.renamed.is_empty() { save(:names(@names)) }
     digests = @tracked.digests
     for first in 0..digests.size by keys_per_row {
       count = min(keys_per_row, digests.size - first)
@@ -365,7 +404,15 @@ pub State is state_machine.InRows {
   fn restore(edit self, row: Row) {
     if @open_plan is not none { panic("the open plan is the last row") }
     match row {
-      :fleet(fleet) => @fleet = fleet
+      :fleet(fleet) => {
+        if @fleet is not none { panic("there's one fleet") }
+        @fleet = fleet
+      }
+      :names(names) => {
+        fleet = @fleet else panic("the fleet is the first row")
+        if names.has_duplicate(fleet) { panic("each node was saved with a name of its own") }
+        @names = names
+      }
       :keys(keys) => @tracked.add(keys) catch _ { panic("the saved keys were within the limit") }
       :step(step) => @steps.push(step)
       :plans_made(count) => @plans_made = count

@@ -59,3 +59,37 @@ test "a commit can only take the step that was planned" {
   expect state.execute(:commit(2, step)) fails :no_plan
   expect state.execute(:commit(1, step)) is :done
 }
+
+fn State.swap_names(edit self) {
+  for (name, new_name) in [("a", "spare"), ("b", "a"), ("spare", "b")] {
+    expect @execute(:rename(name, new_name)) is :done
+  }
+}
+
+fn State.owner(self, key: Str) -> Name {
+  :owner(name) = @look_up(:owner(concat([key]))) else panic("there's a fleet")
+  name
+}
+
+test "nodes that swap names keep their own keys, and a snapshot holds the names" {
+  before = with_two_nodes()
+  var state = copy before
+  state.swap_names()
+  for i in 0..50 { expect state.owner("key-{i}") != before.owner("key-{i}") }
+  expect restored(state) == state
+}
+
+// Taking turns keeps this from happening too.
+test "a step that was counted before a name was handed on still drains its own node" {
+  var state = with_two_nodes()
+  basis = state.basis()
+  state.swap_names()
+  expect state.execute(:drain(basis.next_step(basis.node_called("a"), 0))) is :done
+  for i in 0..50 { expect state.owner("key-{i}") == "a" }
+}
+
+test "renaming a node to its own name changes nothing" {
+  var state = with_two_nodes()
+  expect state.execute(:rename("a", "a")) is :done
+  expect state == with_two_nodes()
+}

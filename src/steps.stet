@@ -1,7 +1,9 @@
 // Works out a drain step, including how many of the tracked keys it moves.
 import bytes { Bytes }
-import ./fleet { Fleet, NodeId }
+import ./fleet { Fleet, Name, NodeId }
 import ./hashing { KeyDigest }
+import ./names { Names }
+import ./refusal { Refusal }
 import ./scoring { Weight }
 
 pub data Step {
@@ -18,7 +20,17 @@ pub Step is Bytes
 
 // A copy of all that the next step or plan depends on, so that it can be counted while clients are
 // served.
-pub data Basis { fleet: Fleet, keys: List<KeyDigest>, steps_taken: Size, plans_made: Size }
+pub data Basis {
+  fleet: Fleet,
+  names: Names,
+  keys: List<KeyDigest>,
+  steps_taken: Size,
+  plans_made: Size,
+}
+
+pub fn Basis.node_called(self, name: Name) -> NodeId {
+  @names.node_called(name, @fleet) else fail Refusal.unknown_node
+}
 
 // To a proof, this is none if `owner` panics, as it would if a logarithm were out of its range.
 pub fn known_owner(fleet: Fleet, key: KeyDigest) -> NodeId? { fleet.owner(key) }
@@ -59,8 +71,9 @@ pub fn Basis.next_step(self, node: NodeId, to: Weight) -> Step {
   }
 }
 
-pub fn Step.describe(self) -> Text { "step={@number} {@describe_change()}" }
+// `name` is what the step's node is called now.
+pub fn Step.describe(self, name: Name) -> Text { "step={@number} {@describe_change(name)}" }
 
-pub fn Step.describe_change(self) -> Text {
-  "node={@node} from={@from} to={@to} moved={@moved} kept={@kept} tracked={@tracked}"
+pub fn Step.describe_change(self, name: Name) -> Text {
+  "node={name} from={@from} to={@to} moved={@moved} kept={@kept} tracked={@tracked}"
 }

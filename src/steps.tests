@@ -16,6 +16,7 @@ test "a step's counts match a comparison of every key's owner before and after" 
 
   basis = Basis {
     fleet: before,
+    names: Names.new(),
     keys: List.filled_by(50, i => before.digest("k{i}")),
     steps_taken: 6,
     plans_made: 0,
