@@ -39,6 +39,7 @@ pub fn respond(request: OperatorRequest) -> Text {
       :plan(_, _) => command is :plan(_)
       :commit(number) => command is :commit(sent, _) and sent == number
       :cancel(number) => command is :cancel(sent) and sent == number
+      :rename(name, new_name) => command == :rename(name, new_name)
       :nodes | :steps(_) | :planned => false
     }
   }
@@ -52,7 +53,7 @@ pub fn respond(request: OperatorRequest) -> Text {
   // secret.
   claim if succeeds {
     match request {
-      :init(_) | :cancel(_) => state_machine.execute returned _ and result == "OK"
+      :init(_) | :cancel(_) | :rename(_, _) => state_machine.execute returned _ and result == "OK"
       :track(_) | :untrack(_) =>
         last state_machine.execute<State, Command, Query, Answer> returned :tracking(count)
           and result == "OK {count}"
@@ -104,6 +105,10 @@ pub fn respond(request: OperatorRequest) -> Text {
     }
     :cancel(number) => {
       _ = state_machine.execute(Engine, :cancel(number))
+      "OK"
+    }
+    :rename(name, new_name) => {
+      _ = state_machine.execute(Engine, :rename(name, new_name))
       "OK"
     }
     :steps(after) => {

@@ -24,6 +24,7 @@ pub type OperatorRequest =
   | planned
   | commit(number: Size)
   | cancel(number: Size)
+  | rename(name: Name, new_name: Name)
 
 spec fn are_keys(words: [[u8]]) -> Bool {
   every word in words { word.size <= 1_024 }
@@ -83,7 +84,8 @@ pub fn parse(line: [u8]) -> Request {
     ["PLANNED"] => :operator(:planned)
     ["COMMIT", number] => :operator(:commit(parse_number(number)))
     ["CANCEL", number] => :operator(:cancel(parse_number(number)))
-    ["OWNER" | "AUTH" | "NODES" | "DRAIN" | "STEPS", ..] => fail Refusal.bad_arguments
+    ["RENAME", name, new_name] => :operator(:rename(parse_name(name), parse_name(new_name)))
+    ["OWNER" | "AUTH" | "NODES" | "DRAIN" | "STEPS" | "RENAME", ..] => fail Refusal.bad_arguments
     ["ROUTE" | "PLAN" | "PLANNED" | "COMMIT" | "CANCEL", ..] => fail Refusal.bad_arguments
     else => fail Refusal.unknown_command
   }

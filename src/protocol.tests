@@ -35,6 +35,11 @@ test "a malformed request is told what's wrong" {
     ("CANCEL", "bad_arguments"),
     ("CANCEL -1", "bad_arguments"),
     ("CANCEL 1 2", "bad_arguments"),
+    ("RENAME", "bad_arguments"),
+    ("RENAME a/b", "bad_arguments"),
+    ("RENAME a/b c", "bad_name"),
+    ("RENAME a/b a/b", "bad_name"),
+    ("RENAME a b=1", "bad_name"),
     ("INIT a", "bad_weight"),
     ("INIT a=", "bad_weight"),
     ("INIT a=-1", "bad_weight"),
@@ -52,6 +57,8 @@ test "a malformed request is told what's wrong" {
 test "a name has up to 64 bytes" {
   expect parse("INIT {"n".repeat(64)}=1") is :operator(:init(_))
   expect parse("INIT {"n".repeat(65)}=1") fails :bad_name
+  expect parse("RENAME a {"n".repeat(64)}") is :operator(:rename(_, _))
+  expect parse("RENAME {"n".repeat(65)} a") fails :bad_name
 }
 
 test "a key has up to 1,024 bytes, which needn't be text" {

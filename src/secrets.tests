@@ -40,6 +40,8 @@ fn run_new_server(token: Str) -> Seen {
     "CANCEL 1",
     "PLAN a 7",
     "COMMIT 2",
+    "RENAME b a",
+    "RENAME b c",
     "NODES",
     "STEPS",
   ] {

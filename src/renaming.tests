@@ -1,0 +1,121 @@
+// Renames nodes on the real main. The first two tests are the examples in the ticket that asked for
+// RENAME.
+import server/scenarios { close, kill, start }
+import ./scenes { owners, restart, routes, send, sign_in, track_keys, with_server }
+
+with scenarios
+
+fn expect_replies(exchanges: [(Str, Str)]) {
+  for (request, reply) in exchanges { expect send("op", request) == reply }
+}
+
+test "a node is known only by its new name, even in earlier steps and after a restart" {
+  with_server(() => {
+    sign_in("op")
+    first_nodes = "OK 3\n10.0.1.7:11211 100\n10.0.0.8:11211 200\nspare 0"
+    expect_replies([
+      ("RENAME a b", "ERR no_fleet"),
+      ("INIT 10.0.0.7:11211=100 10.0.0.8:11211=200 spare=0", "OK"),
+      ("RENAME 10.0.0.7:11211 10.0.1.7:11211", "OK"),
+      ("NODES", first_nodes),
+      ("STEPS", "OK 0"),
+    ])
+
+    expect_replies([
+      ("RENAME 10.0.0.7:11211 10.0.1.7:11211", "ERR unknown_node"),
+      ("RENAME nobody spare", "ERR unknown_node"),
+      ("RENAME 10.0.0.8:11211 spare", "ERR duplicate_node"),
+      ("RENAME spare a/b", "ERR bad_name"),
+      ("RENAME spare {"n".repeat(65)}", "ERR bad_name"),
+      ("RENAME spare", "ERR bad_arguments"),
+      ("RENAME spare x y", "ERR bad_arguments"),
+      ("RENAME spare spare", "OK"),
+    ])
+    expect send("client", "RENAME spare x") == "ERR not_operator"
+    expect send("op", "NODES") == first_nodes
+
+    counts = "from=100 to=60 moved=0 kept=0 tracked=0"
+    steps = "OK 1\nstep=1 node=10.0.2.7:11211 {counts}"
+    expect_replies([
+      ("DRAIN 10.0.0.7:11211 60", "ERR unknown_node"),
+      ("DRAIN 10.0.1.7:11211 60", "OK step=1 node=10.0.1.7:11211 {counts}"),
+      ("RENAME 10.0.1.7:11211 10.0.2.7:11211", "OK"),
+      ("STEPS", steps),
+      ("RENAME spare 10.0.1.7:11211", "OK"),
+    ])
+
+    kill()
+    start([])
+    close("op")
+    sign_in("op")
+    nodes = "OK 3\n10.0.2.7:11211 60\n10.0.0.8:11211 200\n10.0.1.7:11211 0"
+    expect_replies([
+      ("NODES", nodes),
+      ("STEPS", steps),
+      ("DRAIN 10.0.1.7:11211 0", "ERR not_lower"),
+    ])
+
+    restart(is_clean: true)
+    expect_replies([("NODES", nodes), ("STEPS", steps)])
+  })
+}
+
+test "clients and plans use the new name, and a node can have its first name back" {
+  with_server(() => {
+    sign_in("op")
+    expect_replies([
+      ("INIT a=5", "OK"),
+      ("TRACK x y z", "OK 3"),
+      ("RENAME a c", "OK"),
+      ("OWNER x", "OK c"),
+      ("ROUTE x", "OK c"),
+      ("PLAN a MAX 0", "ERR unknown_node"),
+      ("PLAN c MAX 0", "OK plan=1 node=c from=5 to=1 moved=0 kept=3 tracked=3"),
+      ("COMMIT 1", "OK step=1 node=c from=5 to=1 moved=0 kept=3 tracked=3"),
+      ("RENAME c a", "OK"),
+      ("OWNER x", "OK a"),
+    ])
+  })
+}
+
+test "a name that's handed on brings no keys with it" {
+  with_server(() => {
+    sign_in("op")
+    expect send("op", "INIT a=9 b=9") == "OK"
+    track_keys("op")
+    before = owners("client")
+    expect_replies([("RENAME a c", "OK"), ("RENAME b a", "OK")])
+    if each(true, false) { restart(is_clean: each(true, false)) }
+    expect owners("client") == before.map(owner => Text(if owner == "a" { "c" } else { "a" }))
+
+    held = before.count(owner => owner == "b")
+    plan = "plan=1 node=a from=9 to=0 moved={held} kept=0 tracked=60"
+    expect_replies([("PLAN a 0", "OK {plan}"), ("PLANNED", "OK 2\n{plan}\nc {held}")])
+    expect routes("client") == before.map(owner => Text(if owner == "a" { "c" } else { "a c" }))
+  })
+}
+
+test "an open plan holds back just the renames that would change ROUTE's answers" {
+  with_server(() => {
+    sign_in("op")
+    expect send("op", "INIT a=9 b=9 spare=0") == "OK"
+    track_keys("op")
+    expect send("op", "PLAN a 0").starts_with("OK plan=1 ")
+    (planned, planned_routes) = (send("op", "PLANNED"), routes("client"))
+    expect_replies([
+      ("RENAME a c", "ERR plan_open"),
+      ("RENAME b c", "ERR plan_open"),
+      ("RENAME nobody nobody", "ERR unknown_node"),
+      ("RENAME a b", "ERR duplicate_node"),
+      ("RENAME a a", "OK"),
+      ("RENAME spare idle", "OK"),
+    ])
+
+    restart(is_clean: each(true, false))
+    expect_replies([("PLANNED", planned), ("NODES", "OK 3\na 9\nb 9\nidle 0")])
+    expect routes("client") == planned_routes
+
+    expect send("op", "{each("COMMIT", "CANCEL")} 1").starts_with("OK")
+    expect send("op", "RENAME b c") == "OK"
+  })
+}
