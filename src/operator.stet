@@ -25,7 +25,8 @@ const plan_bytes_per_key = 16
 const spare_bytes_per_key = 32
 
 // Steps and plans wait in line for one permit. If they were counted side by side, each would need
-// its own copy of the keys, and all but one would have to be counted again.
+// its own copy of the keys, and all but one would have to be counted again. Renames wait in the
+// same line, so that a waiting step never drains a node that has since taken over its node's name.
 pub shared port StepTurns = semaphore.Semaphore
 
 pub fn respond(request: OperatorRequest) -> Text {
@@ -108,7 +109,9 @@ pub fn respond(request: OperatorRequest) -> Text {
       "OK"
     }
     :rename(name, new_name) => {
-      _ = state_machine.execute(Engine, :rename(name, new_name))
+      // A step asks the state before it joins the line. So does this, or it could get ahead of one.
+      _ = tracked_count()
+      _ = in_turn(() => state_machine.execute(Engine, :rename(name, new_name)))
       "OK"
     }
     :steps(after) => {
@@ -168,8 +171,8 @@ fn change_tracking(take command: Command) -> Size {
   count
 }
 
-fn in_turn<R, E>(count: fn() -> R fails E) -> R {
-  semaphore.with_permit(StepTurns, () => count()) catch tasks.CancelReason(_) {
+fn in_turn<R, E>(work: fn() -> R fails E) -> R {
+  semaphore.with_permit(StepTurns, () => work()) catch tasks.CancelReason(_) {
     fail Refusal.try_later
   }
 }

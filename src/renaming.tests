@@ -1,6 +1,7 @@
 // Renames nodes on the real main. The first two tests are the examples in the ticket that asked for
 // RENAME.
-import server/scenarios { close, kill, start }
+import tasks
+import server/scenarios { close, kill, set_disk_fault, start, wait, write_bytes }
 import ./scenes { owners, restart, routes, send, sign_in, track_keys, with_server }
 
 with scenarios
@@ -117,5 +118,62 @@ test "an open plan holds back just the renames that would change ROUTE's answers
 
     expect send("op", "{each("COMMIT", "CANCEL")} 1").starts_with("OK")
     expect send("op", "RENAME b c") == "OK"
+  })
+}
+
+// ## Several operators
+
+// Sends each request from its own operator, while a slow disk keeps the first from finishing.
+fn send_in_order(requests: [Str]) -> List<Text> {
+  for i in 0..requests.size { sign_in("op-{i}") }
+  set_disk_fault(:slow(1s))
+  for i, request in requests {
+    expect write_bytes("op-{i}", "{request}\n", 10ms).bytes() == ""
+  }
+
+  wait(20s)
+  List.filled_by(requests.size, i => Text(write_bytes("op-{i}", "", 1s).body.trim_end()))
+}
+
+test "a step that's waiting its turn drains the node that had the name when it came" {
+  with_server(() => {
+    sign_in("op")
+    expect send("op", "INIT a=9 b=9") == "OK"
+    counts = "moved=0 kept=0 tracked=0"
+    expect send_in_order(["DRAIN a 8", "DRAIN a 7", "RENAME a c", "RENAME b a", "DRAIN a 6"]) == [
+      "OK step=1 node=a from=9 to=8 {counts}",
+      "OK step=2 node=a from=8 to=7 {counts}",
+      "OK",
+      "OK",
+      "OK step=3 node=a from=9 to=6 {counts}",
+    ]
+    expect send("op", "NODES") == "OK 2\nc 7\na 6"
+  })
+}
+
+test "a rename is refused behind a plan, and goes ahead behind a commit" {
+  with_server(() => {
+    sign_in("op")
+    expect send("op", "INIT a=9") == "OK"
+    counts = "node=a from=9 to=5 moved=0 kept=0 tracked=0"
+    expect send_in_order(["TRACK", "PLAN a 5", "RENAME a b"])
+      == ["OK 0", "OK plan=1 {counts}", "ERR plan_open"]
+    expect send_in_order(["COMMIT 1", "RENAME a b"]) == ["OK step=1 {counts}", "OK"]
+  })
+}
+
+test "of two renames that are sent at once, just one gets the node or the name" {
+  with_server(() => {
+    (second, refusal, its_nodes) = each(
+      ("RENAME b c", "ERR duplicate_node", "OK 2\na 1\nc 2"),
+      ("RENAME a d", "ERR unknown_node", "OK 2\nd 1\nb 2"),
+    )
+    requests = ["RENAME a c", second]
+    for i in 0..2 { sign_in("op-{i}") }
+    expect send("op-0", "INIT a=1 b=2") == "OK"
+    replies = simulate(only: [], () => tasks.map_index(2, i => send("op-{i}", requests[i])))
+
+    expect replies.sorted() == [refusal, "OK"]
+    expect send("op-0", "NODES") == if replies[0] == "OK" { "OK 2\nc 1\nb 2" } else { its_nodes }
   })
 }
