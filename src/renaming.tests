@@ -1,7 +1,7 @@
 // Renames nodes on the real main. The first two tests are the examples in the ticket that asked for
 // RENAME.
 import tasks
-import server/scenarios { close, kill, set_disk_fault, start, wait, write_bytes }
+import server/scenarios { close, kill, power_loss, set_disk_fault, start, wait, write_bytes }
 import ./scenes { owners, restart, routes, send, sign_in, track_keys, with_server }
 
 with scenarios
@@ -175,5 +175,50 @@ test "of two renames that are sent at once, just one gets the node or the name" 
 
     expect replies.sorted() == [refusal, "OK"]
     expect send("op-0", "NODES") == if replies[0] == "OK" { "OK 2\nc 1\nb 2" } else { its_nodes }
+  })
+}
+
+// ## Failures
+
+test "whatever fails during a RENAME, it's done whole or not at all, and stays once it's been seen" {
+  with_server(() => {
+    sign_in("op")
+    expect send("op", "INIT a=2 b=1") == "OK"
+    counts = "from=2 to=1 moved=0 kept=0 tracked=0"
+    expect send("op", "DRAIN a 1") == "OK step=1 node=a {counts}"
+    before = owners("op")
+    key = before.find("a") else panic("a owns some keys")
+
+    (reply, seen) = simulate(
+      () => tasks.all(() => send("op", "RENAME a c"), () => send("client", "OWNER key-{key}"))
+    )
+
+    // An operator who got no answer can find out as README.md says.
+    sign_in("after")
+    has_old_name = send("after", "RENAME a a")
+    name = if has_old_name == "OK" { "a" } else { "c" }
+    expect has_old_name is "OK" | "ERR unknown_node"
+    expect send("after", "NODES") == "OK 2\n{name} 1\nb 1"
+    if reply == "OK" or seen == "OK c" { expect name == "c" }
+    if reply == "ERR try_later" { expect name == "a" }
+
+    power_loss()
+    start([])
+    sign_in("last")
+    expect send("last", "STEPS") == "OK 1\nstep=1 node={name} {counts}"
+    expect owners("last") == before.map(owner => Text(if owner == "a" { name } else { "b" }))
+  })
+}
+
+test "a rename goes ahead if its operator disconnects, and one to the same name waits behind it" {
+  with_server(() => {
+    for connection in ["op", "lost", "after"] { sign_in(connection) }
+    expect send("op", "INIT a=9") == "OK"
+    set_disk_fault(:slow(1s))
+    expect write_bytes("op", "DRAIN a 8\n", 10ms).bytes() == ""
+    expect write_bytes("lost", "RENAME a b\n", 10ms).bytes() == ""
+    close("lost")
+    expect send("after", "RENAME a a") == "ERR unknown_node"
+    expect send("after", "NODES") == "OK 1\nb 8"
   })
 }
