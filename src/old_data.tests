@@ -15,6 +15,7 @@
 //     DRAIN c 150
 //
 // old_rows/ is the snapshot that the last build without plans made of the stopped folder.
+// old_plan/ is the snapshot that the last build without RENAME made of that, after `PLAN b 50`.
 import server/scenarios { checkpoint, power_loss, send_sigterm, start, write_bytes, write_file }
 import ./main
 import ./scenes { owners, routes, send, settings, sign_in }
@@ -23,6 +24,7 @@ with scenarios
 
 const stopped = embed "old_data/stopped/"
 const rows = embed "old_rows/"
+const planned = embed "old_plan/"
 const killed = embed "old_data/killed/"
 
 fn with_folder(files: [(Str, [u8])], scenario: fn()) {
@@ -67,6 +69,16 @@ fn expect_the_old_answers() {
   power_loss()
   start([])
   expect owners("client").join("") == "caaabbababccbbcacacaabccbaacacccccabababccaabccccabbcbcaaccc"
+
+  // Its nodes can be renamed, and keep their keys and their steps.
+  sign_in("renamer")
+  for names in ["c x", "a c"] { expect send("renamer", "RENAME {names}") == "OK" }
+  send_sigterm()
+  start([])
+  sign_in("after")
+  expect owners("after").join("") == "xcccbbcbcbxxbbxcxcxccbxxbccxcxxxxxcbcbcbxxccbxxxxcbbxbxccxxx"
+  expect send("after", "NODES") == "OK 5\nx 150\nc 100\nold 0\nb 50\nd 0"
+  expect send("after", "STEPS 2").starts_with("OK 2\nstep=3 node=x from=300 to=150 ")
 }
 
 test "an old build's snapshot gives the same owners, tracked keys and steps" {
@@ -95,5 +107,18 @@ test "so does an old build's log, once the operator lets this build run it" {
 
     start(["DATA_NEW_RULES=1"])
     expect_the_old_answers()
+  })
+}
+
+test "an old build's open plan is still open, and holds back the renaming of a live node" {
+  with_folder(planned, () => {
+    start([])
+    sign_in("op")
+    counts = "node=b from=200 to=50 moved=16 kept=15 tracked=63"
+    expect send("op", "RENAME b e") == "ERR plan_open"
+    expect send("op", "RENAME old e") == "OK"
+    expect send("op", "PLANNED") == "OK 3\nplan=1 {counts}\nc 6\na 10"
+    expect routes("op")[..5] == ["c", "b a", "a", "b a", "b"]
+    expect send("op", "COMMIT 1") == "OK step=4 {counts}"
   })
 }
