@@ -12,6 +12,7 @@ table Node | first_weight: Int {
 }
 
 type SmallWeight = Int where 0 <= it <= 3
+type Name = a | b | c | d
 type Group = short | long | cased
 
 type Action =
@@ -22,6 +23,7 @@ type Action =
   | plan_within(Node, budget: SmallWeight)
   | commit(is_stale: Bool)
   | cancel(is_stale: Bool)
+  | rename(Name, new_name: Name)
   | restart(is_clean: Bool)
 
 type Actions = List<Action> where it.size <= 10
@@ -47,6 +49,7 @@ fn ask(command: Str) -> Map<Text, Text> {
 data OpenPlan { node: Node, to: Int, routes: Map<Text, Text>, listing: Text }
 
 data Model {
+  names: List<Text>,
   weights: List<Int>,
   owners: Map<Text, Text>,
   tracked: Set<Text> = Set(),
@@ -54,6 +57,8 @@ data Model {
   plans_made: Int = 0,
   open_plan: OpenPlan? = none,
 }
+
+fn Model.name(self, node: Node) -> Text { @names[Int(node)] }
 
 fn Model.refusal(self, node: Node, to: Int) -> Str? {
   from = @weights[Int(node)]
@@ -64,10 +69,10 @@ fn Model.refusal(self, node: Node, to: Int) -> Str? {
 
 // Describes a step after which the keys have the owners in `after`.
 fn Model.counts(self, node: Node, to: Int, after: Map<Text, Text>) -> Text {
-  expect after.all((key, owner) => owner == @owners[key] or @owners[key] == node.name)
+  expect after.all((key, owner) => owner == @owners[key] or @owners[key] == @name(node))
   moved = @tracked.count(key => after[key] != @owners[key])
-  kept = @tracked.count(key => after[key] == node.name)
-  change = "node={node.name} from={@weights[Int(node)]} to={to}"
+  kept = @tracked.count(key => after[key] == @name(node))
+  change = "node={@name(node)} from={@weights[Int(node)]} to={to}"
   "{change} moved={moved} kept={kept} tracked={@tracked.size}"
 }
 
@@ -80,7 +85,7 @@ fn Model.take_step(edit self, reply: Str, node: Node, to: Int, after: Map<Text, 
 }
 
 fn Model.drain(edit self, node: Node, to: Int) {
-  reply = send("op", "DRAIN {node.name} {to}")
+  reply = send("op", "DRAIN {@name(node)} {to}")
   if @refusal(node, to) is some(reason) {
     expect reply == "ERR {reason}"
   } else {
@@ -104,8 +109,8 @@ fn Model.open(edit self, reply: Str, node: Node, to: Int) {
   var rows: List<Text> = ["plan={@plans_made} {@counts(node, to, after)}"]
   expect reply == "OK {rows[0]}"
   for other in Node.all {
-    gain = @tracked.count(key => routes[key] == "{node.name} {other.name}")
-    if gain > 0 { rows.push("{other.name} {gain}") }
+    gain = @tracked.count(key => routes[key] == "{@name(node)} {@name(other)}")
+    if gain > 0 { rows.push("{@name(other)} {gain}") }
   }
 
   @open_plan = OpenPlan { node, to, routes, listing: "OK {rows.size}\n{rows.join("\n")}" }
@@ -113,7 +118,7 @@ fn Model.open(edit self, reply: Str, node: Node, to: Int) {
 
 // Returns how many keys the plan moves, or none if it's refused.
 fn Model.plan(edit self, node: Node, to: Int) -> Int? {
-  reply = send("op", "PLAN {node.name} {to}")
+  reply = send("op", "PLAN {@name(node)} {to}")
   if @refusal(node, to) is some(reason) {
     expect reply == "ERR {reason}"
     return none
@@ -125,7 +130,7 @@ fn Model.plan(edit self, node: Node, to: Int) -> Int? {
 
 // The model finds the weight by planning each one in turn.
 fn Model.plan_within(edit self, node: Node, budget: Int) {
-  request = "PLAN {node.name} MAX {budget}"
+  request = "PLAN {@name(node)} MAX {budget}"
   from = @weights[Int(node)]
   refusal = @refusal(node, max(from - 1, 0))
     else if @tracked.is_empty() { some("nothing_tracked") } else { none }
@@ -157,6 +162,27 @@ fn Model.cancel(edit self, number: Int) {
   expect send("op", "CANCEL {number}") == if was_open { "OK" } else { "ERR no_plan" }
 }
 
+fn Model.rename(edit self, name: Str, new_name: Str) {
+  reply = send("op", "RENAME {name} {new_name}")
+  at = @names.find_where(each => each == name) else {
+    expect reply == "ERR unknown_node"
+    return
+  }
+
+  if new_name != name and @names.any(each => each == new_name) {
+    expect reply == "ERR duplicate_node"
+  } else if new_name != name and @open_plan is not none and @weights[at] > 0 {
+    expect reply == "ERR plan_open"
+  } else {
+    expect reply == "OK"
+    @names[at] = new_name
+    @owners = Map.of_pairs(
+      @owners.map((key, owner) => (key, Text(if owner == name { new_name } else { owner })))
+    )
+    for edit step in @steps { step = step.replace(" node={name} ", " node={new_name} ") }
+  }
+}
+
 fn Model.take_action(edit self, action: Action) {
   match action {
     :track(group) => {
@@ -172,18 +198,19 @@ fn Model.take_action(edit self, action: Action) {
     :plan_within(node, budget) => @plan_within(node, budget)
     :commit(is_stale) => @commit(max(@plans_made - Int(is_stale), 0))
     :cancel(is_stale) => @cancel(max(@plans_made - Int(is_stale), 0))
+    :rename(name, new_name) => @rename(name.name, new_name.name)
     :restart(is_clean) => restart(is_clean)
   }
 }
 
 fn Model.expect_agreement(self) {
-  nodes = Node.all.map(node => "\n{node.name} {@weights[Int(node)]}")
+  nodes = Node.all.map(node => "\n{@name(node)} {@weights[Int(node)]}")
   expect send("op", "NODES") == "OK 3{nodes.join("")}"
   expect send("op", "STEPS") == "OK {@steps.size}{@steps.map(step => "\n{step}").join("")}"
   expect send("op", "PLANNED") == (@open_plan?.listing else "OK 0")
   expect ask("OWNER") == @owners
   expect ask("ROUTE") == (@open_plan?.routes else @owners)
-  expect @owners.all((_, owner) => Node.from_name(owner) is some(node) and @weights[Int(node)] > 0)
+  expect @owners.all((_, owner) => @names.find(owner) is some(at) and @weights[at] > 0)
 }
 
 fn play(actions: [Action]) {
@@ -191,7 +218,12 @@ fn play(actions: [Action]) {
     sign_in("op")
     nodes = Node.all.map(node => "{node.name}={node.first_weight}")
     expect send("op", "INIT {nodes.join(" ")}") == "OK"
-    var model = Model { weights: Node.all.map(node => node.first_weight), owners: ask("OWNER") }
+    var model = Model {
+      names: Node.all.map(node => Text(node.name)),
+      weights: Node.all.map(node => node.first_weight),
+      owners: ask("OWNER"),
+    }
+
     for action in actions {
       model.take_action(action)
       model.expect_agreement()
@@ -219,5 +251,23 @@ test "plans agree with the model while keys come and go" {
     :commit(false),
     :plan_within(:a, 0),
     :cancel(false),
+  ])
+}
+
+test "renames agree with the model while names are handed on" {
+  play([
+    :track(:short),
+    :drain(:a, 2),
+    :rename(:a, :d),
+    :rename(:b, :a),
+    :drain(:c, 0),
+    :restart(false),
+    :plan(:b, 1),
+    :rename(:a, :b),
+    :rename(:c, :b),
+    :restart(true),
+    :commit(false),
+    :rename(:d, :c),
+    :plan_within(:a, 3),
   ])
 }
