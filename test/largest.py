@@ -53,6 +53,15 @@ try:
     for old, new in zip(before, after):
         assert (old != new) == (old == f"OK {NODES[0]}")
 
+    # Each node hands its name on to the next, and keeps its keys and its steps.
+    names = ["new".ljust(64, "x")] + NODES[:-1]
+    renamed = dict(zip(NODES, names))
+    for node, name in renamed.items():
+        assert op.ask(f"RENAME {node} {name}") == "OK"
+    after = [f"OK {renamed[owner[3:]]}" for owner in after]
+    first_step, last_step = (step.replace(NODES[0], names[0]) for step in [first_step, last_step])
+    assert clients[0].owners() == after
+
     # Everything comes back, first from the log and then from the snapshot.
     for stop, exit_code in [("kill", -9), ("terminate", 0)]:
         getattr(server, stop)()
@@ -60,6 +69,7 @@ try:
         server = start()
         op = operator()
         assert op.owners() == after
+        assert op.listing("NODES") == [f"{n} {w}" for n, w in zip(names, [0] + weights[1:])]
         assert op.ask("TRACK") == f"OK {KEY_COUNT}"
         assert [op.ask("STEPS"), op.read(), op.read()] == ["OK 2", first_step[3:], last_step[3:]]
 

@@ -24,13 +24,15 @@ try:
             assert megabytes > 40 and reply.startswith(f"OK step={taken} "), reply
             assert set(Client().owners()) <= {"OK a", "OK b"}
 
-    # The operator can still make room, and then take the step. Below 40 MB, the keys alone are so
-    # near the limit that the runtime may stop an UNTRACK.
+    # The operator can still rename, make room, and then take the step. Below 40 MB, the keys alone
+    # are so near the limit that the runtime may stop an UNTRACK.
     server.terminate()
     assert server.wait(60) == 0
     server = start(STET_MEMORY="40M")
     op = operator()
     assert op.ask("DRAIN a 0") == "ERR try_later"
+    for names in ["a c", "c a"]:
+        assert op.ask(f"RENAME {names}") == "OK"
     for first in range(0, 1_000_000, 1_000):
         keys = " ".join(str(i) for i in range(first, first + 1_000))
         assert op.ask(f"UNTRACK {keys}") == f"OK {999_000 - first}"
