@@ -13,6 +13,12 @@ pub fn Names.new() -> Names { Names { renamed: Map() } }
 pub fn Names.name_of(self, node: NodeId) -> Name { @renamed.get(node) else Text(node) }
 
 pub fn Names.node_called(self, name: Name, fleet: Fleet) -> NodeId? {
+  claim if result is some(found) {
+    fleet.weights.has(found) and @name_of(found) == name
+  } else {
+    every node, _ in fleet.weights { @name_of(node) != name }
+  }
+
   for node, _ in fleet.weights {
     if @name_of(node) == name { return node }
   }
@@ -22,10 +28,22 @@ pub fn Names.node_called(self, name: Name, fleet: Fleet) -> NodeId? {
 
 pub fn Names.set(edit self, node: NodeId, name: Name) { @renamed[node] = name }
 
+pub spec fn Names.are_unique(self, fleet: Fleet) -> Bool {
+  every node, _ in fleet.weights {
+    every other, _ in fleet.weights { other == node or @name_of(other) != @name_of(node) }
+  }
+}
+
 pub fn Names.has_duplicate(self, fleet: Fleet) -> Bool {
-  var seen = Set<Name>()
+  claim result or @are_unique(fleet)
+
+  var holders = Map<Name, NodeId>()
   for node, _ in fleet.weights {
-    if not seen.add(@name_of(node)) { return true }
+    invariant every seen, _ in fleet.weights {
+      _rest.has(seen) or holders.get(@name_of(seen)) == seen
+    }
+
+    if holders.put(@name_of(node), node) is not none { return true }
   }
 
   false

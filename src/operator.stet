@@ -50,8 +50,8 @@ pub fn respond(request: OperatorRequest) -> Text {
   // Each fleet has a new random secret.
   claim before Fleet.new(secret, _) { last Secret.random returned drawn and secret == drawn }
 
-  // A reply is made from counts, steps, plans and weights alone, so it can't hold the hash's
-  // secret.
+  // A reply is made from counts, steps, plans, names and weights alone, so it can't hold the
+  // hash's secret.
   claim if succeeds {
     match request {
       :init(_) | :cancel(_) | :rename(_, _) => state_machine.execute returned _ and result == "OK"
@@ -154,6 +154,10 @@ fn check_no_plan() {
 
 // Also returns the name of the step's node, which can't change while the plan is open.
 fn planned_step(number: Size) -> (Step, Name) {
+  claim if succeeds {
+    last open_plan returned (_, shown) and result.1 == shown.name_of(result.0.node)
+  }
+
   (open, names) = open_plan()
   plan = open else fail Refusal.no_plan
   if plan.number != number { fail Refusal.no_plan }
@@ -262,6 +266,8 @@ fn commit(number: Size) -> (Step, Name) {
       command == :commit(number, result.0)
     }
   }
+
+  claim if succeeds { last planned_step returned (_, shown) and result.1 == shown }
 
   (planned, name) = planned_step(number)
   step = count_step(read_basis(step_bytes_per_key), planned.node, planned.to)

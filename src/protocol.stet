@@ -67,6 +67,11 @@ pub fn parse(line: [u8]) -> Request {
     sent is ["COMMIT", word] and word.parse_digits(10) == number
   }
 
+  // A rename has the line's two names, in that order.
+  claim if succeeds and result is :operator(:rename(name, new_name)) {
+    sent is ["RENAME", first, second] and name.bytes == first and new_name.bytes == second
+  }
+
   words = line.words().list()
   match words {
     ["OWNER", key] => :owner(parse_key(key))

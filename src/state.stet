@@ -22,6 +22,9 @@ pub type State {
   plans_made: Size = 0,
   open_plan: Plan? = none,
 }
+  // No two nodes have the same name, and each starts with the one that INIT gave it.
+  claim if @fleet is some(fleet) { @names.are_unique(fleet) } else { @names.renamed.is_empty() }
+
   // An open plan can always be taken as the next step.
   claim if @open_plan is some(plan) {
     @fleet is some(fleet)
@@ -186,6 +189,16 @@ pub fn State.execute(edit self, command: Command) -> Answer {
       and @steps == old @steps + [step]
       and identical(self, State { ..old self, fleet: @fleet, steps: @steps, open_plan: none })
   }
+
+  // A rename changes that one node's name and nothing else. No other command changes a name.
+  claim if succeeds and command is :rename(name, new_name) and @fleet is some(fleet) {
+    identical(self, State { ..old self, names: @names }) and every node, _ in fleet.weights {
+      old_name = (old @names).name_of(node)
+      @names.name_of(node) == if old_name == name { new_name } else { old_name }
+    }
+  }
+
+  claim command is :rename(_, _) or identical(@names, old @names)
 
   match command {
     :init(fleet) => {
