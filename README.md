@@ -21,7 +21,7 @@ Once it prints `listening on`, set up a fleet and drain a node, here from bash:
 
 Your owners and counts will differ, since INIT makes a new secret for the hash. **The data folder holds that secret, so keep it private and back it up.** Without it, the same fleet would have different owners. After the first start, set `DATA_THERE=1`, and the server will refuse to start if the folder is empty. The token has to be one word of up to 2,043 bytes, or the server won't start. The connection isn't encrypted, so send the token only over a network that you trust.
 
-To upgrade, stop the old build with SIGTERM. After a crash, a different build won't start on the folder until the old one has been started and stopped, or you set `DATA_NEW_RULES=1` for one start. A build without plans won't start on a folder in which one has been made, and a build that saved its snapshots whole won't start on any that this one has used. So copy the folder first if you may go back.
+To upgrade, stop the old build with SIGTERM. After a crash, a different build won't start on the folder until the old one has been started and stopped, or you set `DATA_NEW_RULES=1` for one start. A build without RENAME won't start on a folder in which a node has been renamed, a build without plans won't start on one in which a plan has been made, and a build that saved its snapshots whole won't start on any that this one has used. So copy the folder first if you may go back.
 
 If you limit its memory, allow 128 MB for a million tracked keys. Below about 80 MB, TRACK stops short of a million. Don't lower the limit of a server that has them: below about 58 MB it refuses plans, below about 52 MB steps and commits too, and below 40 MB it may cut off any request. Steps and plans are counted one at a time. A step takes about 17 bytes for each tracked key, and a plan up to 8 more. There's room for about 10 connections for each MB of the limit, and any more get `try_later`.
 
@@ -42,14 +42,29 @@ A step can't be undone, and a store has to copy a key's data before its owner ch
 2. **Copy.** For each key that the node stores, tracked or not, ask ROUTE, which needs no token. If it names two nodes, copy the data from the first to the second. The first is still the owner, so keep the copy up to date with any writes. The answers stay the same until the plan is closed, even across restarts.
 3. **Commit.** Each key now belongs to the last node that ROUTE gave, and the old copies can go. The step is counted afresh, so if keys were tracked meanwhile, it may report more than the plan's limit.
 
-### After a lost reply
-After `outcome_unknown` or no reply, it's safe to send the same request again. The first may still be being counted, so PLANNED or STEPS alone can't tell you that it failed. The second waits behind it.
+## Renaming a node
+When a machine gets a new address, rename its node:
+
+    ask RENAME cache-b 10.0.1.8:11211  # OK
+    ask OWNER user:2                   # OK 10.0.1.8:11211
+
+No key moves. The node keeps its keys, its weight and its place in NODES, and its earlier rows in STEPS show the new name. The old name is free at once, and a node that takes it gets none of those.
+
+A RENAME waits for any steps, plans and commits that came before it. While a plan is open, ROUTE's answers have to stay the same, so only a node at weight zero can get a new name. For any other, commit or cancel the plan first.
+
+## After a lost reply
+After `outcome_unknown` or no reply, it's safe to send any request in this table again, unless its node's name has been handed on since. The first may still be being counted, so PLANNED or STEPS alone can't tell you that it failed. The second waits behind it.
 
 | Sent again | If it gets | Then |
 |-|-|-|
 | PLAN | `plan_open` | PLANNED shows the open plan and its number. Check that it's yours and not another operator's |
-| COMMIT or CANCEL | `no_plan` | The plan is closed, perhaps by another operator. It was committed if STEPS has a step with its `node`, `from` and `to`, or else cancelled. Look before you delete any copies |
+| COMMIT or CANCEL | `no_plan` | The plan is closed, perhaps by another operator. It was committed if STEPS has a step with its `from` and `to`, and its node's present name, or else cancelled. Look before you delete any copies |
 | DRAIN | `not_lower` or `plan_open` | STEPS shows what was taken |
+
+**Don't send a RENAME again blindly,** since the old name may now be another node's. A node's place in NODES never changes, so note it before you rename. If the reply to `RENAME old new` is lost:
+
+1. Send `RENAME old old` until it gets `OK` or `unknown_node`. It changes nothing, but it waits behind your RENAME if that's still in line. (One that you sent behind other unanswered requests may not have joined the line yet, so send a RENAME by itself.)
+2. Look at the node's place in NODES. If it says `new`, the node was renamed. If it says `old`, it wasn't, or has been renamed back, and you can send the RENAME again. Any other name is another operator's.
 
 ## The protocol
 A request is one line of words, and its reply is `OK …` or `ERR reason`. A listing is `OK n` followed by n lines. You can send many requests without waiting, and the replies come in order. Read them as you go, or after every 1,000 or so: the server stops reading from a client whose replies have piled up, and cuts it off after a minute.
@@ -61,6 +76,7 @@ A request is one line of words, and its reply is `OK …` or `ERR reason`. A lis
 | `AUTH token` | anyone | `OK`, and the connection is now an operator's |
 | `INIT node=weight …` | operator | `OK`. This sets the fleet, once. Nodes can't be added later |
 | `NODES` | operator | A listing of `node weight` |
+| `RENAME old new` | operator | `OK`. The node called `old` is now called `new`. It isn't a step. If the names are the same, it does nothing |
 | `TRACK key …`, `UNTRACK key …` | operator | `OK n`, where n keys are now tracked |
 | `DRAIN node weight` | operator | `OK` and the step, as above. The new weight has to be lower, and it can't be raised again |
 | `STEPS [after]` | operator | A listing of the first 100 steps after that number |
@@ -77,25 +93,27 @@ A key is up to 1,024 bytes, with no ASCII whitespace. A node's name is up to 64 
 | Reason | Meaning |
 |-|-|
 | `unknown_command`, `bad_token`, `line_too_long` | The server also closes the connection |
-| `bad_arguments`, `bad_key`, `bad_name`, `bad_weight`, `duplicate_node` | The request is malformed |
+| `bad_arguments`, `bad_key`, `bad_name`, `bad_weight` | The request is malformed |
+| `duplicate_node` | INIT lists a name twice, or a different node has RENAME's new name |
 | `too_many_nodes`, `too_many_keys` | It would pass a limit above |
 | `not_operator` | Send AUTH first |
 | `no_fleet`, `fleet_exists` | INIT hasn't been sent yet, or already has |
-| `plan_open` | DRAIN and PLAN are refused until the open plan is committed or cancelled |
+| `plan_open` | DRAIN, PLAN and giving a live node a new name are refused until the open plan is committed or cancelled |
 | `no_plan` | That isn't the open plan's number |
-| `unknown_node`, `not_lower` | DRAIN or PLAN didn't name a node, or a lower weight for it |
+| `unknown_node` | No node has that name now |
+| `not_lower` | DRAIN or PLAN didn't give a lower weight |
 | `no_live_node` | Every weight would be zero |
 | `nothing_tracked`, `over_budget` | `PLAN node MAX n` has no keys to count, or even lowering the weight by one moves more than n |
 | `try_later` | The server is short of disk or memory, is full, or is stopping |
 | `outcome_unknown` | The change may have been saved. After any other error, nothing has changed |
 
 ## What's proved
-A node's score is `weight / -ln(u)`, where u is a SipHash of the node and the key, as a fraction. That formula is only tested. The rules below hold for every fleet, secret and key, with the real floating-point arithmetic. They say nothing of a request that's stopped partway, as by a memory limit.
+A node's score is `weight / -ln(u)`, where u is a SipHash of the key and the name that INIT gave the node, as a fraction. That formula is only tested. The rules below hold for every fleet, secret and key, with the real floating-point arithmetic. They say nothing of a request that's stopped partway, as by a memory limit.
 
 **Owners**
 - The fraction is strictly between 0 and 1. Every score is finite, given that the logarithm is in its expected range, which isn't proved but is checked on every call.
 - A key's owner is the live node with the best score. It's never a node at weight zero, and a fleet always has a live node.
-- OWNER is answered with an error, or with the owner of the key that was sent. That each line gets one reply, and that it's up to date, is only tested. OWNER, ROUTE, TRACK and UNTRACK all give the whole key to the same hash function. That the hash then reads all of it is only tested.
+- OWNER is answered with an error, or with the present name of the owner of the key that was sent. That each line gets one reply, and that it's up to date, is only tested. OWNER, ROUTE, TRACK and UNTRACK all give the whole key to the same hash function. That the hash then reads all of it is only tested.
 - Lowering a node's weight never raises its score or changes another's. No command changes a key's owner, except a DRAIN or COMMIT that drains that owner.
 
 **Commands**
@@ -103,7 +121,7 @@ A node's score is `weight / -ln(u)`, where u is a SipHash of the node and the ke
 - TRACK adds just its keys, and UNTRACK removes just its keys. A step sets the weight that was asked for, leaves the other weights alone, and is added to the steps that STEPS pages through.
 - A step's `moved` is exactly how many keys changed owner, and `kept` how many the node still owns, of those that were tracked when its count began. If another step is taken meanwhile, that count isn't used. The one line that runs the count on another thread is only tested.
 - A step, a plan or a commit is counted only in its turn. That just one has a turn at a time is only tested.
-- The saved state never holds back a counted step, plan or commit, a CANCEL or an UNTRACK to save memory. That there's room for the count is only tested.
+- The saved state never holds back a counted step, plan or commit, a CANCEL, a RENAME or an UNTRACK to save memory. That there's room for the count is only tested.
 
 **Plans**
 - Making or cancelling a plan changes no owner, weight, step or tracked key. Each new plan gets the next number, and numbers never go back.
@@ -112,25 +130,31 @@ A node's score is `weight / -ln(u)`, where u is a SipHash of the node and the ke
 - A plan's `moved` and `kept` are exactly those of its step, on the keys that were tracked when its count began. Each gain is exactly how many of them would go to that node, and the gains add up to `moved`. They stay as they were counted. Their order is only tested, and so is the line that runs the count on another thread.
 - `PLAN node MAX n` moves at most n of those keys, and any lower weight that DRAIN would accept moves more. If keys are tracked, its count refuses it only when no such weight would do.
 
+**Names**
+- No two nodes ever have the same name. Names that are read from a snapshot are checked for that as they're read.
+- A RENAME changes that one node's name, and no other name, weight, step, plan or tracked key. OWNER then gives the new name for just the keys that had the old one. No other command changes a name.
+- The saved state accepts a RENAME exactly when a node has the old name, and either the new name is the same, or it's free and the node isn't a live one under an open plan.
+- A DRAIN or PLAN is counted for the node that has the name when its count begins. That a RENAME waits its turn is only tested, and so are the names in NODES, STEPS and PLANNED.
+
 **Access and secrets**
 - A connection can't change anything until the token check has accepted its token, and no other code sends the state a command.
 - A new fleet's secret is 16 bytes from the system's random source.
-- A reply is `OK`, one of the fixed errors, the names of a key's owner and next owner, or text that's made from counts, steps, plans and weights alone. Owners and counts depend on the secret, as they have to.
+- A reply is `OK`, one of the fixed errors, the names of a key's owner and next owner, or text that's made from counts, steps, plans, names and weights alone. Owners and counts depend on the secret, as they have to.
 - While it serves, the program's own code prints only `listening on`, and has just one log line, which follows a failure of the state machine. What that line says, and what `main`, the libraries or a panic log, is only tested.
 
 The proofs stop at Stet's libraries: the listener, the token check, SipHash, and the state machine that saves each command and joins a connection to the state. That `main` gives the state machine the proved functions is only tested, and so is writing the state to a snapshot and reading it back.
 
 ## What's only tested
-- Parsing INIT, AUTH, NODES, STEPS, PLAN, PLANNED and CANCEL, that a well-formed DRAIN or COMMIT is parsed, which error a request gets, that NODES, STEPS and PLANNED need the token, and the wording of steps, plans and listings.
+- Parsing INIT, AUTH, NODES, STEPS, PLAN, PLANNED and CANCEL, that a well-formed DRAIN, COMMIT or RENAME is parsed, which error a request gets, that NODES, STEPS and PLANNED need the token, and the wording of steps, plans and listings.
 - That the parts fit together. Generated requests and restarts run on the whole server and on a plain model, and other tests have operators and clients act at the same time.
 - That shares follow the weights, and that hashes and owners match a separate implementation's.
-- That owners, steps, tracked keys, the open plan and the plans' numbers survive restarts. That a DRAIN, PLAN, COMMIT or CANCEL survives crashes, power failures and a full disk whole or not at all, and stays once anyone has seen it.
+- That owners, names, steps, tracked keys, the open plan and the plans' numbers survive restarts. That a DRAIN, PLAN, COMMIT, CANCEL or RENAME survives crashes, power failures and a full disk whole or not at all, and stays once anyone has seen it.
 - That clients, TRACK and CANCEL don't wait for a count, and that a PLAN takes at most three times as long as draining the node to zero.
-- That data folders from earlier builds, in src/old_data and src/old_rows, still give the same owners, tracked keys and steps, and open with no plan.
+- That data folders from earlier builds, in src/old_data, src/old_rows and src/old_plan, still give the same owners, tracked keys, steps and open plan, and that their nodes can be renamed.
 - That a wrong token is refused, and that two servers with different tokens and secrets write the same log. Other users can't read the data folder's files.
 - The limits on a line's length, on a silent or slow connection, and on a shutdown.
 - That strangers who flood the server under a memory limit don't cut off an operator or a client who's already connected.
-- That an operator can plan, drain and UNTRACK after TRACK has used all the memory that it may, and that a snapshot can then be saved and read back. That after a restart with a lower limit, a step, a plan or a commit is carried out or refused, CANCEL works, and clients are still answered.
+- That an operator can plan, drain and UNTRACK after TRACK has used all the memory that it may, and that a snapshot can then be saved and read back. That after a restart with a lower limit, a step, a plan or a commit is carried out or refused, CANCEL and RENAME work, and clients are still answered.
 
 `stet test --thorough --scripts` runs all of those. Without `--thorough`, the scripts get a development build, which needs about 8 MB more and fails test/lower_limit.py. slow/slowest_step.py is run by hand.
 
