@@ -1,0 +1,49 @@
+# Reviews
+
+## 2027-01-07, of 9c7608f
+
+### Bugs
+Both come from sending several requests without waiting for replies, which README.md allows.
+
+**1. A RENAME overtakes a DRAIN that came before it, and the wrong node is drained for good.**
+
+Send `INIT big=1000000 a=100 b=200 c=100 n0=1 … n995=1` and track the keys `0` to `99999`, so that a step on `big` takes about 3 s. Then, on two operators' connections:
+
+    first, in one write     DRAIN big 500000
+                            DRAIN c 0
+                            DRAIN a 0
+    second, 1 s later       RENAME a retired
+                            RENAME b a
+
+- **Right:** the third step is `from=100 to=0`, and NODES has `retired 0` and `a 200`. README.md says "A RENAME waits for any steps, plans and commits that came before it", and NOTES.md that such a DRAIN "acts on the node that had the name then". That's what happens if each DRAIN has its own connection.
+- **Seen, 5 times of 5:** every reply is `OK`, the third is `OK step=3 node=a from=200 to=0 …`, and NODES has `retired 100` and `a 0`. The node that was `b` has lost all of its keys, and its weight can't be raised again.
+- With just `DRAIN big 500000` and `DRAIN a 0`, and 1 s later `RENAME a retired`, the second DRAIN gets `ERR unknown_node`.
+
+README.md's advice on lost replies says that a RENAME behind other requests may not have joined the line. Nothing says that of a DRAIN.
+
+**2. When an operator disconnects, only some of the steps and renames that it had sent go ahead.**
+
+After `INIT a=1 b=2`, sign in, send `RENAME a t`, `RENAME b a` and `RENAME t b` in one write, and close the socket.
+
+- **Right:** NODES has `b 1` and `a 2`. NOTES.md says "A step, a plan, a commit or a rename goes ahead even if its operator disconnects", and makes an exception only for a shutdown.
+- **Seen, 3 times of 3:** NODES has `t 1` and `a 2`, so clients are sent to `t`.
+- In the first bug's fleet, send `DRAIN big 500000`, `DRAIN c 0`, `DRAIN a 0` and `DRAIN b 0` in one write, and close 1 s later. The first two are taken, and `a` and `b` stay at 100 and 200.
+
+This one is mild, since no reply was seen and NODES shows what happened.
+
+### Gaps for the owner to decide
+- **Strangers can keep an operator out** (NOTES.md names this). At 128 MB, with 2,000 connections that sent ROUTE and read nothing, a new operator got `try_later`. One that was already connected could still rename, plan and commit.
+- **An open plan holds back a live node's RENAME** (NOTES.md's open question). If a machine's address changes during a long copy, clients get the old address until the plan is committed or cancelled.
+- **The floor for memory is a little over README.md's 40 MB.** With a million keys and a restart at 40 or 41 MB, an UNTRACK of 20,000 short keys (109 KB) was cut off with no reply, and removed nothing. One of 10,000 worked. With 1,000 renamed nodes, that happened at 42 MB too.
+- **A killed server's log that's then cut short looks like a torn write.** With its last 50 bytes gone, the server started without a DRAIN and two RENAMEs that had been answered, even with `DATA_THERE=1`. It did log that it had dropped some bytes. So a backup that's cut short can move keys back.
+
+### Tried, with nothing wrong
+- About 7,300 random requests and 660 restarts against a separate model with its own SipHash, comparing OWNER, ROUTE, NODES, STEPS and PLANNED after each.
+- 80 kills and stops while six operators renamed, one drained and a client watched. Nothing that had been seen was undone.
+- Names, keys, numbers, lines and tokens at and past their limits, nodes called `MAX` and `OK`, a line cut off by a disconnect, a half-closed connection, and guessed tokens.
+- 1,000 renamed nodes with 64-byte names and a million keys: a 65 s plan with 300 operators in line, and a shutdown and a disconnect during its commit. Clients waited at most 3 ms during the plan.
+- Filling 16 memory limits from 16 to 128 MB, and then renaming, planning, draining, restarting and untracking.
+- Data files removed, damaged or replaced while in use, a linked folder, two servers on one folder, a file that can't grow, and moving to and from three earlier builds.
+
+### What's called proved
+In a scratch copy, these slips together left all 105 claims proved: draining to half the weight that was asked for, refusing CANCEL for memory, sending an error after a CANCEL had taken effect, and changing the token's case before it's checked. None of them is in the program. README.md now says that those parts are only tested.
