@@ -108,7 +108,13 @@ A key is up to 1,024 bytes, with no ASCII whitespace. A node's name is up to 64 
 | `outcome_unknown` | The change may have been saved. After any other error, nothing has changed |
 
 ## What's proved
-A node's score is `weight / -ln(u)`, where u is a SipHash of the key and the name that INIT gave the node, as a fraction. That formula is only tested. The rules below hold for every fleet, secret and key, with the real floating-point arithmetic. They say nothing of a request that's stopped partway, as by a memory limit.
+A node's score is `weight / -ln(u)`, where u is a SipHash of the key and the name that INIT gave the node, as a fraction. That formula is only tested. The rules below hold for every fleet, secret and key, with the real floating-point arithmetic.
+
+A request that changes something ends as a *command* to the *saved state*, which holds the fleet, its names, the tracked keys, the steps and the open plan. A step, a plan or a commit first waits for its turn, and then has its keys counted on another thread. The rules share these gaps:
+- Where a rule says that the saved state accepts a command, the server may still refuse the request first, as when it's short of disk or memory. That a good request gets `OK`, and that an error other than `outcome_unknown` means that nothing changed, is only tested.
+- The count is proved, but handing it to the other thread is only tested. That includes passing on the right node, and the weight or limit that was asked for.
+- That requests take their turns one at a time, and in order, is only tested. A RENAME can overtake a step that was sent behind another on the same connection (see REVIEWS.md).
+- The rules say nothing of a request that's stopped partway, as by a memory limit.
 
 **Owners**
 - The fraction is strictly between 0 and 1. Every score is finite, given that the logarithm is in its expected range, which isn't proved but is checked on every call.
@@ -117,27 +123,27 @@ A node's score is `weight / -ln(u)`, where u is a SipHash of the key and the nam
 - Lowering a node's weight never raises its score or changes another's. No command changes a key's owner, except a DRAIN or COMMIT that drains that owner.
 
 **Commands**
-- The saved state accepts a first INIT, any UNTRACK after that, a TRACK that stays within a million keys, and, while no plan is open, a step or a plan that lowers a weight and leaves a live node. A refused command changes nothing.
+- The saved state accepts a first INIT, any UNTRACK after that, a TRACK that stays within a million keys, and, while no plan is open, a step or a plan that lowers a weight and leaves a live node. A command that it refuses changes nothing.
 - TRACK adds just its keys, and UNTRACK removes just its keys. A step sets the weight that was asked for, leaves the other weights alone, and is added to the steps that STEPS pages through.
-- A step's `moved` is exactly how many keys changed owner, and `kept` how many the node still owns, of those that were tracked when its count began. If another step is taken meanwhile, that count isn't used. The one line that runs the count on another thread is only tested.
-- A step, a plan or a commit is counted only in its turn. That just one has a turn at a time is only tested.
-- The saved state never holds back a counted step, plan or commit, a CANCEL, a RENAME or an UNTRACK to save memory. That there's room for the count is only tested.
+- A step's `moved` is exactly how many keys changed owner, and `kept` how many the node still owns, of those that were tracked when its count began. If another step is taken meanwhile, that count isn't used.
+- A step, a plan or a commit is counted only in its turn.
+- TRACK is marked as a command to refuse when memory is short, and a step, a plan, a commit, CANCEL, RENAME and UNTRACK aren't. That those then have the memory to finish is only tested.
 
 **Plans**
 - Making or cancelling a plan changes no owner, weight, step or tracked key. Each new plan gets the next number, and numbers never go back.
 - While a plan is open, no command changes ROUTE's answer for any key, and committing it gives every key the last node in that answer. With no plan open, ROUTE gives just the owner.
 - The saved state accepts a COMMIT or a CANCEL exactly when it has the open plan's number, and for a COMMIT, the plan's step. A COMMIT then takes the step and closes the plan, both at once. Its counts are made afresh, as a DRAIN's are.
-- A plan's `moved` and `kept` are exactly those of its step, on the keys that were tracked when its count began. Each gain is exactly how many of them would go to that node, and the gains add up to `moved`. They stay as they were counted. Their order is only tested, and so is the line that runs the count on another thread.
-- `PLAN node MAX n` moves at most n of those keys, and any lower weight that DRAIN would accept moves more. If keys are tracked, its count refuses it only when no such weight would do.
+- A plan's `moved` and `kept` are exactly those of its step, on the keys that were tracked when its count began. Each gain is exactly how many of them would go to that node, and the gains add up to `moved`. They stay as they were counted. Their order is only tested.
+- `PLAN node MAX n` moves at most n of those keys, and any lower weight that DRAIN would accept moves more. If keys are tracked, the count finds a weight whenever there's one that moves at most n.
 
 **Names**
 - No two nodes ever have the same name. Names that are read from a snapshot are checked for that as they're read.
 - A RENAME changes that one node's name, and no other name, weight, step, plan or tracked key. OWNER then gives the new name for just the keys that had the old one. No other command changes a name.
-- The saved state accepts a RENAME exactly when a node has the old name, and either the new name is the same, or it's free and the node isn't a live one under an open plan.
-- A DRAIN or PLAN is counted for the node that has the name when its count begins. That a RENAME waits its turn is only tested, and so are the names in NODES, STEPS and PLANNED.
+- The saved state accepts a RENAME if a node has the old name and the new name is free, unless a plan is open and that node is live. It always accepts renaming a node to its own name, and it refuses any other RENAME.
+- A DRAIN or PLAN is for the node that has the name when its count begins, which may be long after it was sent. That a RENAME waits its turn is only tested, and so are the names in NODES, STEPS and PLANNED.
 
 **Access and secrets**
-- A connection can't change anything until the token check has accepted its token, and no other code sends the state a command.
+- A connection can't change anything until it has passed the token check, and no other code sends the state a command. That the check compares AUTH's word with OPERATOR_TOKEN is only tested.
 - A new fleet's secret is 16 bytes from the system's random source.
 - A reply is `OK`, one of the fixed errors, the names of a key's owner and next owner, or text that's made from counts, steps, plans, names and weights alone. Owners and counts depend on the secret, as they have to.
 - While it serves, the program's own code prints only `listening on`, and has just one log line, which follows a failure of the state machine. What that line says, and what `main`, the libraries or a panic log, is only tested.
