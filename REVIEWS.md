@@ -47,3 +47,49 @@ This one is mild, since no reply was seen and NODES shows what happened.
 
 ### What's called proved
 In a scratch copy, these slips together left all 105 claims proved: draining to half the weight that was asked for, refusing CANCEL for memory, sending an error after a CANCEL had taken effect, and changing the token's case before it's checked. None of them is in the program. README.md now says that those parts are only tested.
+
+## 2027-01-07, of 658b232
+A second review of the same code, so the two bugs above are still there.
+
+### Bugs
+**1. Strangers can get a signed-in operator cut off, at the 128 MB that README.md asks for.**
+
+Start with `STET_MEMORY=128M`, send `INIT N=1000 b=1`, where N is 64 letters, and track the keys `0` to `999999`. Sign in five operators. Then open 1,400 connections that never sign in or read, and on each send as much as it will take of:
+
+    (b"OWNER k\n" * 20 + b"TRACK" + b" k" * 1020 + b"\n" + b"OWNER " + b"k" * 1024 + b"\n") * 60
+
+Every line is within the limits. After 5 s, have the operators send `PLAN N 500`, one after another. Or have them send `DRAIN N 500`.
+
+- **Right:** `OK`, or at worst `ERR try_later`. README.md says that "strangers who flood the server under a memory limit don't cut off an operator or a client who's already connected".
+- **Seen:** all five connections were reset with no reply, in 5 runs of 5 for PLAN and 3 of 3 for DRAIN. So was an UNTRACK of 10,000 keys. The log has `task stopped: Memory`. The same PLAN or DRAIN worked once the strangers had gone.
+- With names like `10.0.0.7:11211`, PLAN was cut off in 1 run of 5 at 128 MB. At 80 MB, with 900 strangers, COMMIT was in 2 of 2.
+- test/flood.py's own `NODES` flood does it to a PLAN at 64 MB, if TRACK has first taken all the keys that it may.
+
+Nothing was lost, connected clients were still answered, and RENAME worked. It didn't happen in one run each at 256 MB and with no limit.
+
+**2. README.md's check after a lost reply can say that a cancelled plan was committed.**
+
+After `INIT a=100 b=100 c=100`, track the keys `0` to `999`. Then:
+
+    first operator    PLAN a 50, copies as ROUTE says, and sends COMMIT 1, which never arrives
+    second operator   CANCEL 1, DRAIN b 0, DRAIN a 50
+    first operator    COMMIT 1 again, which gets no_plan, and then STEPS
+
+- **Right:** the check says that plan 1 was cancelled, so the old copies have to stay.
+- **Seen:** STEPS has `step=2 node=a from=100 to=50 …`, and README.md says "It was committed if STEPS has a step with its `from` and `to`, and its node's present name". Of the 124 keys that ROUTE had sent elsewhere, 40 were still `a`'s, and 9 had gone to a node that ROUTE hadn't named. An operator who then deletes the old copies deletes those 40 from their owner.
+
+The server's replies are all right, and it takes a second operator who drains another node and then repeats the plan's step.
+
+### Gaps for the owner to decide
+- **A copy of a running server's folder may not start.** README.md says to back the folder up, but not to stop the server first. Of 150 copies made a file at a time under heavy writes, 9 were refused as damaged. None started with old data.
+- **Restored files keep their modes.** With the folder at 755 and its files at 644, the server gave no warning, and saved its next snapshot, with the secret, in a file that anyone could read. README.md says both to keep the folder private and that other users can't read its files.
+- **While the disk's syncs keep failing, OWNER fails too.** After one DRAIN got `outcome_unknown`, clients got `try_later` for the rest of a 40 s run. When only writes were refused, they were still answered.
+
+### Tried, with nothing wrong
+- Keys that look like URLs, HTTP or TLS, or hold NUL, and tokens with commas, quotes, JSON or accents.
+- Replies that are held back when a later line is too long, unknown or a wrong token. All came, in order.
+- Five million keys tracked and untracked at the limit, TRACK during a count, and 100 operators tracking at once, at 128 MB. With 400 sending 10,000 keys each, 257 were reset for memory.
+- Seven of the slowest steps sent together on one connection, which took 6 minutes, with 1.4 MB of requests behind them. A history of 100,000 steps, and then a kill.
+- The order of steps from operators at different addresses, a stranger who sends without pause (others waited under 10 ms), and snapshots with only 64 file descriptors.
+- Snapshots and shutdowns during the flood above, a flood that begins during a count, and syncs and writes that fail for a moment in the built server.
+- That tracked keys' text leaves the data folder at the next snapshot.
