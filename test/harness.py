@@ -1,4 +1,5 @@
 """Starts the built server and talks to it, for the scripts in this folder."""
+import contextlib
 import os
 import socket
 import subprocess
@@ -77,3 +78,22 @@ def set_up_slowest_step(op):
         keys = " ".join(str(i) for i in range(first, first + 10_000))
         assert op.ask(f"TRACK {keys}") == f"OK {first + 10_000}"
     return "DRAIN big 1000"
+
+
+def set_up_slow_fleet(op):
+    """Makes a fleet in which a step on `big` takes 2 to 3 s, and one on `a`, `b` or `c` is quick."""
+    small = " ".join(f"n{i}=1" for i in range(996))
+    assert op.ask(f"INIT big=1000000 a=100 b=200 c=100 {small}") == "OK"
+    for first in range(0, 100_000, 10_000):
+        keys = " ".join(str(i) for i in range(first, first + 10_000))
+        assert op.ask(f"TRACK {keys}") == f"OK {first + 10_000}"
+
+
+@contextlib.contextmanager
+def running(data="data", **variables):
+    server = start(data, **variables)
+    try:
+        yield server
+    finally:
+        server.kill()
+        server.wait()
