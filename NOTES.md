@@ -1,7 +1,7 @@
 # Notes
 
 ## Open questions
-- Should a live node be renamed while a plan is open? The ticket for RENAME doesn't mention plans that are open, but the new name would change ROUTE's answers, which rule 9 forbids. So that RENAME gets `plan_open`, and the operator has to commit or cancel first. Allowing it would mean weakening rule 9, and a copy that's under way could then go to an address that has been handed on.
+None.
 
 ## Rules that must always hold
 1. Every client is told the same owner for a key: the live node with the best score.
@@ -16,6 +16,7 @@
 10. No crash or restart undoes a PLAN, COMMIT or CANCEL that anyone has seen.
 11. No two nodes ever have the same name.
 12. No crash or restart undoes a RENAME that anyone has seen.
+13. Another operator's later RENAME never makes a request act on a different node.
 
 ## Other rules
 - The fleet is set once and weights only go down, so a step can't be undone.
@@ -30,9 +31,10 @@
 - A node at weight zero stays in NODES, and INIT may list one.
 - A step takes effect only once it has been counted and saved. Until then, clients are told the old owners.
 - Steps, plans and commits are counted one at a time, in the order that they came, so a quick one waits for a slow one that's ahead of it.
-- A RENAME waits in that same line, even if it changes nothing. So a DRAIN or PLAN that came before it acts on the node that had the name then.
-- A RENAME is checked only in its turn, for `unknown_node`, `duplicate_node` and then `plan_open`. An open plan doesn't hold back a node at weight zero, which ROUTE never names, or a RENAME to the same name.
-- For other requests, `plan_open` and `no_plan` are checked on arrival, and again in its turn. So a DRAIN that's sent while a COMMIT is being counted gets `plan_open` at once.
+- A RENAME waits in that same line, even if it changes nothing. A request joins the line only once those before it on its connection have been answered.
+- A RENAME is checked only in its turn, for `name_changed`, `unknown_node`, `duplicate_node` and then `plan_open`. An open plan doesn't hold back a node at weight zero, which ROUTE never names, or a RENAME to the same name.
+- For other requests, `plan_open` and `no_plan` are checked on arrival, and again in its turn. So a DRAIN that's sent while a COMMIT is being counted gets `plan_open` at once. For a DRAIN or PLAN, `plan_open` comes before `name_changed`.
+- A RENAME that's refused or keeps the same name causes no `name_changed` on other connections. One that gets `outcome_unknown` does, and on its own connection too.
 - CANCEL doesn't wait for a turn. If it closes a plan whose COMMIT is being counted, that count runs to its end, and the COMMIT then gets `no_plan`.
 - A plan needs more memory to count than a step, so under a low limit PLAN can get `try_later` where DRAIN and COMMIT don't.
 - A plan stays open until an operator commits or cancels it, and any operator may.

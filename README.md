@@ -50,7 +50,14 @@ When a machine gets a new address, rename its node:
 
 No key moves. The node keeps its keys, its weight and its place in NODES, and its earlier rows in STEPS show the new name. The old name is free at once, and a node that takes it gets none of those.
 
-A RENAME waits for any steps, plans and commits that came before it. While a plan is open, ROUTE's answers have to stay the same, so only a node at weight zero can get a new name. For any other, commit or cancel the plan first.
+A RENAME waits for any steps, plans and commits that are already in line. While a plan is open, ROUTE's answers have to stay the same, so only a node at weight zero can get a new name. For any other, commit or cancel the plan first.
+
+Another operator's later RENAME never turns your DRAIN, PLAN or RENAME on a different node. If you send one with no replies outstanding, it joins the line at once, and is for the node that has the name in its turn. If you send it behind other requests, it sees your own earlier RENAMEs, but another operator's may get ahead of it. It then gets `name_changed`, and changes nothing, if any of these has happened since you last had no replies outstanding (or since your connection's first line, if you hadn't had AUTH's reply):
+- Another connection renamed a node from or to one of the request's names.
+- A RENAME of yours that has one of its names got `name_changed` or `outcome_unknown`.
+- Other connections made over 1,000 renames, so that the server lost track.
+
+Read all of your replies, look at NODES, and send the request again with the name that you now mean.
 
 ## After a lost reply
 After `outcome_unknown` or no reply, it's safe to send any request in this table again, unless its node's name has been handed on since. The first may still be being counted, so PLANNED or STEPS alone can't tell you that it failed. The second waits behind it.
@@ -101,6 +108,7 @@ A key is up to 1,024 bytes, with no ASCII whitespace. A node's name is up to 64 
 | `plan_open` | DRAIN, PLAN and giving a live node a new name are refused until the open plan is committed or cancelled |
 | `no_plan` | That isn't the open plan's number |
 | `unknown_node` | No node has that name now |
+| `name_changed` | The request was sent behind others, and a name in it may have changed hands since |
 | `not_lower` | DRAIN or PLAN didn't give a lower weight |
 | `no_live_node` | Every weight would be zero |
 | `nothing_tracked`, `over_budget` | `PLAN node MAX n` has no keys to count, or even lowering the weight by one moves more than n |
@@ -113,7 +121,7 @@ A node's score is `weight / -ln(u)`, where u is a SipHash of the key and the nam
 A request that changes something ends as a *command* to the *saved state*, which holds the fleet, its names, the tracked keys, the steps and the open plan. A step, a plan or a commit first waits for its turn, and then has its keys counted on another thread. The rules share these gaps:
 - Where a rule says that the saved state accepts a command, the server may still refuse the request first, as when it's short of disk or memory. That a good request gets `OK`, and that an error other than `outcome_unknown` means that nothing changed, is only tested.
 - The count is proved, but handing it to the other thread is only tested. That includes passing on the right node, and the weight or limit that was asked for.
-- That requests take their turns one at a time, and in order, is only tested. A RENAME can overtake a step that was sent behind another on the same connection (see REVIEWS.md).
+- That requests take their turns one at a time, and in order, is only tested.
 - The rules say nothing of a request that's stopped partway, as by a memory limit.
 
 **Owners**
@@ -140,7 +148,7 @@ A request that changes something ends as a *command* to the *saved state*, which
 - No two nodes ever have the same name. Names that are read from a snapshot are checked for that as they're read.
 - A RENAME changes that one node's name, and no other name, weight, step, plan or tracked key. OWNER then gives the new name for just the keys that had the old one. No other command changes a name.
 - The saved state accepts a RENAME if a node has the old name and the new name is free, unless a plan is open and that node is live. It always accepts renaming a node to its own name, and it refuses any other RENAME.
-- A DRAIN or PLAN is for the node that has the name when its count begins, which may be long after it was sent. That a RENAME waits its turn is only tested, and so are the names in NODES, STEPS and PLANNED.
+- A DRAIN or PLAN is for the node that has the name when its count begins, which may be long after it was sent. That a RENAME waits its turn is only tested. So is that a request gets `name_changed` if a later RENAME got ahead of it, and so are the names in NODES, STEPS and PLANNED.
 
 **Access and secrets**
 - A connection can't change anything until it has passed the token check, and no other code sends the state a command. That the check compares AUTH's word with OPERATOR_TOKEN is only tested.

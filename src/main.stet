@@ -11,6 +11,7 @@ import server/auth_throttle
 import server/config
 import server/listener
 import server/state_machine
+import ./name_watch { RenameLog }
 import ./operator
 import ./refusal { Refusal }
 import ./state { Answer, Command, Engine, Query, State, View }
@@ -26,13 +27,16 @@ data Options is cli.Cli {
 claim never uses state_machine.execute except [talk.handle_connection]
 claim never uses state_machine.call_all except [state_machine.execute, state_machine.look_up]
 claim never uses listener.Connection.send except [talk.handle_connection]
+claim never uses listener.Connection.send_while_reading except [talk.handle_connection]
 
 claim never uses network except [
+  talk.has_input,
   talk.send_goodbye,
   auth_throttle.verify_token_text,
   listener.serve,
   listener.Connection.read_line,
   listener.Connection.send,
+  listener.Connection.send_while_reading,
   listener.Connection.flush,
 ]
 
@@ -60,6 +64,7 @@ fn serve(address: net.Address, tokens: config.Tokens) {
     auth_throttle.verify_token_text,
     listener.serve,
     listener.Connection.send,
+    listener.Connection.send_while_reading,
   ]
 
   has_listened = listener.serve(
@@ -87,7 +92,9 @@ fn main() {
   system.private_file_modes()  // so that this machine's other users can't read the hash's secret
   options = cli.read<Options>("rendezvous")
   tokens = read_token()
-  with Engine = state_machine.new(), operator.StepTurns = semaphore.Semaphore.new(1) {
+  with Engine = state_machine.new(),
+      operator.StepTurns = semaphore.Semaphore.new(1),
+      name_watch.Renames = RenameLog.new() {
     state_machine.run(
       Engine,
       options.data.path(),

@@ -7,6 +7,7 @@ import server/config
 import server/state_machine
 import ./fleet { Fleet, Name, NodeId }
 import ./hashing { Secret }
+import ./name_watch { NameWatch, Renaming }
 import ./names { Names }
 import ./plans { Plan, Target }
 import ./protocol { OperatorRequest }
@@ -29,7 +30,7 @@ const spare_bytes_per_key = 32
 // same line, so that a waiting step never drains a node that has since taken over its node's name.
 pub shared port StepTurns = semaphore.Semaphore
 
-pub fn respond(request: OperatorRequest) -> Text {
+pub fn respond(request: OperatorRequest, edit watch: NameWatch) -> Text {
   // The only change that's made is the one that was asked for.
   claim before state_machine.execute<State, Command>(_, command) {
     match request {
@@ -59,7 +60,7 @@ pub fn respond(request: OperatorRequest) -> Text {
         last state_machine.execute<State, Command, Query, Answer> returned :tracking(count)
           and result == "OK {count}"
       :drain(name, to) =>
-        last drain(name, to) returned step and result == "OK {step.describe(name)}"
+        last drain(name, to, _) returned step and result == "OK {step.describe(name)}"
       :steps(after) => last state_machine.look_up<State, Command, Query, Answer, Refusal, View>(
         _, query,
       ) returned :steps(steps, names)
@@ -70,7 +71,7 @@ pub fn respond(request: OperatorRequest) -> Text {
           fleet, names,
         ) and result == list_nodes(fleet.weights, names)
       :plan(name, target) =>
-        last make_plan(name, target) returned plan and result == "OK {plan.describe(name)}"
+        last make_plan(name, target, _) returned plan and result == "OK {plan.describe(name)}"
       :commit(number) =>
         last commit(number) returned (step, name) and result == "OK {step.describe(name)}"
       :planned => last open_plan returned (plan, names) and result == list_plan(plan, names)
@@ -89,11 +90,11 @@ pub fn respond(request: OperatorRequest) -> Text {
     :untrack(keys) => "OK {change_tracking(:untrack(keys))}"
     :drain(name, to) => {
       check_no_plan()
-      "OK {in_turn(() => drain(name, to)).describe(name)}"
+      "OK {in_turn(() => drain(name, to, edit watch)).describe(name)}"
     }
     :plan(name, target) => {
       check_no_plan()
-      "OK {in_turn(() => make_plan(name, target)).describe(name)}"
+      "OK {in_turn(() => make_plan(name, target, edit watch)).describe(name)}"
     }
     :planned => {
       (plan, names) = open_plan()
@@ -111,7 +112,7 @@ pub fn respond(request: OperatorRequest) -> Text {
     :rename(name, new_name) => {
       // A step asks the state before it joins the line. So does this, or it could get ahead of one.
       _ = tracked_count()
-      _ = in_turn(() => state_machine.execute(Engine, :rename(name, new_name)))
+      in_turn(() => rename(name, new_name, edit watch))
       "OK"
     }
     :steps(after) => {
@@ -184,7 +185,7 @@ fn in_turn<R, E>(work: fn() -> R fails E) -> R {
 // Counting can take seconds, so it runs on another thread and not in the state machine, where every
 // client would wait for it. Steps take turns, but the counts don't rely on that: if another step
 // did get in first, this one would be counted again.
-fn drain(name: Name, to: Weight) -> Step {
+fn drain(name: Name, to: Weight, edit watch: NameWatch) -> Step {
   // Each try counts the step that was asked for on the state that was just read, and offers that.
   claim before count_step(counted, counted_node, counted_to) {
     last state_machine.look_up<State, Command, Query, Answer, Refusal, View> returned :basis(basis)
@@ -206,6 +207,7 @@ fn drain(name: Name, to: Weight) -> Step {
 
   loop {
     check_no_plan()
+    watch.check([name])
     basis = read_basis(step_bytes_per_key)
     step = count_step(basis, basis.node_called(name), to)
     if state_machine.execute(Engine, :drain(step)) is not :overtaken { return step }
@@ -218,7 +220,7 @@ fn count_step(basis: Basis, node: NodeId, to: Weight) -> Step {
 }
 
 // A plan is counted in the same way as a step.
-fn make_plan(name: Name, target: Target) -> Plan {
+fn make_plan(name: Name, target: Target, edit watch: NameWatch) -> Plan {
   claim before count_plan(counted, counted_node, counted_target) {
     last state_machine.look_up<State, Command, Query, Answer, Refusal, View> returned :basis(basis)
       and identical(counted, basis)
@@ -238,6 +240,7 @@ fn make_plan(name: Name, target: Target) -> Plan {
 
   loop {
     check_no_plan()
+    watch.check([name])
     basis = read_basis(plan_bytes_per_key)
     plan = count_plan(basis, basis.node_called(name), target)
     if state_machine.execute(Engine, :plan(plan)) is not :overtaken { return plan }
@@ -273,6 +276,18 @@ fn commit(number: Size) -> (Step, Name) {
   step = count_step(read_basis(step_bytes_per_key), planned.node, planned.to)
   _ = state_machine.execute(Engine, :commit(number, step))
   (step, name)
+}
+
+fn rename(name: Name, new_name: Name, edit watch: NameWatch) {
+  watch.check([name, new_name])
+  renaming = Renaming.new(name, new_name)
+  _ = state_machine.execute(Engine, :rename(name, new_name)) catch e {
+    may_be_done = e is error.Error(failure) and not failure.had_no_effect()
+    if not may_be_done { renaming.withdraw() }
+    fail e
+  }
+
+  if new_name == name { renaming.withdraw() } else { watch.note_own(renaming) }
 }
 
 fn list_plan(open: Plan?, names: Names) -> Text {

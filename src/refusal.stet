@@ -13,6 +13,7 @@ pub type Refusal =
   | too_many_nodes
   | too_many_keys
   | unknown_node
+  | name_changed
   | not_lower
   | no_live_node
   | no_fleet

@@ -171,3 +171,35 @@ test "that holds if the other operator makes one of the connection's own renames
     hand_names_on([:rename(:b, :a), :drain(:a)], :b, [(:a, :d)], delivery)
   }
 }
+
+test "renames that came before a connection's last reply don't hold its next requests back" {
+  with_server(() => {
+    for connection in ["op", "other"] { sign_in(connection) }
+    expect send("op", "INIT a=100 b=200") == "OK"
+    set_disk_fault(:slow(1s))
+    send_together("other", ["RENAME a c"])
+    send_together("op", ["DRAIN b 150"])
+    wait(10s)
+    expect replies("op") == ["OK step=1 node=b from=200 to=150 {no_keys}"]
+
+    expect replies("other") == ["OK"] and send("other", "RENAME b a") == "OK"
+    set_disk_fault(:ok)
+    expect send("op", "TRACK\nDRAIN a 9\nDRAIN c 9").lines() == [
+      "OK 0",
+      "OK step=2 node=a from=150 to=9 {no_keys}",
+      "OK step=3 node=c from=100 to=9 {no_keys}",
+    ]
+  })
+}
+
+test "a rename that changes nothing holds no request back" {
+  with_server(() => {
+    for connection in ["op", "other"] { sign_in(connection) }
+    expect send("op", "INIT a=100 b=200") == "OK"
+    set_disk_fault(:slow(1s))
+    send_together("op", ["DRAIN b 150", "DRAIN a 0"])
+    send_together("other", [each("RENAME a a", "RENAME a b", "RENAME c a")])
+    wait(10s)
+    expect replies("op")[1] == "OK step=2 node=a from=100 to=0 {no_keys}"
+  })
+}

@@ -7,6 +7,7 @@ import server/auth_throttle
 import server/config
 import server/listener
 import server/state_machine
+import ./name_watch { NameWatch }
 import ./operator
 import ./protocol
 import ./refusal { Refusal }
@@ -37,10 +38,17 @@ spec fn is_reply_to(request: protocol.Request, sent: [u8]) -> Bool {
     :owner(key) => last owner_reply(asked) returned reply and asked == key and sent == "{reply}\n"
     :route(key) => last route_reply(asked) returned reply and asked == key and sent == "{reply}\n"
     :auth(_) => sent == "OK\n"
-    :operator(wanted) => last operator.respond(asked) returned reply
+    :operator(wanted) => last operator.respond(asked, _) returned reply
       and identical(asked, wanted)
       and sent == "{reply}\n"
   }
+}
+
+spec fn may_send(sent: [u8]) -> Bool {
+  is_error(sent)
+    or (last listener.Connection.read_line returned line
+      and protocol.parse(line) returns request
+      and is_reply_to(request, sent))
 }
 
 pub fn handle_connection(edit connection: listener.Connection, tokens: config.Tokens) {
@@ -48,20 +56,17 @@ pub fn handle_connection(edit connection: listener.Connection, tokens: config.To
   claim before state_machine.execute { auth_throttle.verify_token_text returned :valid(_) }
 
   // Whatever is sent is an error, or the reply to the very request in the line that was just read.
-  claim before listener.Connection.send(_, sent) {
-    is_error(sent)
-      or (last listener.Connection.read_line returned line
-        and protocol.parse(line) returns request
-        and is_reply_to(request, sent))
-  }
+  claim before listener.Connection.send(_, sent) { may_send(sent) }
+  claim before listener.Connection.send_while_reading(_, sent, _) { may_send(sent) }
 
   // Nothing is logged unless the state machine has failed.
   claim before log_failure { state_machine.execute failed or state_machine.look_up failed }
 
-  var is_operator = false, held_back_size = 0
+  var is_operator = false, held_back_size = 0, watch = NameWatch.new()
   loop {
     connection.mark_idle()  // A shutdown doesn't wait for a connection that is between requests.
     line = connection.read_line(if is_operator { max_operator_line_size } else { max_line_size })
+    watch.note_line()
     reply: Text = {
       match protocol.parse(line) {
         :owner(key) => owner_reply(key)
@@ -73,7 +78,7 @@ pub fn handle_connection(edit connection: listener.Connection, tokens: config.To
         }
         :operator(request) => {
           if not is_operator { fail Refusal.not_operator }
-          operator.respond(request)
+          operator.respond(request, edit watch)
         }
       }
     } catch e {
@@ -87,16 +92,33 @@ pub fn handle_connection(edit connection: listener.Connection, tokens: config.To
       }
     }
 
+    if is_operator {
+      reply_to_operator(edit connection, "{reply}\n", edit watch)
+      continue
+    }
+
+    watch.set_behind(true)  // Finding out would slow clients down.
     connection.send("{reply}\n")
     held_back_size += reply.size + 1
-
-    // An operator sees each step's counts at once, even if a slow step is queued behind it.
-    if is_operator or held_back_size >= max_held_back_size {
+    if held_back_size >= max_held_back_size {
       connection.flush()
       held_back_size = 0
     }
   }
 }
+
+// An operator sees each step's counts at once, even if a slow step is queued behind it. Its next
+// request is behind this one if any of it came before the reply left. Looking for it afterwards
+// wouldn't do, since a quick operator may have read the reply by then.
+fn reply_to_operator(edit connection: listener.Connection, reply: [u8], edit watch: NameWatch) {
+  connection.flush()
+  has_more = connection.buffered_size() > 0 or has_input(connection.socket)
+  if not has_more { watch = NameWatch.new() }
+  connection.send_while_reading(reply, max_line_size)  // It reads only if it has to wait.
+  watch.set_behind(has_more or connection.buffered_size() > 0)
+}
+
+pub fn has_input(socket: net.Conn) -> Bool uses Net.peek { Net.peek(socket) is not :quiet }
 
 fn owner_reply(key: List<u8>) -> Text {
   claim if succeeds {

@@ -12,7 +12,9 @@ const token: Literal = "0123456789abcdef0123456789abcdef"
 const key_count = 30
 
 fn run_server() {
-  with Engine = state_machine.new(), operator.StepTurns = semaphore.Semaphore.new(1) {
+  with Engine = state_machine.new(),
+      operator.StepTurns = semaphore.Semaphore.new(1),
+      name_watch.Renames = name_watch.RenameLog.new() {
     tokens = config.tokens_from_argument("operator:{token}")
     state_machine.run(
       Engine,

@@ -1,5 +1,6 @@
 #!/usr/bin/env python3
 """Sends requests behind a step that's slow to count, without waiting for their replies."""
+import threading
 import time
 
 from harness import operator, running, set_up_slow_fleet
@@ -18,3 +19,34 @@ for last in ["DRAIN a 0", "PLAN a 0", "RENAME a x"]:
         assert (reply := op.read()) == "ERR name_changed", reply
         assert op.listing("NODES")[:4] == ["big 500000", "retired 100", "a 200", "c 0"]
         assert op.listing("PLANNED") == []
+
+# A request is also kept waiting by replies that its operator hasn't read.
+with running("data-unread"):
+    op, other = operator(), operator()
+    spares = " ".join(f"{i:064}=1" for i in range(998))
+    assert op.ask(f"INIT a=100 b=200 {spares}") == "OK"
+    for _ in range(100):
+        op.send("NODES")
+        time.sleep(0.01)
+    op.send("DRAIN a 0")
+    time.sleep(0.3)
+    assert [other.ask("RENAME a retired"), other.ask("RENAME b a")] == ["OK", "OK"]
+    for _ in range(100 * 1_001):
+        op.read()
+    assert (reply := op.read()) == "ERR name_changed", reply
+
+# Operators who wait for each reply are never refused, however soon they then send the next request.
+with running("data-quick"):
+    assert operator().ask("INIT a=1") == "OK"
+    replies = set()
+
+    def rename_back_and_forth():
+        op = operator()
+        replies.update(op.ask(f"RENAME {names}") for names in ["a b", "b a"] * 300)
+
+    threads = [threading.Thread(target=rename_back_and_forth) for _ in range(4)]
+    for thread in threads:
+        thread.start()
+    for thread in threads:
+        thread.join()
+    assert replies == {"OK", "ERR unknown_node"}, replies

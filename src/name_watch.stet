@@ -1,0 +1,88 @@
+// A connection's requests are read one at a time, so one that's sent behind others joins the line
+// long after it reached the server. This notices the renames that get ahead of it meanwhile.
+import ./fleet { Name }
+import ./refusal { Refusal }
+
+const max_remembered = 1_000
+
+// ## All connections' renames
+
+// It needn't be saved, since no connection outlives the process.
+pub shared port Renames = RenameLog { count, names_since, add }
+
+pub type RenameLog { total: Size = 0, latest: Deque<(Name, Name)> = Deque() }
+
+pub fn RenameLog.new() -> RenameLog { RenameLog {} }
+
+fn RenameLog.count(self) -> Size { @total }
+
+// Returns the old and new names of all but the first `seen` renames, unless some are forgotten.
+fn RenameLog.names_since(self, seen: Size) -> Set<Name>? {
+  first = @latest.size - (@total - seen)
+  if first < 0 { return none }
+  var names = Set<Name>()
+  for i in first..@latest.size { names.extend([@latest[i].0, @latest[i].1]) }
+  names
+}
+
+fn RenameLog.add(edit self, name: Name, new_name: Name) {
+  @total += 1
+  @latest.push_back((name, new_name))
+  if @latest.size > max_remembered { _ = @latest.pop_front() }
+}
+
+// A rename that may be taking effect. It's logged when this is dropped, even if its task is
+// stopped.
+pub unique type Renaming { name: Name, new_name: Name } cleanup Renames.add(name, new_name)
+
+pub fn Renaming.new(name: Name, new_name: Name) -> Renaming { Renaming { name, new_name } }
+
+pub fn Renaming.withdraw(take self) { @cancel_cleanup() }
+
+// ## One connection's
+
+pub type NameWatch {
+  seen: Size,                   // how many of the log's renames `doubted` covers
+  doubted: Set<Name>? = Set(),  // If it's none, every name is in doubt.
+  is_behind: Bool = false,      // The request may have been sent before the last reply was.
+}
+
+// Call this while none of the connection's requests is waiting to be read.
+pub fn NameWatch.new() -> NameWatch { NameWatch { seen: Renames.count() } }
+
+// A line that isn't behind another has only just arrived, and so have any that came with it.
+pub fn NameWatch.note_line(edit self) {
+  if not @is_behind { self = NameWatch.new() }
+}
+
+pub fn NameWatch.set_behind(edit self, is_behind: Bool) { @is_behind = is_behind }
+
+// Refuses a request if one of its names may no longer mean what it did. Call it in the request's
+// turn, so that no rename can follow it. A request that isn't behind another joined the line as it
+// arrived, so only earlier renames are ahead of it.
+pub fn NameWatch.check(edit self, names: [Name]) {
+  changed = Renames.names_since(@seen)
+  @seen = Renames.count()
+  @doubted = if @doubted is some(before) and changed is some(more) {
+    before.union(more)
+  } else {
+    none
+  }
+
+  if not @is_behind { return }
+
+  edit doubted = @doubted else fail Refusal.name_changed
+  if names.any(name => doubted.has(name)) {
+    doubted.extend(names)  // The requests behind a RENAME may rely on it, by either name.
+    fail Refusal.name_changed
+  }
+}
+
+// Logs the connection's own rename, which its later requests are meant to see.
+pub fn NameWatch.note_own(edit self, take renaming: Renaming) {
+  if edit @doubted is some(doubted) {
+    for name in [renaming.name, renaming.new_name] { doubted.swap_remove(name) }
+  }
+
+  @seen += 1
+}
