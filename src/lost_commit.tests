@@ -1,6 +1,6 @@
 // An operator gets no reply to a COMMIT, and finds out what happened as README.md says.
 import server/scenarios { close, write_bytes }
-import ./scenes { send, sign_in, with_server }
+import ./scenes { field, last_node, owners, restart, routes, send, sign_in, with_server }
 
 with scenarios
 
@@ -41,5 +41,48 @@ test "a plan that was committed is still known to be once its node has been rena
     close("lost")
     expect send("other", "RENAME a x") == "OK"
     expect check_says_committed()
+  })
+}
+
+type Place = Int where 0 <= it <= 2
+type Action = halve(Place) | halve_by_plan(Place) | swap_names(Place) | restart(is_clean: Bool)
+type Actions = List<Action> where it.size <= 5
+
+// The other operator may be refused, as when a node is already at that weight.
+fn take_action(action: Action) {
+  match action {
+    :halve(place) => _ = send("op", "DRAIN {names()[place]} 50")
+    :halve_by_plan(place) => {
+      plan = send("op", "PLAN {names()[place]} 50")
+      if plan.starts_with("OK") { _ = send("op", "COMMIT {field(plan, "plan")}") }
+    }
+    :swap_names(place) => {
+      (first, other) = (names()[0], names()[place])
+      _ = send("op", "RENAME {first} t\nRENAME {other} {first}\nRENAME t {other}")
+    }
+    :restart(is_clean) => restart(is_clean)
+  }
+}
+
+fn places_of(nodes: [Text]) -> List<Int?> {
+  all = names()
+  nodes.map(node => all.find(node))
+}
+
+test "whatever other operators do, the check says that the keys moved as ROUTE said only if they did" (
+  is_committed: Bool,
+  actions: Actions,
+) {
+  with_server(() => {
+    plan_to_halve_a()
+    routed = places_of(routes("client").map(last_node))
+    expect send("other", if is_committed { "COMMIT 1" } else { "CANCEL 1" }).starts_with("OK")
+    var have_moved = places_of(owners("client")) == routed
+    for action in actions {
+      take_action(action)
+      if places_of(owners("client")) == routed { have_moved = true }
+    }
+
+    expect if check_says_committed() { have_moved } else { not is_committed }
   })
 }
