@@ -17,6 +17,7 @@ None.
 11. No two nodes ever have the same name.
 12. No crash or restart undoes a RENAME that anyone has seen.
 13. Another operator's later RENAME never makes a request act on a different node.
+14. COMMITTED never lists a plan unless its COMMIT moved the keys as ROUTE said, whatever other operators have done.
 
 ## Other rules
 - The fleet is set once and weights only go down, so a step can't be undone.
@@ -38,6 +39,7 @@ None.
 - CANCEL doesn't wait for a turn. If it closes a plan whose COMMIT is being counted, that count runs to its end, and the COMMIT then gets `no_plan`.
 - A plan needs more memory to count than a step, so under a low limit PLAN can get `try_later` where DRAIN and COMMIT don't.
 - A plan stays open until an operator commits or cancels it, and any operator may.
+- COMMITTED doesn't wait for a count. It gives `OK 0` for a plan that's open, was cancelled or was never made, even if a DRAIN took the same step.
 - A step, a plan, a commit or a rename goes ahead even if its operator disconnects. A shutdown abandons one that's still waiting or being counted after 4 s.
 - Keys are compared byte by byte. Tracked keys are kept as 64-bit hashes, so two with the same hash count as one. Among a million keys, the chance of any such pair is about 1 in 37 million. The keys themselves stay in the data folder's log until the next snapshot.
 - A TRACK that would pass the limit adds none of its keys. Tracking a key twice, or untracking one that isn't tracked, does nothing.

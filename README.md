@@ -21,7 +21,7 @@ Once it prints `listening on`, set up a fleet and drain a node, here from bash:
 
 Your owners and counts will differ, since INIT makes a new secret for the hash. **The data folder holds that secret, so keep it private and back it up.** Without it, the same fleet would have different owners. After the first start, set `DATA_THERE=1`, and the server will refuse to start if the folder is empty. The token has to be one word of up to 2,043 bytes, or the server won't start. The connection isn't encrypted, so send the token only over a network that you trust.
 
-To upgrade, stop the old build with SIGTERM. After a crash, a different build won't start on the folder until the old one has been started and stopped, or you set `DATA_NEW_RULES=1` for one start. A build without RENAME won't start on a folder in which a node has been renamed, a build without plans won't start on one in which a plan has been made, and a build that saved its snapshots whole won't start on any that this one has used. So copy the folder first if you may go back.
+To upgrade, stop the old build with SIGTERM. After a crash, a different build won't start on the folder until the old one has been started and stopped, or you set `DATA_NEW_RULES=1` for one start. A build without COMMITTED won't start on a folder in which this one has committed a plan, a build without RENAME won't start on one in which a node has been renamed, a build without plans won't start on one in which a plan has been made, and a build that saved its snapshots whole won't start on any that this one has used. So copy the folder first if you may go back.
 
 If you limit its memory, allow 128 MB for a million tracked keys. Below about 80 MB, TRACK stops short of a million. Don't lower the limit of a server that has them: below about 58 MB it refuses plans, below about 52 MB steps and commits too, and below 40 MB it may cut off any request. Steps and plans are counted one at a time. A step takes about 17 bytes for each tracked key, and a plan up to 8 more. There's room for about 10 connections for each MB of the limit, and any more get `try_later`.
 
@@ -40,7 +40,7 @@ A step can't be undone, and a store has to copy a key's data before its owner ch
 
 1. **Plan.** Give PLAN a weight, or the most tracked keys that may move. No key moves yet, and PLANNED shows how many each node would gain. If that's too many, send `CANCEL 1` and plan again.
 2. **Copy.** For each key that the node stores, tracked or not, ask ROUTE, which needs no token. If it names two nodes, copy the data from the first to the second. The first is still the owner, so keep the copy up to date with any writes. The answers stay the same until the plan is closed, even across restarts.
-3. **Commit.** Each key now belongs to the last node that ROUTE gave, and the old copies can go. The step is counted afresh, so if keys were tracked meanwhile, it may report more than the plan's limit.
+3. **Commit.** Each key now belongs to the last node that ROUTE gave, and the old copies can go. But a later step can move a key again, even back, so if there has been one, ask OWNER before you delete a copy. The step is counted afresh, so if keys were tracked meanwhile, it may report more than the plan's limit.
 
 ## Renaming a node
 When a machine gets a new address, rename its node:
@@ -65,8 +65,14 @@ After `outcome_unknown` or no reply, it's safe to send any request in this table
 | Sent again | If it gets | Then |
 |-|-|-|
 | PLAN | `plan_open` | PLANNED shows the open plan and its number. Check that it's yours and not another operator's |
-| COMMIT or CANCEL | `no_plan` | The plan is closed, perhaps by another operator. It was committed if STEPS has a step with its `from` and `to`, and its node's present name, or else cancelled. Look before you delete any copies |
+| COMMIT or CANCEL | `no_plan` | The plan is closed, perhaps by another operator. Send `COMMITTED number`, as below, before you delete any copies |
 | DRAIN | `not_lower` or `plan_open` | STEPS shows what was taken |
+
+**STEPS can't tell you that a plan was committed,** since another operator may have cancelled it and then taken a step that looks the same. So ask by the plan's number:
+
+    rows COMMITTED 1  # step=1 node=cache-c from=200 to=86 moved=199 kept=301 tracked=1000
+
+If it lists a step, that step moved every key as ROUTE said. If it lists none, keep the old copies: the plan was cancelled, or was closed by a build that had no COMMITTED and kept no record.
 
 **Don't send a RENAME again blindly,** since the old name may now be another node's. A node's place in NODES never changes, so note it before you rename. If the reply to `RENAME old new` is lost:
 
@@ -91,6 +97,7 @@ A request is one line of words, and its reply is `OK …` or `ERR reason`. A lis
 | `PLAN node MAX n` | operator | The same, for the lowest weight that moves at most n tracked keys. n is from 0 to 1,000,000 |
 | `PLANNED` | operator | A listing of the open plan as it was counted, and then `node count` for each node that gains tracked keys. `OK 0` if no plan is open |
 | `COMMIT number` | operator | DRAIN's reply. It takes the open plan as the next step, and closes the plan |
+| `COMMITTED number` | operator | A listing of the step that this plan's COMMIT took, or `OK 0` if there's none |
 | `CANCEL number` | operator | `OK`. It closes the open plan, even if memory is too short to count a step |
 
 Plans are numbered from 1, apart from steps, and no number is used twice. A step or a plan counts only the tracked keys, so track all of your keys or a fair sample. `moved` is how many left the node, `kept` is how many it still owns, and `tracked` is how many there are on all nodes.
@@ -141,6 +148,7 @@ A request that changes something ends as a *command* to the *saved state*, which
 - Making or cancelling a plan changes no owner, weight, step or tracked key. Each new plan gets the next number, and numbers never go back.
 - While a plan is open, no command changes ROUTE's answer for any key, and committing it gives every key the last node in that answer. With no plan open, ROUTE gives just the owner.
 - The saved state accepts a COMMIT or a CANCEL exactly when it has the open plan's number, and for a COMMIT, the plan's step. A COMMIT then takes the step and closes the plan, both at once. Its counts are made afresh, as a DRAIN's are.
+- COMMITTED lists the step that's on record for that plan's number, or nothing if there's none. A plan's own COMMIT puts its step on record, and no other command changes that record.
 - A plan's `moved` and `kept` are exactly those of its step, on the keys that were tracked when its count began. Each gain is exactly how many of them would go to that node, and the gains add up to `moved`. They stay as they were counted. Their order is only tested.
 - `PLAN node MAX n` moves at most n of those keys, and any lower weight that DRAIN would accept moves more. If keys are tracked, the count finds a weight whenever there's one that moves at most n.
 
@@ -148,7 +156,7 @@ A request that changes something ends as a *command* to the *saved state*, which
 - No two nodes ever have the same name. Names that are read from a snapshot are checked for that as they're read.
 - A RENAME changes that one node's name, and no other name, weight, step, plan or tracked key. OWNER then gives the new name for just the keys that had the old one. No other command changes a name.
 - The saved state accepts a RENAME if a node has the old name and the new name is free, unless a plan is open and that node is live. It always accepts renaming a node to its own name, and it refuses any other RENAME.
-- A DRAIN or PLAN is for the node that has the name when its count begins, which may be long after it was sent. That a RENAME waits its turn is only tested. So is that a request gets `name_changed` if a later RENAME got ahead of it, and so are the names in NODES, STEPS and PLANNED.
+- A DRAIN or PLAN is for the node that has the name when its count begins, which may be long after it was sent. That a RENAME waits its turn is only tested. So is that a request gets `name_changed` if a later RENAME got ahead of it, and so are the names in NODES, STEPS, PLANNED and COMMITTED.
 
 **Access and secrets**
 - A connection can't change anything until it has passed the token check, and no other code sends the state a command. That the check compares AUTH's word with OPERATOR_TOKEN is only tested.
@@ -159,10 +167,10 @@ A request that changes something ends as a *command* to the *saved state*, which
 The proofs stop at Stet's libraries: the listener, the token check, SipHash, and the state machine that saves each command and joins a connection to the state. That `main` gives the state machine the proved functions is only tested, and so is writing the state to a snapshot and reading it back.
 
 ## What's only tested
-- Parsing INIT, AUTH, NODES, STEPS, PLAN, PLANNED and CANCEL, that a well-formed DRAIN, COMMIT or RENAME is parsed, which error a request gets, that NODES, STEPS and PLANNED need the token, and the wording of steps, plans and listings.
+- Parsing INIT, AUTH, NODES, STEPS, PLAN, PLANNED and CANCEL, that a well-formed DRAIN, COMMIT, COMMITTED or RENAME is parsed, which error a request gets, that NODES, STEPS, PLANNED and COMMITTED need the token, and the wording of steps, plans and listings.
 - That the parts fit together. Generated requests and restarts run on the whole server and on a plain model, and other tests have operators and clients act at the same time.
 - That shares follow the weights, and that hashes and owners match a separate implementation's.
-- That owners, names, steps, tracked keys, the open plan and the plans' numbers survive restarts. That a DRAIN, PLAN, COMMIT, CANCEL or RENAME survives crashes, power failures and a full disk whole or not at all, and stays once anyone has seen it.
+- That owners, names, steps, tracked keys, the open plan, the plans' numbers and the record of commits survive restarts. That a DRAIN, PLAN, COMMIT, CANCEL or RENAME survives crashes, power failures and a full disk whole or not at all, and stays once anyone has seen it.
 - That clients, TRACK and CANCEL don't wait for a count, and that a PLAN takes at most three times as long as draining the node to zero.
 - That data folders from earlier builds, in src/old_data, src/old_rows and src/old_plan, still give the same owners, tracked keys, steps and open plan, and that their nodes can be renamed.
 - That a wrong token is refused, and that two servers with different tokens and secrets write the same log. Other users can't read the data folder's files.

@@ -19,7 +19,7 @@ fn names() -> List<Text> {
 // This is README.md's check.
 fn check_says_committed() -> Bool {
   expect send("op", "COMMIT 1") == "ERR no_plan"
-  send("op", "STEPS").contains(" node={names()[0]} from=100 to=50 ")
+  send("op", "COMMITTED 1").starts_with("OK 1\n")
 }
 
 test "a plan that was cancelled isn't taken for a later step that looks the same" {
@@ -41,6 +41,7 @@ test "a plan that was committed is still known to be once its node has been rena
     close("lost")
     expect send("other", "RENAME a x") == "OK"
     expect check_says_committed()
+    expect send("op", "COMMITTED 1").starts_with("OK 1\nstep=1 node=x from=100 to=50 ")
   })
 }
 

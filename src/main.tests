@@ -273,7 +273,7 @@ test "an operator's commands are refused until that connection has signed in" {
       expect send("client", request) == "ERR not_operator"
     }
 
-    for request in ["PLAN a 0", "PLANNED", "COMMIT 1", "CANCEL 1"] {
+    for request in ["PLAN a 0", "PLANNED", "COMMIT 1", "COMMITTED 1", "CANCEL 1"] {
       expect send("client", request) == "ERR not_operator"
     }
 
@@ -363,7 +363,7 @@ test "a shutdown doesn't wait for an idle client" {
 test "a plan moves no key, holds back other steps, and stays as it was counted" {
   with_server(() => {
     sign_in("op")
-    for request in ["PLAN a 0", "PLANNED", "COMMIT 1", "CANCEL 1"] {
+    for request in ["PLAN a 0", "PLANNED", "COMMIT 1", "COMMITTED 1", "CANCEL 1"] {
       expect send("op", request) == "ERR no_fleet"
     }
 

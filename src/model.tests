@@ -56,6 +56,7 @@ data Model {
   steps: List<Text> = [],
   plans_made: Int = 0,
   open_plan: OpenPlan? = none,
+  committed_at: Map<Int, Int> = Map(),  // where each committed plan is in `steps`
 }
 
 fn Model.name(self, node: Node) -> Text { @names[Int(node)] }
@@ -151,6 +152,7 @@ fn Model.plan_within(edit self, node: Node, budget: Int) {
 fn Model.commit(edit self, number: Int) {
   reply = send("op", "COMMIT {number}")
   if number == @plans_made and @open_plan.take() is some(plan) {
+    @committed_at[number] = @steps.size
     @take_step(reply, plan.node, plan.to, last_nodes(plan.routes))
   } else {
     expect reply == "ERR no_plan"
@@ -208,6 +210,11 @@ fn Model.expect_agreement(self) {
   expect send("op", "NODES") == "OK 3{nodes.join("")}"
   expect send("op", "STEPS") == "OK {@steps.size}{@steps.map(step => "\n{step}").join("")}"
   expect send("op", "PLANNED") == (@open_plan?.listing else "OK 0")
+  for number in 0..=@plans_made + 1 {
+    listing = @committed_at.get(number).map(at => "OK 1\n{@steps[at]}") else "OK 0"
+    expect send("op", "COMMITTED {number}") == listing
+  }
+
   expect ask("OWNER") == @owners
   expect ask("ROUTE") == (@open_plan?.routes else @owners)
   expect @owners.all((_, owner) => @names.find(owner) is some(at) and @weights[at] > 0)

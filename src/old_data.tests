@@ -120,5 +120,6 @@ test "an old build's open plan is still open, and holds back the renaming of a l
     expect send("op", "PLANNED") == "OK 3\nplan=1 {counts}\nc 6\na 10"
     expect routes("op")[..5] == ["c", "b a", "a", "b a", "b"]
     expect send("op", "COMMIT 1") == "OK step=4 {counts}"
+    expect send("op", "COMMITTED 1") == "OK 1\nstep=4 {counts}"
   })
 }

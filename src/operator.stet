@@ -42,7 +42,7 @@ pub fn respond(request: OperatorRequest, edit watch: NameWatch) -> Text {
       :commit(number) => command is :commit(sent, _) and sent == number
       :cancel(number) => command is :cancel(sent) and sent == number
       :rename(name, new_name) => command == :rename(name, new_name)
-      :nodes | :steps(_) | :planned => false
+      :nodes | :steps(_) | :planned | :committed(_) => false
     }
   }
 
@@ -66,6 +66,12 @@ pub fn respond(request: OperatorRequest, edit watch: NameWatch) -> Text {
       ) returned :steps(steps, names)
         and query == :steps(after)
         and result == list_steps(steps, names)
+      :committed(number) =>
+        last state_machine.look_up<State, Command, Query, Answer, Refusal, View>(
+          _, query,
+        ) returned :steps(steps, names)
+          and query == :committed(number)
+          and result == list_steps(steps, names)
       :nodes =>
         last state_machine.look_up<State, Command, Query, Answer, Refusal, View> returned :fleet(
           fleet, names,
@@ -104,6 +110,11 @@ pub fn respond(request: OperatorRequest, edit watch: NameWatch) -> Text {
       _ = planned_step(number)
       (step, name) = in_turn(() => commit(number))
       "OK {step.describe(name)}"
+    }
+    :committed(number) => {
+      :steps(steps, names) =
+        state_machine.look_up(Engine, :committed(number)) else fail Refusal.no_fleet
+      list_steps(steps, names)
     }
     :cancel(number) => {
       _ = state_machine.execute(Engine, :cancel(number))

@@ -205,7 +205,7 @@ test "whatever fails during a COMMIT or CANCEL, it's done whole or not at all, a
     start([])
     sign_in("last")
     expect send("last", "PLANNED") == "OK 0"
-    expect send("last", "STEPS") == steps
+    expect send("last", "STEPS") == steps and send("last", "COMMITTED 1") == steps
     expect routes("last") == after
   })
 }

@@ -23,6 +23,7 @@ pub type OperatorRequest =
   | plan(node: Name, target: Target)
   | planned
   | commit(number: Size)
+  | committed(number: Size)
   | cancel(number: Size)
   | rename(name: Name, new_name: Name)
 
@@ -67,6 +68,10 @@ pub fn parse(line: [u8]) -> Request {
     sent is ["COMMIT", word] and word.parse_digits(10) == number
   }
 
+  claim if succeeds and result is :operator(:committed(number)) {
+    sent is ["COMMITTED", word] and word.parse_digits(10) == number
+  }
+
   // A rename has the line's two names, in that order.
   claim if succeeds and result is :operator(:rename(name, new_name)) {
     sent is ["RENAME", first, second] and name.bytes == first and new_name.bytes == second
@@ -88,10 +93,12 @@ pub fn parse(line: [u8]) -> Request {
     ["PLAN", node, "MAX", n] => :operator(:plan(parse_name(node), :max_moved(parse_budget(n))))
     ["PLANNED"] => :operator(:planned)
     ["COMMIT", number] => :operator(:commit(parse_number(number)))
+    ["COMMITTED", number] => :operator(:committed(parse_number(number)))
     ["CANCEL", number] => :operator(:cancel(parse_number(number)))
     ["RENAME", name, new_name] => :operator(:rename(parse_name(name), parse_name(new_name)))
     ["OWNER" | "AUTH" | "NODES" | "DRAIN" | "STEPS" | "RENAME", ..] => fail Refusal.bad_arguments
-    ["ROUTE" | "PLAN" | "PLANNED" | "COMMIT" | "CANCEL", ..] => fail Refusal.bad_arguments
+    ["ROUTE" | "PLAN" | "PLANNED" | "COMMIT" | "COMMITTED" | "CANCEL", ..] =>
+      fail Refusal.bad_arguments
     else => fail Refusal.unknown_command
   }
 }

@@ -32,6 +32,8 @@ test "a malformed request is told what's wrong" {
     ("COMMIT", "bad_arguments"),
     ("COMMIT x", "bad_arguments"),
     ("COMMIT 99999999999999999999", "bad_arguments"),
+    ("COMMITTED", "bad_arguments"),
+    ("COMMITTED -1", "bad_arguments"),
     ("CANCEL", "bad_arguments"),
     ("CANCEL -1", "bad_arguments"),
     ("CANCEL 1 2", "bad_arguments"),

@@ -40,6 +40,7 @@ fn run_new_server(token: Str) -> Seen {
     "CANCEL 1",
     "PLAN a 7",
     "COMMIT 2",
+    "COMMITTED 2",
     "RENAME b a",
     "RENAME b c",
     "NODES",

@@ -21,6 +21,7 @@ pub type State {
   steps: List<Step> = [],
   plans_made: Size = 0,
   open_plan: Plan? = none,
+  commits: Map<Size, Step> = Map(),  // the step that took each committed plan, by the plan's number
 }
   // No two nodes have the same name, and each starts with the one that INIT gave it.
   claim if @fleet is some(fleet) { @names.are_unique(fleet) } else { @names.renamed.is_empty() }
@@ -53,6 +54,7 @@ pub type Query =
   | basis
   | steps(after: Size)
   | open_plan
+  | committed(number: Size)
 
 pub type View =
   | no_fleet
@@ -187,7 +189,22 @@ pub fn State.execute(edit self, command: Command) -> Answer {
     @fleet is some(after)
       and after.weights.get(step.node) == step.to
       and @steps == old @steps + [step]
-      and identical(self, State { ..old self, fleet: @fleet, steps: @steps, open_plan: none })
+      and identical(self, State {
+        ..old self,
+        fleet: @fleet,
+        steps: @steps,
+        open_plan: none,
+        commits: @commits,
+      })
+  }
+
+  // A plan is put on record as committed by its own COMMIT and by nothing else, and it stays so.
+  claim every asked: Size {
+    if succeeds and command is :commit(number, step) and number == asked {
+      @commits.get(asked) == step
+    } else {
+      @commits.get(asked) == (old @commits).get(asked)
+    }
   }
 
   // A rename changes that one node's name and nothing else. No other command changes a name.
@@ -237,6 +254,7 @@ pub fn State.execute(edit self, command: Command) -> Answer {
       if plan.number != number or not plan.is_taken_by(step) { fail Refusal.no_plan }
       @fleet = fleet.lowered(step.node, step.to)
       @steps.push(step)
+      @commits[number] = step
       @open_plan = none
       :done
     }
@@ -295,6 +313,9 @@ pub fn State.look_up(self, query: Query) -> View {
         and every i, step in page { step == @steps[after + i] }
       :open_plan =>
         result is :open_plan(shown, names) and shown == @open_plan and identical(names, @names)
+      :committed(number) => result is :steps(found, names)
+        and identical(names, @names)
+        and if @commits.get(number) is some(step) { found == [step] } else { found.is_empty() }
     }
   }
 
@@ -319,6 +340,8 @@ pub fn State.look_up(self, query: Query) -> View {
     :steps(after) =>
       :steps(copy @steps[min(after, @steps.size)..].first_items(steps_per_page), @names)
     :open_plan => :open_plan(@open_plan, @names)
+    :committed(number) =>
+      :steps(if @commits.get(number) is some(step) { [step] } else { [] }, @names)
   }
 }
 
@@ -386,6 +409,7 @@ pub type Row =
   | plans_made(Size)
   | open_plan(Plan)
   | names(Names)
+  | commit(number: Size, step: Step)
 
 // Earlier builds saved the state whole, like this.
 data WholeState {
@@ -410,6 +434,7 @@ pub State is state_machine.InRows {
     }
 
     for step in @steps { save(:step(step)) }
+    for number, step in @commits { save(:commit(number, step)) }
     if @plans_made > 0 { save(:plans_made(@plans_made)) }
     if @open_plan is some(plan) { save(:open_plan(plan)) }
   }
@@ -428,6 +453,7 @@ pub State is state_machine.InRows {
       }
       :keys(keys) => @tracked.add(keys) catch _ { panic("the saved keys were within the limit") }
       :step(step) => @steps.push(step)
+      :commit(number, step) => @commits[number] = step
       :plans_made(count) => @plans_made = count
       :open_plan(plan) => {
         fleet = @fleet else panic("the fleet is the first row")
