@@ -1,10 +1,8 @@
 #!/usr/bin/env python3
 """Has strangers send requests and read no replies. That mustn't cost anyone else their answers."""
-import contextlib
-import socket
 import time
 
-from harness import PORT, Client, operator, start
+from harness import Client, flood, operator, start
 
 NODE = "n" * 64
 
@@ -17,20 +15,6 @@ FLOODS = [
     b"OWNER ".ljust(2_048),
 ]
 
-
-def flood(requests):
-    """Opens more connections than fit in 40 MB, and sends what each will take."""
-    strangers = [socket.socket() for _ in range(800)]
-    for stranger in strangers:
-        stranger.setsockopt(socket.SOL_SOCKET, socket.SO_RCVBUF, 2_048)
-        stranger.connect(("127.0.0.1", PORT))
-        stranger.setblocking(False)
-    for stranger in strangers:
-        with contextlib.suppress(ConnectionError):  # It may have been turned away.
-            stranger.send(requests)
-    return strangers
-
-
 server = start(STET_MEMORY="40M")
 try:
     op, client = operator(), Client()
@@ -42,7 +26,7 @@ try:
 
     weight = 100
     for requests in FLOODS:
-        strangers = flood(requests)
+        strangers = flood(800, requests)  # That's more than fit.
         for _ in range(6):
             time.sleep(0.5)
             weight -= 1

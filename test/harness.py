@@ -1,6 +1,7 @@
 """Starts the built server and talks to it, for the scripts in this folder."""
 import contextlib
 import os
+import resource
 import socket
 import subprocess
 
@@ -97,3 +98,18 @@ def running(data="data", **variables):
     finally:
         server.kill()
         server.wait()
+
+
+def flood(count, requests):
+    """Opens connections that never sign in or read, and sends what each will take."""
+    _, most_files = resource.getrlimit(resource.RLIMIT_NOFILE)
+    resource.setrlimit(resource.RLIMIT_NOFILE, (most_files, most_files))
+    strangers = [socket.socket() for _ in range(count)]
+    for stranger in strangers:
+        stranger.setsockopt(socket.SOL_SOCKET, socket.SO_RCVBUF, 2_048)
+        stranger.connect(("127.0.0.1", PORT))
+        stranger.setblocking(False)
+    for stranger in strangers:
+        with contextlib.suppress(ConnectionError):  # It may have been turned away.
+            stranger.send(requests)
+    return strangers
