@@ -23,7 +23,9 @@ Your owners and counts will differ, since INIT makes a new secret for the hash. 
 
 To upgrade, stop the old build with SIGTERM. After a crash, a different build won't start on the folder until the old one has been started and stopped, or you set `DATA_NEW_RULES=1` for one start. A build without COMMITTED won't start on a folder in which this one has committed a plan, a build without RENAME won't start on one in which a node has been renamed, a build without plans won't start on one in which a plan has been made, and a build that saved its snapshots whole won't start on any that this one has used. So copy the folder first if you may go back.
 
-If you limit its memory, allow 128 MB for a million tracked keys. Below about 80 MB, TRACK stops short of a million. Don't lower the limit of a server that has them: below about 58 MB it refuses plans, below about 52 MB steps and commits too, and below 40 MB it may cut off any request. Steps and plans are counted one at a time. A step takes about 17 bytes for each tracked key, and a plan up to 8 more. There's room for about 10 connections for each MB of the limit, and any more get `try_later`.
+If you limit its memory, allow 128 MB for a million tracked keys. Below about 80 MB, TRACK stops short of a million. Don't lower the limit of a server that has them: below about 58 MB it refuses plans, below about 52 MB steps and commits too, and below 40 MB it may cut off any request. Steps and plans are counted one at a time. A step takes about 9 bytes for each tracked key, and a plan up to 8 more.
+
+The server admits 5 connections for each MB of the limit above 36 MB, and at least 20. That's **460 at 128 MB**, and any more get `try_later`. At 128 MB, whatever strangers send on those, an operator who has signed in gets its usual replies. From there down to 40 MB, they can leave too little memory for a count, a long line or a long listing. That request then gets `try_later`, and its connection stays open.
 
 ## A planned drain
 A step can't be undone, and a store has to copy a key's data before its owner changes. So plan the step first. Starting from the fleet above, before either DRAIN:
@@ -127,6 +129,7 @@ A node's score is `weight / -ln(u)`, where u is a SipHash of the key and the nam
 
 A request that changes something ends as a *command* to the *saved state*, which holds the fleet, its names, the tracked keys, the steps and the open plan. A step, a plan or a commit first waits for its turn, and then has its keys counted on another thread. The rules share these gaps:
 - Where a rule says that the saved state accepts a command, the server may still refuse the request first, as when it's short of disk or memory. That a good request gets `OK`, and that an error other than `outcome_unknown` means that nothing changed, is only tested.
+- Cutting a connection's input into lines is only tested.
 - The count is proved, but handing it to the other thread is only tested. That includes passing on the right node, and the weight or limit that was asked for.
 - That requests take their turns one at a time, and in order, is only tested.
 - The rules say nothing of a request that's stopped partway, as by a memory limit.
@@ -175,7 +178,7 @@ The proofs stop at Stet's libraries: the listener, the token check, SipHash, and
 - That data folders from earlier builds, in src/old_data, src/old_rows and src/old_plan, still give the same owners, tracked keys, steps and open plan, and that their nodes can be renamed.
 - That a wrong token is refused, and that two servers with different tokens and secrets write the same log. Other users can't read the data folder's files.
 - The limits on a line's length, on a silent or slow connection, and on a shutdown.
-- That strangers who flood the server under a memory limit don't cut off an operator or a client who's already connected.
+- That strangers who flood the server under a memory limit of 40 to 128 MB don't cut off an operator who has signed in, or a client whose lines arrive whole.
 - That an operator can plan, drain and UNTRACK after TRACK has used all the memory that it may, and that a snapshot can then be saved and read back. That after a restart with a lower limit, a step, a plan or a commit is carried out or refused, CANCEL and RENAME work, and clients are still answered.
 
 `stet test --thorough --scripts` runs all of those. Without `--thorough`, the scripts get a development build, which needs about 8 MB more and fails test/lower_limit.py. slow/slowest_step.py is run by hand.

@@ -35,6 +35,9 @@ claim never uses network except [
   auth_throttle.verify_token_text,
   listener.serve,
   listener.Connection.read_line,
+  listener.Connection.read_until,
+  listener.Connection.fill_buffer,
+  listener.Connection.wait_for_input_or,
   listener.Connection.send,
   listener.Connection.send_while_reading,
   listener.Connection.flush,
@@ -70,7 +73,7 @@ fn serve(address: net.Address, tokens: config.Tokens) {
   has_listened = listener.serve(
     address.host,
     address.port,
-    talk.options,
+    talk.options(),
     port => announce(address, port),
     connection => talk.handle_connection(edit connection, tokens),
     talk.send_goodbye,

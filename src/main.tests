@@ -325,6 +325,16 @@ test "a connection is closed once it has been silent for 10 minutes" {
   })
 }
 
+test "an operator's line is read whole, wherever it's split, and may end in CR LF" {
+  with_server(() => {
+    sign_in("op")
+    line = "{"NODES".pad_end(each(6, 131_072))}\r\n"
+    at = each(3, line.size - 2, line.size - 1)
+    expect write_bytes("op", line[..at], 1s).bytes() == ""
+    expect send("op", "{line[at..]}STEPS") == "ERR no_fleet\nERR no_fleet"
+  })
+}
+
 test "a line has to arrive within 30 s, even if its bytes keep coming" {
   with_server(() => {
     if each(true, false) { sign_in("slow") }

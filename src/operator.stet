@@ -1,5 +1,4 @@
 // Carries out an operator's requests, and returns the replies.
-import cores
 import error
 import semaphore
 import tasks
@@ -7,6 +6,7 @@ import server/config
 import server/state_machine
 import ./fleet { Fleet, Name, NodeId }
 import ./hashing { Secret }
+import ./memory
 import ./name_watch { NameWatch, Renaming }
 import ./names { Names }
 import ./plans { Plan, Target }
@@ -25,12 +25,15 @@ const plan_bytes_per_key = 16
 // TRACK leaves room for a count, even if the set of keys then doubles its own room.
 const spare_bytes_per_key = 32
 
+// A listing is built from its rows, and then copied to be sent.
+const listing_bytes_per_row = 320
+
 // Steps and plans wait in line for one permit. If they were counted side by side, each would need
 // its own copy of the keys, and all but one would have to be counted again. Renames wait in the
 // same line, so that a waiting step never drains a node that has since taken over its node's name.
 pub shared port StepTurns = semaphore.Semaphore
 
-pub fn respond(request: OperatorRequest, edit watch: NameWatch) -> Text {
+pub fn respond(take request: OperatorRequest, edit watch: NameWatch) -> Text {
   // The only change that's made is the one that was asked for.
   claim before state_machine.execute<State, Command>(_, command) {
     match request {
@@ -84,7 +87,7 @@ pub fn respond(request: OperatorRequest, edit watch: NameWatch) -> Text {
     }
   }
 
-  match request {
+  match take request {
     :init(weights) => {
       _ = state_machine.execute(Engine, :init(Fleet.new(Secret.random(), weights)))
       "OK"
@@ -104,6 +107,7 @@ pub fn respond(request: OperatorRequest, edit watch: NameWatch) -> Text {
     }
     :planned => {
       (plan, names) = open_plan()
+      memory.check_room((plan?.gains.size else 0) * listing_bytes_per_row)
       list_plan(plan, names)
     }
     :commit(number) => {
@@ -132,6 +136,7 @@ pub fn respond(request: OperatorRequest, edit watch: NameWatch) -> Text {
     }
     :nodes => {
       :fleet(fleet, names) = state_machine.look_up(Engine, :fleet) else fail Refusal.no_fleet
+      memory.check_room(fleet.weights.size * listing_bytes_per_row)
       list_nodes(fleet.weights, names)
     }
   }
@@ -145,15 +150,17 @@ fn check_room_for(new_keys: Size) {
   }
 }
 
-// A restart with a lower limit can take that room away. A copy that didn't fit would stay in memory
-// after its connection was stopped, and leave none for clients.
-fn read_basis(bytes_per_key: Size) -> Basis {
-  if not config.has_memory_for_growth(tracked_count() * bytes_per_key) { fail Refusal.try_later }
+// Strangers, or a restart with a lower limit, can take that room away. A copy that didn't fit would
+// leave none for clients.
+fn read_basis(bytes_per_key: Size) -> Frozen<Basis> {
+  bytes = tracked_count() * bytes_per_key
+  if not config.has_memory_for_growth(bytes) { fail Refusal.try_later }
+  memory.check_room(bytes)
   :basis(basis) = state_machine.look_up(Engine, :basis) else fail Refusal.no_fleet
   basis
 }
 
-fn open_plan() -> (Plan?, Names) {
+fn open_plan() -> (Plan?, Frozen<Names>) {
   :open_plan(plan, names) = state_machine.look_up(Engine, :open_plan) else fail Refusal.no_fleet
   (plan, names)
 }
@@ -225,9 +232,10 @@ fn drain(name: Name, to: Weight, edit watch: NameWatch) -> Step {
   }
 }
 
-// The prover can't see into `compute`, so it's only tested that this returns what `next_step` does.
-fn count_step(basis: Basis, node: NodeId, to: Weight) -> Step {
-  cores.compute(() => basis.next_step(node, to)) else fail Refusal.try_later
+// The prover can't see into another task, so it's only tested that this returns what `next_step`
+// does.
+fn count_step(basis: Frozen<Basis>, node: NodeId, to: Weight) -> Step {
+  memory.compute_if_room(() => basis.next_step(node, to))
 }
 
 // A plan is counted in the same way as a step.
@@ -258,8 +266,8 @@ fn make_plan(name: Name, target: Target, edit watch: NameWatch) -> Plan {
   }
 }
 
-fn count_plan(basis: Basis, node: NodeId, target: Target) -> Plan {
-  cores.compute(() => plans.next_plan(basis, node, target)) else fail Refusal.try_later
+fn count_plan(basis: Frozen<Basis>, node: NodeId, target: Target) -> Plan {
+  memory.compute_if_room(() => plans.next_plan(basis, node, target))
 }
 
 // No step can overtake this one while its plan is open. If the plan is cancelled during the count,

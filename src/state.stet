@@ -56,15 +56,16 @@ pub type Query =
   | open_plan
   | committed(number: Size)
 
+// What may be large is Frozen, so that the caller's task needs no room for a copy of its own.
 pub type View =
   | no_fleet
   | owner(Name)
   | route(owner: Name, next: Name?)
-  | fleet(Fleet, Names)
+  | fleet(Frozen<Fleet>, Frozen<Names>)
   | tracking(count: Size)
-  | basis(Basis)
-  | steps(List<Step>, Names)
-  | open_plan(Plan?, Names)
+  | basis(Frozen<Basis>)
+  | steps(List<Step>, Frozen<Names>)
+  | open_plan(Plan?, Frozen<Names>)
 
 pub Command is Bytes
 
@@ -328,20 +329,20 @@ pub fn State.look_up(self, query: Query) -> View {
       (owner, next) = plan.route(fleet, digest)
       :route(@names.name_of(owner), next.map(node => @names.name_of(node)))
     }
-    :fleet => :fleet(fleet, @names)
+    :fleet => :fleet(Frozen.of(fleet), Frozen.of(@names))
     :tracking => :tracking(@tracked.digests.size)
-    :basis => :basis(Basis {
+    :basis => :basis(Frozen.of(Basis {
       fleet,
       names: @names,
       keys: @tracked.digests.keys(),
       steps_taken: @steps.size,
       plans_made: @plans_made,
-    })
+    }))
     :steps(after) =>
-      :steps(copy @steps[min(after, @steps.size)..].first_items(steps_per_page), @names)
-    :open_plan => :open_plan(@open_plan, @names)
+      :steps(copy @steps[min(after, @steps.size)..].first_items(steps_per_page), Frozen.of(@names))
+    :open_plan => :open_plan(@open_plan, Frozen.of(@names))
     :committed(number) =>
-      :steps(if @commits.get(number) is some(step) { [step] } else { [] }, @names)
+      :steps(if @commits.get(number) is some(step) { [step] } else { [] }, Frozen.of(@names))
   }
 }
 

@@ -7,26 +7,33 @@ import server/auth_throttle
 import server/config
 import server/listener
 import server/state_machine
+import ./memory
 import ./name_watch { NameWatch }
 import ./operator
+import ./operator_lines
 import ./protocol
 import ./refusal { Refusal }
 import ./state { Answer, Command, Engine, Query, State, View }
 
 const max_line_size = 2 << 10
-const max_operator_line_size = 128 << 10  // The largest fleet fits in one INIT.
 
 // By itself, the listener would hold back 64 KB of replies, which is more than a connection's
 // share.
 const max_held_back_size = 2 << 10
 
-pub const options: listener.Options = listener.Options {
-  idle_timeout: 10m,
-  request_read_timeout: 30s,
-  shutdown_timeout: 4s,
-  files_per_connection: 0,
-  memory_per_connection: 48 << 10,  // A busy one holds up to 28 KB, and steps need room too.
-  limits: tasks.Limits { cpu: :per_slice(5m) },  // This leaves time to count the largest step.
+// Each word of a line becomes a value of its own, which is then copied to the state machine.
+const memory_per_word = 112
+const memory_per_byte = 3
+
+pub fn options() -> listener.Options {
+  listener.Options {
+    idle_timeout: 10m,
+    request_read_timeout: operator_lines.time_for_a_line,
+    shutdown_timeout: 4s,
+    files_per_connection: 0,
+    memory_per_connection: memory.listener_share(),
+    limits: tasks.Limits { cpu: :per_slice(5m) },  // This leaves time to count the largest step.
+  }
 }
 
 spec fn is_error(sent: [u8]) -> Bool {
@@ -46,7 +53,7 @@ spec fn is_reply_to(request: protocol.Request, sent: [u8]) -> Bool {
 
 spec fn may_send(sent: [u8]) -> Bool {
   is_error(sent)
-    or (last listener.Connection.read_line returned line
+    or (last next_line returned line
       and protocol.parse(line) returns request
       and is_reply_to(request, sent))
 }
@@ -65,9 +72,10 @@ pub fn handle_connection(edit connection: listener.Connection, tokens: config.To
   var is_operator = false, held_back_size = 0, watch = NameWatch.new()
   loop {
     connection.mark_idle()  // A shutdown doesn't wait for a connection that is between requests.
-    line = connection.read_line(if is_operator { max_operator_line_size } else { max_line_size })
+    line = next_line(edit connection, is_operator)
     watch.note_line()
     reply: Text = {
+      check_room_to_parse(line)
       match protocol.parse(line) {
         :owner(key) => owner_reply(key)
         :route(key) => route_reply(key)
@@ -107,6 +115,14 @@ pub fn handle_connection(edit connection: listener.Connection, tokens: config.To
   }
 }
 
+pub fn next_line(edit connection: listener.Connection, is_operator: Bool) -> List<u8> {
+  if is_operator {
+    operator_lines.next(edit connection)
+  } else {
+    connection.read_line(max_line_size)
+  }
+}
+
 // An operator sees each step's counts at once, even if a slow step is queued behind it. Its next
 // request is behind this one if any of it came before the reply left. Looking for it afterwards
 // wouldn't do, since a quick operator may have read the reply by then.
@@ -119,6 +135,12 @@ fn reply_to_operator(edit connection: listener.Connection, reply: [u8], edit wat
 }
 
 pub fn has_input(socket: net.Conn) -> Bool uses Net.peek { Net.peek(socket) is not :quiet }
+
+// A line that a stranger could send fits in any connection's share.
+fn check_room_to_parse(line: [u8]) {
+  if line.size <= max_line_size { return }
+  memory.check_room(line.words().count() * memory_per_word + line.size * memory_per_byte)
+}
 
 fn owner_reply(key: List<u8>) -> Text {
   claim if succeeds {

@@ -26,7 +26,7 @@ fn run_server() {
         _ = listener.serve(
           "127.0.0.1",
           port,
-          options,
+          options(),
           _ => {},
           connection => handle_connection(edit connection, tokens),
           send_goodbye,

@@ -17,7 +17,7 @@ ANSWERS = b"OWNER k\nROUTE k\n" * 10
 WORDS = b"TRACK" + b" k" * 1_020 + b"\n"
 FLEET = b"INIT" + b"".join(b" %x=1" % i for i in range(380)) + b"\n"
 KEY = b"OWNER " + b"k" * 1_024 + b"\n"
-FLOODS = [(ANSWERS + WORDS + KEY) * 60, (ANSWERS + FLEET + WORDS + KEY) * 40, WORDS + WORDS[:-1]]
+FLOODS = [(ANSWERS + WORDS + KEY) * 60, (ANSWERS + FLEET + WORDS + KEY) * 40, WORDS * 3 + WORDS[:-1]]
 
 
 def requests():
@@ -40,7 +40,7 @@ def requests():
 
 with running("full") as server:
     op = operator()
-    assert op.ask("INIT n0=1000000 n1=1 " + " ".join(f"n{i}=0" for i in range(2, 1_000))) == "OK"
+    assert op.ask("INIT n0=1000000 n1=99 " + " ".join(f"n{i}=0" for i in range(2, 1_000))) == "OK"
     for i, node in enumerate(NODES):
         assert op.ask(f"RENAME n{i} {node}") == "OK"
     assert track_until_full(op) == 1_000_000
@@ -65,5 +65,15 @@ for megabytes, lines in zip([128, 80, 66, 60, 54, 48, 44, 40, 40], itertools.cyc
             if request in ["PLANNED", "NODES"] and reply.startswith("OK "):
                 assert all(op.read() for _ in range(int(reply[3:])))
             assert client.ask("OWNER k").startswith("OK "), (megabytes, request[:20])
+        for stranger in strangers:
+            stranger.close()
+
+        # The operator's line pauses, as it may over a network, while strangers leave theirs unfinished.
+        time.sleep(0.3)
+        op.socket.sendall(b"UNTRACK" + b" unknown" * 10_000)
+        strangers = flood(12 * megabytes, FLOODS[-1])
+        time.sleep(0.7)
+        assert op.ask("").startswith("OK " if megabytes == 128 else ("OK ", "ERR try_later"))
+        assert op.ask("CANCEL 0") == "ERR no_plan"
         for stranger in strangers:
             stranger.close()
