@@ -1,6 +1,6 @@
 // An operator sends several requests without waiting for their replies, on the real main. A slow
 // disk stands in for a slow count, which test/sent_together.py has.
-import server/scenarios { set_disk_fault, wait, write_bytes }
+import server/scenarios { close, set_disk_fault, wait, write_bytes }
 import ./scenes { send, sign_in, token, with_server }
 
 with scenarios
@@ -201,5 +201,19 @@ test "a rename that changes nothing holds no request back" {
     send_together("other", [each("RENAME a a", "RENAME a b", "RENAME c a")])
     wait(10s)
     expect replies("op")[1] == "OK step=2 node=a from=100 to=0 {no_keys}"
+  })
+}
+
+// ## Disconnecting
+
+test "two names are swapped whole, though the operator disconnects at once" {
+  with_server(() => {
+    for connection in ["op", "after"] { sign_in(connection) }
+    expect send("op", "INIT a=1 b=2") == "OK"
+    set_disk_fault(:slow(1s))
+    send_together("op", ["RENAME a t", "RENAME b a", "RENAME t b"])
+    close("op")
+    wait(10s)
+    expect send("after", "NODES") == "OK 2\nb 1\na 2"
   })
 }

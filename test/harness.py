@@ -27,6 +27,10 @@ class Client:
         self.send(request)
         return self.read()
 
+    def close(self):
+        self.replies.close()
+        self.socket.close()
+
     def listing(self, request):
         return [self.read() for _ in range(int(self.ask(request).removeprefix("OK ")))]
 
