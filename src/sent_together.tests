@@ -1,6 +1,6 @@
 // An operator sends several requests without waiting for their replies, on the real main. A slow
 // disk stands in for a slow count, which test/sent_together.py has.
-import server/scenarios { close, set_disk_fault, wait, write_bytes }
+import server/scenarios { close, send_sigterm, set_disk_fault, start, wait, write_bytes }
 import ./scenes { send, sign_in, token, with_server }
 
 with scenarios
@@ -215,5 +215,57 @@ test "two names are swapped whole, though the operator disconnects at once" {
     close("op")
     wait(10s)
     expect send("after", "NODES") == "OK 2\nb 1\na 2"
+  })
+}
+
+type Line = drain | swap | track | long_track | plan | commit | nodes | malformed | unknown
+type Lines = List<Line> where it.size <= 6
+type Seconds = Int where 0 <= it <= 3
+
+fn Line.text(self, at: Int) -> Text {
+  match self {
+    :drain => "DRAIN a {90 - at}"
+    :swap => "RENAME a t\nRENAME b a\nRENAME t b"
+    :track => "TRACK key-{at}"
+    :long_track => "TRACK key-{at}{" k".repeat(4_000)}"
+    :plan => "PLAN a {90 - at}"
+    :commit => "COMMIT 1"
+    :nodes => "NODES"
+    :malformed => "DRAIN a"
+    :unknown => "HELLO"
+  }
+}
+
+// Runs `act` on a new server, and returns all that it changed. With one live node, that doesn't
+// depend on the hash's secret.
+fn outcome(folder: Str, act: fn()) -> Text {
+  send_sigterm()
+  start(["--listen", "127.0.0.1:8090", "--data", folder])
+  for connection in ["op", "after"] { sign_in(connection) }
+  expect send("op", "INIT a=100 b=0") == "OK"
+  act()
+  close("op")
+  wait(1m)
+  set_disk_fault(:ok)
+  seen = send("after", "NODES\nSTEPS\nPLANNED\nTRACK")
+  close("after")
+  seen
+}
+
+test "whenever an operator disconnects, its whole lines do just what they would if it had stayed" (
+  lines: Lines,
+  stays_for: Seconds,
+  is_last_cut_off: Bool,
+) {
+  with_server(() => {
+    sent = List.filled_by(lines.size, at => "{lines[at].text(at)}\n").join("")
+    after_staying = outcome("stayed", () => _ = write_bytes("op", sent, 1s))
+    after_leaving = outcome("left", () => {
+      set_disk_fault(:slow(1s))
+      _ = write_bytes("op", "TRACK\n{sent}{if is_last_cut_off { "TRACK cut" } else { "" }}", 10ms)
+      wait(1s * stays_for)
+    })
+
+    expect after_leaving == after_staying
   })
 }

@@ -1,8 +1,10 @@
 #!/usr/bin/env python3
 """Has an operator send several lines in one write and disconnect. They're all carried out."""
+import socket
+import struct
 import time
 
-from harness import operator, running, set_up_slow_fleet
+from harness import TOKEN, Client, operator, running, set_up_slow_fleet
 
 
 def soon(test):
@@ -27,3 +29,25 @@ with running("data-slow"):
     op.close()
     nodes = ["node=big", "node=c", "node=a", "node=b"]
     assert soon(lambda: [step.split()[1] for step in after.listing("STEPS")] == nodes)
+
+# All of the size that README.md promises goes ahead, though little of it has been read when the
+# operator leaves. Of more than that, nothing goes ahead after a line that's dropped.
+PROMISED = 32 << 10
+for size in [PROMISED, 2 << 20]:
+    for is_reset in [False, True]:
+        with running(f"data-{size}-{is_reset}"):
+            after = operator()
+            assert after.ask("INIT a=1000000") == "OK"
+            lines = [f"DRAIN a {999_999 - i}".ljust(127) for i in range(size // 128)]
+            op = Client()
+            op.socket.setsockopt(socket.SOL_SOCKET, socket.SO_LINGER, struct.pack("ii", is_reset, 0))
+            assert op.ask(f"AUTH {TOKEN}") == "OK"
+            op.socket.setblocking(False)
+            op.socket.send("".join(f"{line}\n" for line in lines).encode())
+            op.close()
+
+            assert soon(lambda: after.listing(f"STEPS {PROMISED // 128 - 1}") != [])
+            steps = []
+            while page := after.listing(f"STEPS {len(steps)}"):
+                steps += page
+            assert [step.split()[3] for step in steps] == [f"to={999_999 - i}" for i in range(len(steps))]
