@@ -41,7 +41,8 @@ None.
 - A plan needs more memory to count than a step, so under a low limit PLAN can get `try_later` where DRAIN and COMMIT don't.
 - A plan stays open until an operator commits or cancels it, and any operator may.
 - COMMITTED doesn't wait for a count. It gives `OK 0` for a plan that's open, was cancelled or was never made, even if a DRAIN took the same step.
-- A step, a plan, a commit or a rename goes ahead even if its operator disconnects. A shutdown abandons one that's still waiting or being counted after 4 s.
+- The lines that an operator leaves behind go on after one that's refused, as they would if it had stayed. Those of a connection that hasn't signed in are dropped once a reply can't be sent.
+- A shutdown abandons any request that's still waiting or being counted after 4 s, and those behind it.
 - Keys are compared byte by byte. Tracked keys are kept as 64-bit hashes, so two with the same hash count as one. Among a million keys, the chance of any such pair is about 1 in 37 million. The keys themselves stay in the data folder's log until the next snapshot.
 - A TRACK that would pass the limit adds none of its keys. Tracking a key twice, or untracking one that isn't tracked, does nothing.
 - Under a memory limit, TRACK gets `try_later` while there's still room to count a step, so that an operator can still drain, RENAME and UNTRACK. If a restart with a lower limit takes that room away, DRAIN, PLAN and COMMIT get `try_later` too, unless `plan_open` or `no_plan` applies. UNTRACK gives memory back once no key is left, or at the next restart.

@@ -84,6 +84,8 @@ If it lists a step, that step moved every key as ROUTE said. If it lists none, k
 ## The protocol
 A request is one line of words, and its reply is `OK …` or `ERR reason`. A listing is `OK n` followed by n lines. You can send many requests without waiting, and the replies come in order. Read them as you go, or after every 1,000 or so: the server stops reading from a client whose replies have piled up, and cuts it off after a minute.
 
+If an operator disconnects or is cut off, every whole line that had reached the server's machine is still carried out, in order, just as if it had stayed. A line that's cut off does nothing. The server takes in **at least 32 KiB** of unanswered lines, AUTH included. Beyond that, the rest may still be on the operator's machine, which discards it on a close, as it does anything that a slow network hasn't yet delivered. Nothing goes ahead after a line that's lost. To be sure of all of them, close only your sending side, and read the replies.
+
 | Request | Who | Reply |
 |-|-|-|
 | `OWNER key` | anyone | `OK node` |
@@ -177,6 +179,7 @@ The proofs stop at Stet's libraries: the listener, the token check, SipHash, and
 - That clients, TRACK and CANCEL don't wait for a count, and that a PLAN takes at most three times as long as draining the node to zero.
 - That data folders from earlier builds, in src/old_data, src/old_rows and src/old_plan, still give the same owners, tracked keys, steps and open plan, and that their nodes can be renamed.
 - That a wrong token is refused, and that two servers with different tokens and secrets write the same log. Other users can't read the data folder's files.
+- That an operator's whole lines go ahead, in order, after it disconnects.
 - The limits on a line's length, on a silent or slow connection, and on a shutdown.
 - That strangers who flood the server under a memory limit of 40 to 128 MB don't cut off an operator who has signed in, or a client whose lines arrive whole.
 - That an operator can plan, drain and UNTRACK after TRACK has used all the memory that it may, and that a snapshot can then be saved and read back. That after a restart with a lower limit, a step, a plan or a commit is carried out or refused, CANCEL and RENAME work, and clients are still answered.

@@ -13,6 +13,7 @@ import server/listener
 import server/state_machine
 import ./name_watch { RenameLog }
 import ./operator
+import ./operator_lines
 import ./refusal { Refusal }
 import ./state { Answer, Command, Engine, Query, State, View }
 import ./talk
@@ -30,14 +31,12 @@ claim never uses listener.Connection.send except [talk.handle_connection]
 claim never uses listener.Connection.send_while_reading except [talk.handle_connection]
 
 claim never uses network except [
-  talk.has_input,
+  operator_lines.read_ahead,
+  operator_lines.OperatorLines.next,
   talk.send_goodbye,
   auth_throttle.verify_token_text,
   listener.serve,
   listener.Connection.read_line,
-  listener.Connection.read_until,
-  listener.Connection.fill_buffer,
-  listener.Connection.wait_for_input_or,
   listener.Connection.send,
   listener.Connection.send_while_reading,
   listener.Connection.flush,

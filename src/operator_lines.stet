@@ -1,36 +1,83 @@
-// Reads an operator's lines.
+// Reads an operator's lines, including those that it leaves behind when it disconnects.
 import tasks
-import server/listener
+import server/listener { Connection, EndReason }
 
-pub const max_size = 128 << 10  // The largest fleet fits in one INIT.
+const max_size = 128 << 10  // The largest fleet fits in one INIT.
+const read_size = 16 << 10
 pub const time_for_a_line = 30s
 
 const never_woken = tasks.Notify.new()
 
+pub type OperatorLines {
+  unread: List<u8> = [],                // taken from the connection, but not yet returned
+  pub readonly has_left: Bool = false,  // The connection is broken, so no reply can be sent.
+}
+
+pub fn OperatorLines.new() -> OperatorLines { OperatorLines {} }
+
+pub fn OperatorLines.note_left(edit self) { @has_left = true }
+
+pub fn OperatorLines.next(edit self, edit connection: Connection) -> List<u8> {
+  if not @has_left {
+    @wait_for_line(edit connection) catch :aborted { @has_left = true }
+  }
+
+  var line = if @has_left { @next_left_behind(edit connection) } else { replace(edit @unread, []) }
+  line.truncate(checked_size(line))
+  line
+}
+
 // When unfinished lines hold too much memory, the listener ends the connections that have one,
 // whoever's they are. So an operator's is collected here, and not in the listener's buffer.
-pub fn next(edit connection: listener.Connection) -> List<u8> {
+fn OperatorLines.wait_for_line(edit self, edit connection: Connection) {
   if connection.buffered_size() == 0 { connection.fill_buffer() }
   deadline = Clock.monotonic() + time_for_a_line
-  var line = List<u8>()
   while not connection.buffered().has('\n') {
-    line.extend(connection.buffered())
-    connection.skip(connection.buffered_size())
-    _ = checked_size(line)
+    @take_buffered(edit connection)
+    _ = checked_size(@unread)
     time_left = deadline - Clock.monotonic()
     if connection.wait_for_input_or(never_woken, time_left, () => false) is not :input {
-      fail listener.EndReason.idle
+      fail EndReason.idle
     }
   }
 
-  line.append(connection.read_until('\n', connection.buffered_size()))
-  line.truncate(checked_size(line))
-  line
+  @unread.append(connection.read_until('\n', connection.buffered_size()))
+}
+
+// The listener reads no more from a broken connection, but Linux still has all that had arrived.
+fn OperatorLines.next_left_behind(edit self, edit connection: Connection) -> List<u8> {
+  if tasks.is_canceled() { fail EndReason.aborted }  // The time for a shutdown is up.
+  @take_buffered(edit connection)
+  loop {
+    if @unread.find('\n') is some(end) {
+      line = copy @unread[..end]
+      @unread.remove_range(0, end + 1)
+      return line
+    }
+
+    _ = checked_size(@unread)
+    if Net.read_some(connection.socket, edit @unread, read_size) is not :ok(1..) {
+      fail EndReason.aborted
+    }
+  }
+}
+
+fn OperatorLines.take_buffered(edit self, edit connection: Connection) {
+  @unread.extend(connection.buffered())
+  connection.skip(connection.buffered_size())
+}
+
+// Takes in up to 64 KB that has arrived, and returns whether any input is waiting. Call it before
+// each reply: if the operator has gone, the reply resets the connection, and some systems then drop
+// what hasn't been read.
+pub fn read_ahead(edit connection: Connection) -> Bool {
+  _ = connection.wait_for(never_woken, 0s, () => false)
+  connection.buffered_size() > 0 or Net.peek(connection.socket) is not :quiet
 }
 
 // A line may end in CR LF, and the CR isn't part of it.
 fn checked_size(line: [u8]) -> Size {
   size = (line.strip_suffix("\r") else line).size
-  if size > max_size { fail listener.EndReason.too_long }
+  if size > max_size { fail EndReason.too_long }
   size
 }

@@ -10,7 +10,7 @@ import server/state_machine
 import ./memory
 import ./name_watch { NameWatch }
 import ./operator
-import ./operator_lines
+import ./operator_lines { OperatorLines }
 import ./protocol
 import ./refusal { Refusal }
 import ./state { Answer, Command, Engine, Query, State, View }
@@ -70,9 +70,11 @@ pub fn handle_connection(edit connection: listener.Connection, tokens: config.To
   claim before log_failure { state_machine.execute failed or state_machine.look_up failed }
 
   var is_operator = false, held_back_size = 0, watch = NameWatch.new()
+  var lines = OperatorLines.new()
   loop {
-    connection.mark_idle()  // A shutdown doesn't wait for a connection that is between requests.
-    line = next_line(edit connection, is_operator)
+    // A shutdown doesn't wait for a connection that is between requests.
+    if not lines.has_left { connection.mark_idle() }
+    line = next_line(edit connection, edit lines, is_operator)
     watch.note_line()
     reply: Text = {
       check_room_to_parse(line)
@@ -101,7 +103,8 @@ pub fn handle_connection(edit connection: listener.Connection, tokens: config.To
     }
 
     if is_operator {
-      reply_to_operator(edit connection, "{reply}\n", edit watch)
+      if lines.has_left { continue }
+      reply_to_operator(edit connection, "{reply}\n", edit watch) catch _ { lines.note_left() }
       continue
     }
 
@@ -115,26 +118,25 @@ pub fn handle_connection(edit connection: listener.Connection, tokens: config.To
   }
 }
 
-pub fn next_line(edit connection: listener.Connection, is_operator: Bool) -> List<u8> {
-  if is_operator {
-    operator_lines.next(edit connection)
-  } else {
-    connection.read_line(max_line_size)
-  }
+pub fn next_line(
+  edit connection: listener.Connection,
+  edit lines: OperatorLines,
+  is_operator: Bool,
+) -> List<u8> {
+  if is_operator { lines.next(edit connection) } else { connection.read_line(max_line_size) }
 }
 
 // An operator sees each step's counts at once, even if a slow step is queued behind it. Its next
 // request is behind this one if any of it came before the reply left. Looking for it afterwards
 // wouldn't do, since a quick operator may have read the reply by then.
 fn reply_to_operator(edit connection: listener.Connection, reply: [u8], edit watch: NameWatch) {
+  watch.set_behind(true)  // in case the reply can't be sent
   connection.flush()
-  has_more = connection.buffered_size() > 0 or has_input(connection.socket)
+  has_more = operator_lines.read_ahead(edit connection)
   if not has_more { watch = NameWatch.new() }
   connection.send_while_reading(reply, max_line_size)  // It reads only if it has to wait.
   watch.set_behind(has_more or connection.buffered_size() > 0)
 }
-
-pub fn has_input(socket: net.Conn) -> Bool uses Net.peek { Net.peek(socket) is not :quiet }
 
 // A line that a stranger could send fits in any connection's share.
 fn check_room_to_parse(line: [u8]) {

@@ -6,12 +6,15 @@ import time
 from harness import operator, running, set_up_slow_fleet
 
 # Another operator hands a's name on to b while the first step is being counted.
-for last in ["DRAIN a 0", "PLAN a 0", "RENAME a x"]:
-    with running(f"data-{last.split()[0]}"):
+CASES = [("DRAIN a 0", True), ("PLAN a 0", True), ("RENAME a x", True), ("DRAIN a 0", False)]
+for i, (last, is_one_write) in enumerate(CASES):
+    with running(f"data-{i}"):
         op, other = operator(), operator()
         set_up_slow_fleet(op)
-        op.send(f"DRAIN big 500000\nDRAIN c 0\n{last}")
-        time.sleep(0.3)
+        lines = ["DRAIN big 500000", "DRAIN c 0", last]
+        for write in ["\n".join(lines)] if is_one_write else lines:
+            op.send(write)
+            time.sleep(0.1)
         other.send("RENAME a retired\nRENAME b a")
         assert [other.read(), other.read()] == ["OK", "OK"]
         assert op.read().startswith("OK step=1 node=big ")
