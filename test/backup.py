@@ -1,27 +1,91 @@
 #!/usr/bin/env python3
-"""Backs the data folder up as README.md says while an operator tracks keys, and starts on the copy."""
+"""Runs README.md's own commands to back up and restore, while an operator keeps tracking keys."""
+import contextlib
 import os
+import pathlib
+import random
+import re
 import shutil
+import signal
+import subprocess
+import threading
+import time
 
-from harness import FILLER, operator, running
+from harness import FILLER, PORT, TOKEN, Client, operator
 
-with running():
+README = (pathlib.Path(__file__).resolve().parent.parent / "README.md").read_text()
+
+
+def commands(heading):
+    """Returns the blocks of commands under a heading."""
+    assert f"\n## {heading}\n" in README, f"README.md has no steps for {heading}"
+    section = README.split(f"\n## {heading}\n")[1].split("\n## ")[0]
+    return re.findall(r"(?:^    .*\n)+", section.replace(":7000", f":{PORT}"), re.MULTILINE)
+
+
+def run(block):
+    """Runs commands that end by starting the server."""
+    shell.stdin.write(block)
+    shell.stdin.flush()
+    while not (line := shell.stdout.readline()).startswith("listening on"):
+        assert line
+
+
+def keep_tracking():
+    while is_tracking:
+        with contextlib.suppress(OSError):  # The server is stopped for each backup.
+            op = Client()
+            op.ask(f"AUTH {TOKEN}")
+            while is_tracking and op.ask("TRACK other") and op.ask(f"{FILLER} other"):
+                pass
+        time.sleep(0.01)
+
+
+def fleet():
+    op = operator()
+    return op.listing("NODES"), op.listing("STEPS"), op.owners(), op.ask("UNTRACK other")
+
+
+back_up, restore = commands("Backing up")
+first_start = commands("Running it")[0].split("\n", 2)[2]  # It's built, and has a token.
+os.mkdir("tmp")
+os.symlink(os.environ["PROGRAM"], "tmp/main")
+shell = subprocess.Popen(
+    ["timeout", "120", "bash"],
+    env={**os.environ, "OPERATOR_TOKEN": TOKEN},
+    stdin=subprocess.PIPE,
+    stdout=subprocess.PIPE,
+    text=True,
+    start_new_session=True,
+)
+try:
+    run(first_start)
     op = operator()
     assert op.ask("INIT a=100 b=200") == "OK"
     assert op.ask("TRACK " + " ".join(str(i) for i in range(1_000))) == "OK 1000"
     assert op.ask("DRAIN b 150").startswith("OK step=1 ")
     assert op.ask("RENAME a x") == "OK"
-    before = (op.listing("NODES"), op.listing("STEPS"), op.owners())
 
-    # README.md only says to back the folder up. Here a snapshot is saved between two files' copies.
-    for copy in range(2):
-        os.mkdir(f"copy-{copy}")
-        for name in sorted(os.listdir("data"), reverse=copy == 1):
-            shutil.copy(f"data/{name}", f"copy-{copy}")
-            for _ in range(40):
-                assert op.ask(FILLER) == "OK 1000"
+    for weight in range(149, 129, -1):
+        assert operator().ask(f"DRAIN b {weight}").startswith("OK step=")
+        before = fleet()
+        is_tracking = True
+        tracker = threading.Thread(target=keep_tracking, daemon=True)
+        tracker.start()
+        time.sleep(random.uniform(0, 0.3))  # Snapshots are being saved all the while.
+        run(back_up)
+        is_tracking = False
+        tracker.join()
+        assert fleet() == before
 
-for copy in range(2):
-    with running(f"copy-{copy}", DATA_THERE="1"):
-        op = operator()
-        assert (op.listing("NODES"), op.listing("STEPS"), op.owners()) == before
+        run(restore)
+        assert fleet() == before
+        for path in ["backup.tar", "restored", *pathlib.Path("restored").iterdir()]:
+            assert os.stat(path).st_mode & 0o077 == 0, path  # They hold the hash's secret.
+
+        # The next round backs up what was restored.
+        shutil.rmtree("data")
+        run("kill $server; wait $server; mv restored data\n" + first_start)
+finally:
+    os.killpg(shell.pid, signal.SIGKILL)
+    shell.wait()
