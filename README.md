@@ -5,6 +5,7 @@ A TCP server that tells clients which node of a fleet owns a key, and lets an op
     stet build
     export OPERATOR_TOKEN=$(od -An -N16 -tx1 /dev/urandom | tr -d ' ')
     tmp/main --listen 127.0.0.1:7000 --data data &
+    server=$!
 
 Once it prints `listening on`, set up a fleet and drain a node, here from bash:
 
@@ -19,13 +20,31 @@ Once it prints `listening on`, set up a fleet and drain a node, here from bash:
     ask DRAIN cache-c 0    # OK step=2 node=cache-c from=100 to=0 moved=329 kept=0 tracked=1000
     ask OWNER user:1                              # OK cache-a
 
-Your owners and counts will differ, since INIT makes a new secret for the hash. **The data folder holds that secret, so keep it private and back it up.** Without it, the same fleet would have different owners. After the first start, set `DATA_THERE=1`, and the server will refuse to start if the folder is empty. The token has to be one word of up to 2,043 bytes, or the server won't start. The connection isn't encrypted, so send the token only over a network that you trust.
+Your owners and counts will differ, since INIT makes a new secret for the hash. **The data folder holds that secret, so keep it private, and back it up as below.** Without it, the same fleet would have different owners. After the first start, set `DATA_THERE=1`, and the server will refuse to start if the folder is empty. The token has to be one word of up to 2,043 bytes, or the server won't start. The connection isn't encrypted, so send the token only over a network that you trust.
 
-To upgrade, stop the old build with SIGTERM. After a crash, a different build won't start on the folder until the old one has been started and stopped, or you set `DATA_NEW_RULES=1` for one start. A build without COMMITTED won't start on a folder in which this one has committed a plan, a build without RENAME won't start on one in which a node has been renamed, a build without plans won't start on one in which a plan has been made, and a build that saved its snapshots whole won't start on any that this one has used. So copy the folder first if you may go back.
+To upgrade, stop the old build with SIGTERM. After a crash, a different build won't start on the folder until the old one has been started and stopped, or you set `DATA_NEW_RULES=1` for one start. A build without COMMITTED won't start on a folder in which this one has committed a plan, a build without RENAME won't start on one in which a node has been renamed, a build without plans won't start on one in which a plan has been made, and a build that saved its snapshots whole won't start on any that this one has used. So make a backup first if you may go back.
 
 If you limit its memory, allow 128 MB for a million tracked keys. Below about 80 MB, TRACK stops short of a million. Don't lower the limit of a server that has them: below about 58 MB it refuses plans, below about 52 MB steps and commits too, and below 40 MB it may cut off any request. Steps and plans are counted one at a time. A step takes about 9 bytes for each tracked key, and a plan up to 8 more.
 
 The server admits 5 connections for each MB of the limit above 36 MB, and at least 20. That's **460 at 128 MB**, and any more get `try_later`. At 128 MB, whatever strangers send on those, an operator who has signed in gets its usual replies. From there down to 40 MB, they can leave too little memory for a count, a long line or a long listing. That request then gets `try_later`, and its connection stays open.
+
+## Backing up
+**Stop the server first,** and wait until it has exited, which takes about 4 s if it's busy. A copy of a running server's folder may be refused as damaged. Run this in the shell that started it, or have your service manager do the stopping and starting:
+
+    kill $server; wait $server
+    (umask 077 && tar -cf backup.new -C data . && sync backup.new && mv backup.new backup.tar && echo backed up)
+    DATA_THERE=1 tmp/main --listen 127.0.0.1:7000 --data data &
+    server=$!
+
+Clients and operators have to connect again afterwards. If it doesn't print `backed up`, any earlier backup.tar is left as it was. That file holds the secret too, so keep it private, and on another machine.
+
+To restore it, to a new folder called `restored`:
+
+    kill $server; wait $server  # if it's still running
+    mkdir -m 700 restored && tar -xpf backup.tar -C restored && DATA_THERE=1 exec tmp/main --listen 127.0.0.1:7000 --data restored &
+    server=$!
+
+From then on, use that folder wherever this page says `data`. The server is as it was at the backup, so any later steps and renames are undone. Back up again after each of those.
 
 ## A planned drain
 A step can't be undone, and a store has to copy a key's data before its owner changes. So plan the step first. Starting from the fleet above, before either DRAIN:
@@ -178,6 +197,7 @@ The proofs stop at Stet's libraries: the listener, the token check, SipHash, and
 - That owners, names, steps, tracked keys, the open plan, the plans' numbers and the record of commits survive restarts. That a DRAIN, PLAN, COMMIT, CANCEL or RENAME survives crashes, power failures and a full disk whole or not at all, and stays once anyone has seen it.
 - That clients, TRACK and CANCEL don't wait for a count, and that a PLAN takes at most three times as long as draining the node to zero.
 - That data folders from earlier builds, in src/old_data, src/old_rows and src/old_plan, still give the same owners, tracked keys, steps and open plan, and that their nodes can be renamed.
+- That the commands under Backing up work as shown, while an operator tracks keys.
 - That a wrong token is refused, and that two servers with different tokens and secrets write the same log. Other users can't read the data folder's files.
 - That an operator's whole lines go ahead, in order, after it disconnects.
 - The limits on a line's length, on a silent or slow connection, and on a shutdown.

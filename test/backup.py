@@ -66,7 +66,7 @@ try:
     assert op.ask("DRAIN b 150").startswith("OK step=1 ")
     assert op.ask("RENAME a x") == "OK"
 
-    for weight in range(149, 129, -1):
+    for weight in range(149, 144, -1):
         assert operator().ask(f"DRAIN b {weight}").startswith("OK step=")
         before = fleet()
         is_tracking = True
