@@ -218,6 +218,23 @@ test "two names are swapped whole, though the operator disconnects at once" {
   })
 }
 
+test "a line that's left behind isn't turned on the node that takes over its name either" {
+  with_server(() => {
+    for connection in ["op", "other"] { sign_in(connection) }
+    expect send("op", "INIT a=100 b=200 c=300") == "OK"
+    set_disk_fault(:slow(1s))
+    send_together("op", [
+      "DRAIN c 4", "DRAIN c 3", "DRAIN c 2", "DRAIN c 1", "DRAIN a 0", "DRAIN c 0",
+    ])
+    close("op")
+    wait(1s * each(0, 2))
+    send_together("other", ["RENAME a retired", "RENAME b a"])
+    wait(20s)
+    expect replies("other") == ["OK", "OK"]
+    expect send("other", "NODES") == "OK 3\nretired 100\na 200\nc 0"
+  })
+}
+
 type Line = drain | swap | track | long_track | plan | commit | nodes | malformed | unknown
 type Lines = List<Line> where it.size <= 6
 type Seconds = Int where 0 <= it <= 3

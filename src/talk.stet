@@ -102,13 +102,14 @@ pub fn handle_connection(edit connection: listener.Connection, tokens: config.To
       }
     }
 
+    // Only an operator's reply finds out if this is so, since that would slow clients down.
+    watch.set_behind(true)
+    if lines.has_left { continue }
     if is_operator {
-      if lines.has_left { continue }
       reply_to_operator(edit connection, "{reply}\n", edit watch) catch _ { lines.note_left() }
       continue
     }
 
-    watch.set_behind(true)  // Finding out would slow clients down.
     connection.send("{reply}\n")
     held_back_size += reply.size + 1
     if held_back_size >= max_held_back_size {
@@ -130,7 +131,6 @@ pub fn next_line(
 // request is behind this one if any of it came before the reply left. Looking for it afterwards
 // wouldn't do, since a quick operator may have read the reply by then.
 fn reply_to_operator(edit connection: listener.Connection, reply: [u8], edit watch: NameWatch) {
-  watch.set_behind(true)  // in case the reply can't be sent
   connection.flush()
   has_more = operator_lines.read_ahead(edit connection)
   if not has_more { watch = NameWatch.new() }
