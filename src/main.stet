@@ -13,7 +13,6 @@ import server/listener
 import server/state_machine
 import ./name_watch { RenameLog }
 import ./operator
-import ./operator_lines
 import ./refusal { Refusal }
 import ./state { Answer, Command, Engine, Query, State, View }
 import ./talk
@@ -31,12 +30,16 @@ claim never uses listener.Connection.send except [talk.handle_connection]
 claim never uses listener.Connection.send_while_reading except [talk.handle_connection]
 
 claim never uses network except [
-  operator_lines.read_ahead,
-  operator_lines.OperatorLines.next,
   talk.send_goodbye,
   auth_throttle.verify_token_text,
   listener.serve,
+  Net.peek,
+  Net.read_some,
   listener.Connection.read_line,
+  listener.Connection.read_until,
+  listener.Connection.fill_buffer,
+  listener.Connection.wait_for,
+  listener.Connection.wait_for_input_or,
   listener.Connection.send,
   listener.Connection.send_while_reading,
   listener.Connection.flush,
