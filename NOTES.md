@@ -45,7 +45,7 @@ None.
 - A shutdown abandons any request that's still waiting or being counted after 4 s, and those behind it.
 - Keys are compared byte by byte. Tracked keys are kept as 64-bit hashes, so two with the same hash count as one. Among a million keys, the chance of any such pair is about 1 in 37 million. The keys themselves stay in the data folder's log until the next snapshot.
 - A TRACK that would pass the limit adds none of its keys. Tracking a key twice, or untracking one that isn't tracked, does nothing.
-- Under a memory limit, TRACK gets `try_later` while there's still room to count a step, so that an operator can still drain, RENAME and UNTRACK. If a restart with a lower limit takes that room away, DRAIN, PLAN and COMMIT get `try_later` too, unless `plan_open` or `no_plan` applies. UNTRACK gives memory back once no key is left, or at the next restart.
+- Under a memory limit, TRACK gets `try_later` while there's still room to count a step, so that an operator can still drain, RENAME and UNTRACK. If strangers or a restart with a lower limit take that room away, DRAIN, PLAN and COMMIT get `try_later` too, unless `plan_open` or `no_plan` applies. UNTRACK gives memory back once no key is left, or at the next restart.
 - When memory is short, an operator's line of over 2 KiB may get `try_later` before it's checked for anything else. An UNTRACK of fewer keys may still fit.
 - When memory is short and many lines are unfinished, a connection that hasn't signed in and pauses partway through a line gets `try_later` and is closed.
 - A blank line is an unknown command, and commands are in capitals.

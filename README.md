@@ -81,7 +81,7 @@ Another operator's later RENAME never turns your DRAIN, PLAN or RENAME on a diff
 Read all of your replies, look at NODES, and send the request again with the name that you now mean.
 
 ## After a lost reply
-After `outcome_unknown` or no reply, it's safe to send any request in this table again, unless its node's name has been handed on since. The first may still be being counted, so PLANNED or STEPS alone can't tell you that it failed. The second waits behind it.
+After `outcome_unknown` or no reply, it's safe to send any request in this table again, unless its node's name has been handed on since. The first may still be being counted, so PLANNED or STEPS alone can't tell you that it failed. The second waits behind it. (One that you sent behind other unanswered requests may not have joined the line yet, and may still go ahead, so send these and RENAME by themselves.)
 
 | Sent again | If it gets | Then |
 |-|-|-|
@@ -97,7 +97,7 @@ If it lists a step, that step moved every key as ROUTE said. If it lists none, k
 
 **Don't send a RENAME again blindly,** since the old name may now be another node's. A node's place in NODES never changes, so note it before you rename. If the reply to `RENAME old new` is lost:
 
-1. Send `RENAME old old` until it gets `OK` or `unknown_node`. It changes nothing, but it waits behind your RENAME if that's still in line. (One that you sent behind other unanswered requests may not have joined the line yet, so send a RENAME by itself.)
+1. Send `RENAME old old` until it gets `OK` or `unknown_node`. It changes nothing, but it waits behind your RENAME if that's still in line.
 2. Look at the node's place in NODES. If it says `new`, the node was renamed. If it says `old`, it wasn't, or has been renamed back, and you can send the RENAME again. Any other name is another operator's.
 
 ## The protocol
@@ -148,7 +148,7 @@ A key is up to 1,024 bytes, with no ASCII whitespace. A node's name is up to 64 
 ## What's proved
 A node's score is `weight / -ln(u)`, where u is a SipHash of the key and the name that INIT gave the node, as a fraction. That formula is only tested. The rules below hold for every fleet, secret and key, with the real floating-point arithmetic.
 
-A request that changes something ends as a *command* to the *saved state*, which holds the fleet, its names, the tracked keys, the steps and the open plan. A step, a plan or a commit first waits for its turn, and then has its keys counted on another thread. The rules share these gaps:
+A request that changes something ends as a *command* to the *saved state*, which holds the fleet, its names, the tracked keys, the steps, the open plan and the record of commits. A step, a plan or a commit first waits for its turn, and then has its keys counted on another thread. The rules share these gaps:
 - Where a rule says that the saved state accepts a command, the server may still refuse the request first, as when it's short of disk or memory. That a good request gets `OK`, and that an error other than `outcome_unknown` means that nothing changed, is only tested.
 - Cutting a connection's input into lines is only tested.
 - The count is proved, but handing it to the other thread is only tested. That includes passing on the right node, and the weight or limit that was asked for.

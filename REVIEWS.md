@@ -1,4 +1,5 @@
 # Reviews
+The four bugs below have since been fixed. Of the gaps, README.md now has steps for backing up, an UNTRACK that doesn't fit gets `try_later`, and the owner has settled that an open plan holds back a live node's RENAME.
 
 ## 2027-01-07, of 9c7608f
 
