@@ -71,7 +71,8 @@ fn OperatorLines.take_buffered(edit self, edit connection: Connection) {
 // each reply: if the operator has gone, the reply resets the connection, and some systems then drop
 // what hasn't been read.
 pub fn read_ahead(edit connection: Connection) -> Bool {
-  _ = connection.wait_for(never_woken, 0s, () => false)
+  // Once a shutdown's time is up, this would fail, and the last reply wouldn't be sent.
+  if not tasks.is_canceled() { _ = connection.wait_for(never_woken, 0s, () => false) }
   connection.buffered_size() > 0 or Net.peek(connection.socket) is not :quiet
 }
 
