@@ -1,6 +1,6 @@
 // An operator gets no reply to a COMMIT, and finds out what happened as README.md says.
 import server/scenarios { close, write_bytes }
-import ./scenes { field, last_node, owners, restart, routes, send, sign_in, with_server }
+import ./scenes { Stop, field, last_node, owners, restart, routes, send, sign_in, with_server }
 
 with scenarios
 
@@ -46,7 +46,7 @@ test "a plan that was committed is still known to be once its node has been rena
 }
 
 type Place = Int where 0 <= it <= 2
-type Action = halve(Place) | halve_by_plan(Place) | swap_names(Place) | restart(is_clean: Bool)
+type Action = halve(Place) | halve_by_plan(Place) | swap_names(Place) | restart(Stop)
 type Actions = List<Action> where it.size <= 5
 
 // The other operator may be refused, as when a node is already at that weight.
@@ -61,7 +61,7 @@ fn take_action(action: Action) {
       (first, other) = (names()[0], names()[place])
       _ = send("op", "RENAME {first} t\nRENAME {other} {first}\nRENAME t {other}")
     }
-    :restart(is_clean) => restart(is_clean)
+    :restart(stop) => restart(stop)
   }
 }
 

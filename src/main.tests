@@ -4,22 +4,22 @@ import server/scenarios {
   checkpoint, close, power_loss, send_sigterm, set_disk_fault, start, wait, write_bytes,
 }
 import ./scenes {
-  field, last_node, owners, restart, routes, send, sign_in, token, track_keys, with_server,
+  Stop, field, last_node, owners, restart, routes, send, send_in_order, send_together, sign_in,
+  token, track_keys, with_server,
 }
 
 with scenarios
 
 test "all clients are told the same owners, before and after a restart" {
   with_server(() => {
-    expect send("first", "OWNER k") == "ERR no_fleet"
+    expect send("client", "OWNER k") == "ERR no_fleet"
     sign_in("op")
     expect send("op", "INIT a=1 b=1 retired=0") == "OK"
-    expected = owners("first")
+    expected = owners("client")
     expect Set.of(expected) == Set.of(["a", "b"])
     expect owners("second") == expected
 
-    if each(true, false) { power_loss() } else { send_sigterm() }
-    start([])
+    restart(each(Stop.all))
     expect owners("third") == expected
   })
 }
@@ -72,11 +72,9 @@ test "tracked keys are saved, and a client's query doesn't add to them" {
     expect send("op", "UNTRACK j x") == "OK 2"
     expect send("client", "OWNER m") == "OK a"
 
-    if each(true, false) { power_loss() } else { send_sigterm() }
-    start([])
-    sign_in("after")
-    expect send("after", "TRACK") == "OK 2"
-    expect send("after", "TRACK j k") == "OK 3"
+    restart(each(Stop.all))
+    expect send("op", "TRACK") == "OK 2"
+    expect send("op", "TRACK j k") == "OK 3"
   })
 }
 
@@ -205,7 +203,7 @@ test "a step goes ahead even if its operator disconnects" {
 
     // The step is still waiting behind the TRACK when the connection closes.
     set_disk_fault(:slow(1s))
-    expect write_bytes("op", "TRACK k\nDRAIN a 8\n", 1ms).bytes() == ""
+    send_together("op", ["TRACK k", "DRAIN a 8"])
     close("op")
     wait(5s)
     sign_in("after")
@@ -221,7 +219,7 @@ test "steps wait in the order they came, and neither a refusal nor a disconnect 
 
     set_disk_fault(:slow(1s))
     for i, request in requests {
-      expect write_bytes("op-{i}", "{request}\n", 10ms).bytes() == ""
+      send_together("op-{i}", [request])
       close("op-{i}")
     }
 
@@ -387,7 +385,7 @@ test "a plan moves no key, holds back other steps, and stays as it was counted" 
     expect send("op", "PLAN a 0") == "OK {plan}"
     expect send("op", "TRACK j k l") == "OK 63"
     expect send("op", "UNTRACK key-0") == "OK 62"
-    if each(true, false) { restart(is_clean: each(true, false)) }
+    if each(true, false) { restart(each(Stop.all)) }
 
     expect send("op", "PLANNED") == "OK 2\n{plan}\nb {held}"
     for command in ["DRAIN", "PLAN"] {
@@ -414,7 +412,7 @@ test "a plan's number is never used twice, and a refused plan uses none" {
     expect send("op", "CANCEL 1") == "OK"
     expect send("client", "OWNER k") == "OK a"
 
-    restart(is_clean: each(true, false))
+    restart(each(Stop.all))
     expect send("op", "PLANNED") == "OK 0"
     expect send("op", "DRAIN a 8").starts_with("OK step=1 ")
     expect send("op", "PLAN a 7").starts_with("OK plan=2 ")
@@ -440,25 +438,14 @@ test "of a plan and another plan or step that are sent at once, nothing gets in 
 
 test "a step or plan that was already waiting its turn gets plan_open, ahead of any other error" {
   with_server(() => {
-    requests = ["PLAN a 5", "DRAIN b 5", "DRAIN nobody 0", "PLAN b 9"]
-    for i in 0..requests.size { sign_in("op-{i}") }
     sign_in("op")
     expect send("op", "INIT a=9 b=9") == "OK"
 
-    // They all arrive while a TRACK is being saved, and find no plan open.
-    set_disk_fault(:slow(1s))
-    expect write_bytes("op", "TRACK\n", 10ms).bytes() == ""
-    for i, request in requests {
-      expect write_bytes("op-{i}", "{request}\n", 10ms).bytes() == ""
-    }
-
-    wait(10s)
-    expect write_bytes("op-0", "", 1s).body.starts_with("OK plan=1 ")
-    for i in 1..requests.size {
-      expect write_bytes("op-{i}", "", 1s).body == "ERR plan_open\n"
-    }
-
-    expect send("op", "NODES") == "OK 0\nOK 2\na 9\nb 9"  // The TRACK's reply comes first.
+    // The others all arrive while the TRACK is being saved, and find no plan open.
+    got = send_in_order(["TRACK", "PLAN a 5", "DRAIN b 5", "DRAIN nobody 0", "PLAN b 9"])
+    expect got[0] == "OK 0" and got[1].starts_with("OK plan=1 ")
+    expect got[2..].all(reply => reply == "ERR plan_open")
+    expect send("op", "NODES") == "OK 2\na 9\nb 9"
   })
 }
 
@@ -474,7 +461,7 @@ test "anyone can ask where the open plan would move a key, whether or not it's t
     planned = routes("client")
     expect planned != before
     track_keys("op")
-    restart(is_clean: each(true, false))
+    restart(each(Stop.all))
     expect routes("client") == planned
 
     expect send("op", "CANCEL 1") == "OK"
@@ -501,7 +488,7 @@ test "a commit is counted afresh, and sends each key where ROUTE said" {
     kept = planned.count(route => route == "a")
     step = "step=1 node=a from=9 to=3 moved={moved} kept={kept} tracked=60"
     expect send("op", "COMMIT 1") == "OK {step}"
-    if each(true, false) { restart(is_clean: each(true, false)) }
+    if each(true, false) { restart(each(Stop.all)) }
 
     expect owners("client") == planned.map(last_node)
     expect routes("client") == owners("client")

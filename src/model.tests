@@ -1,7 +1,7 @@
 // Runs generated requests on the real server, and on a plain model that's written from README.md.
 // The model doesn't know the secret, so it takes each key's owner from what a client is told.
 import server/scenarios
-import ./scenes { ask_each, field, last_node, restart, send, sign_in, with_server }
+import ./scenes { Stop, ask_each, field, last_node, restart, send, sign_in, with_server }
 
 with scenarios
 
@@ -24,7 +24,7 @@ type Action =
   | commit(is_stale: Bool)
   | cancel(is_stale: Bool)
   | rename(Name, new_name: Name)
-  | restart(is_clean: Bool)
+  | restart(Stop)
 
 type Actions = List<Action> where it.size <= 10
 
@@ -201,7 +201,7 @@ fn Model.take_action(edit self, action: Action) {
     :commit(is_stale) => @commit(max(@plans_made - Int(is_stale), 0))
     :cancel(is_stale) => @cancel(max(@plans_made - Int(is_stale), 0))
     :rename(name, new_name) => @rename(name.name, new_name.name)
-    :restart(is_clean) => restart(is_clean)
+    :restart(stop) => restart(stop)
   }
 }
 
@@ -249,12 +249,12 @@ test "plans agree with the model while keys come and go" {
     :track(:long),
     :plan(:a, 1),
     :track(:short),
-    :restart(true),
+    :restart(:sigterm),
     :commit(false),
     :plan_within(:b, 3),
     :untrack(:long),
     :commit(true),
-    :restart(false),
+    :restart(:power_loss),
     :commit(false),
     :plan_within(:a, 0),
     :cancel(false),
@@ -268,11 +268,11 @@ test "renames agree with the model while names are handed on" {
     :rename(:a, :d),
     :rename(:b, :a),
     :drain(:c, 0),
-    :restart(false),
+    :restart(:power_loss),
     :plan(:b, 1),
     :rename(:a, :b),
     :rename(:c, :b),
-    :restart(true),
+    :restart(:sigterm),
     :commit(false),
     :rename(:d, :c),
     :plan_within(:a, 3),

@@ -51,10 +51,7 @@ fn commit_after_a_crash(counts: Str) {
   expect send("op", "COMMIT x") == "ERR bad_arguments"
 
   (planned, routes) = (send("op", "PLANNED"), ask_all("ROUTE"))
-  kill()
-  start([])
-  for connection in ["op", "client"] { close(connection) }
-  sign_in("op")
+  restart(:kill)
   expect send("op", "PLANNED") == planned
   expect ask_all("ROUTE") == routes
 
@@ -70,7 +67,7 @@ fn try_a_budget() {
   expect within.starts_with("OK plan=2 node=c from=100 ") and field(within, "moved") <= 100
   expect send("op", "CANCEL 2") == "OK"
 
-  restart(is_clean: true)
+  restart(:sigterm)
   over = send("op", "PLAN c {field(within, "to") - 1}")
   expect over.starts_with("OK plan=3 ") and field(over, "moved") > 100
   expect send("op", "CANCEL 3") == "OK"

@@ -2,7 +2,10 @@
 // RENAME.
 import tasks
 import server/scenarios { close, kill, power_loss, set_disk_fault, start, wait, write_bytes }
-import ./scenes { owners, restart, routes, send, sign_in, track_keys, with_server }
+import ./scenes {
+  Stop, owners, restart, routes, send, send_in_order, send_together, sign_in, track_keys,
+  with_server,
+}
 
 with scenarios
 
@@ -45,10 +48,7 @@ test "a node is known only by its new name, even in earlier steps and after a re
       ("RENAME spare 10.0.1.7:11211", "OK"),
     ])
 
-    kill()
-    start([])
-    close("op")
-    sign_in("op")
+    restart(:kill)
     nodes = "OK 3\n10.0.2.7:11211 60\n10.0.0.8:11211 200\n10.0.1.7:11211 0"
     expect_replies([
       ("NODES", nodes),
@@ -56,7 +56,7 @@ test "a node is known only by its new name, even in earlier steps and after a re
       ("DRAIN 10.0.1.7:11211 0", "ERR not_lower"),
     ])
 
-    restart(is_clean: true)
+    restart(:sigterm)
     expect_replies([("NODES", nodes), ("STEPS", steps)])
   })
 }
@@ -86,7 +86,7 @@ test "a name that's handed on brings no keys with it" {
     track_keys("op")
     before = owners("client")
     expect_replies([("RENAME a c", "OK"), ("RENAME b a", "OK")])
-    if each(true, false) { restart(is_clean: each(true, false)) }
+    if each(true, false) { restart(each(Stop.all)) }
     expect owners("client") == before.map(owner => Text(if owner == "a" { "c" } else { "a" }))
 
     held = before.count(owner => owner == "b")
@@ -112,7 +112,7 @@ test "an open plan holds back just the renames that would change ROUTE's answers
       ("RENAME spare idle", "OK"),
     ])
 
-    restart(is_clean: each(true, false))
+    restart(each(Stop.all))
     expect_replies([("PLANNED", planned), ("NODES", "OK 3\na 9\nb 9\nidle 0")])
     expect routes("client") == planned_routes
 
@@ -122,18 +122,6 @@ test "an open plan holds back just the renames that would change ROUTE's answers
 }
 
 // ## Several operators
-
-// Sends each request from its own operator, while a slow disk keeps the first from finishing.
-fn send_in_order(requests: [Str]) -> List<Text> {
-  for i in 0..requests.size { sign_in("op-{i}") }
-  set_disk_fault(:slow(1s))
-  for i, request in requests {
-    expect write_bytes("op-{i}", "{request}\n", 10ms).bytes() == ""
-  }
-
-  wait(20s)
-  List.filled_by(requests.size, i => Text(write_bytes("op-{i}", "", 1s).body.trim_end()))
-}
 
 test "a step that's waiting its turn drains the node that had the name when it came" {
   with_server(() => {
@@ -215,8 +203,8 @@ test "a rename goes ahead if its operator disconnects, and one to the same name 
     for connection in ["op", "lost", "after"] { sign_in(connection) }
     expect send("op", "INIT a=9") == "OK"
     set_disk_fault(:slow(1s))
-    expect write_bytes("op", "DRAIN a 8\n", 10ms).bytes() == ""
-    expect write_bytes("lost", "RENAME a b\n", 10ms).bytes() == ""
+    send_together("op", ["DRAIN a 8"])
+    send_together("lost", ["RENAME a b"])
     close("lost")
     expect send("after", "RENAME a a") == "ERR unknown_node"
     expect send("after", "NODES") == "OK 1\nb 8"

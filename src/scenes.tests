@@ -1,5 +1,7 @@
 // Helpers for the tests that run the real main on a simulated network, disk and clock.
-import server/scenarios { close, power_loss, send_sigterm, start, write_bytes }
+import server/scenarios {
+  close, kill, power_loss, send_sigterm, set_disk_fault, start, wait, write_bytes,
+}
 import ./main
 
 pub const token = "0123456789abcdef0123456789abcdef"
@@ -22,14 +24,47 @@ pub fn send(connection: Str, request: Str) -> Text {
 
 pub fn sign_in(connection: Str) { expect send(connection, "AUTH {token}") == "OK" }
 
-// A clean stop leaves a snapshot, and a power failure leaves the log. The connections "op" and
-// "client" have to be open, and can be used again afterwards.
-pub fn restart(is_clean: Bool) {
-  if is_clean { send_sigterm() } else { power_loss() }
+// A SIGTERM leaves a snapshot, and the others leave the log.
+pub type Stop = sigterm | kill | power_loss
+
+// Afterwards "op" is signed in, and "client" can be used again.
+pub fn restart(stop: Stop) {
+  for connection in ["op", "client"] { _ = replies(connection) }  // `close` needs them to be open.
+  match stop {
+    :sigterm => send_sigterm()
+    :kill => kill()
+    :power_loss => power_loss()
+  }
+
   start([])
   for connection in ["op", "client"] { close(connection) }
   sign_in("op")
 }
+
+// ## Requests that have to wait
+
+// Sends the requests in one write, while the disk is too slow for any to be answered.
+pub fn send_together(connection: Str, requests: [Text]) {
+  expect write_bytes(connection, "{requests.join("\n")}\n", 10ms).bytes() == ""
+}
+
+// Returns the replies that have come so far.
+pub fn replies(connection: Str) -> List<Text> {
+  write_bytes(connection, "", 1s).body.lines().map(line => Text(line))
+}
+
+// Sends each request from its own operator, while a slow disk keeps the first from finishing.
+// Returns their replies.
+pub fn send_in_order(requests: [Text]) -> List<Text> {
+  operators = List.filled_by(requests.size, i => "op-{i}")
+  for operator in operators { sign_in(operator) }
+  set_disk_fault(:slow(1s))
+  for i, operator in operators { send_together(operator, [requests[i]]) }
+  wait(20s)
+  operators.map(operator => replies(operator).join("\n"))
+}
+
+// ## Keys and their owners
 
 // Sends a command for each key in one go, and returns what follows each `OK`.
 pub fn ask_each(connection: Str, command: Str, keys: [Text]) -> List<Text> {

@@ -1,21 +1,11 @@
 // An operator sends several requests without waiting for their replies, on the real main. A slow
 // disk stands in for a slow count, which test/sent_together.py has.
 import server/scenarios { close, send_sigterm, set_disk_fault, start, wait, write_bytes }
-import ./scenes { send, sign_in, token, with_server }
+import ./scenes { replies, send, send_together, sign_in, token, with_server }
 
 with scenarios
 
 const no_keys = "moved=0 kept=0 tracked=0"
-
-// Sends the requests in one write, while the disk is too slow for any to be answered.
-fn send_together(connection: Str, requests: [Text]) {
-  expect write_bytes(connection, "{requests.join("\n")}\n", 10ms).bytes() == ""
-}
-
-// Returns the replies that have come so far.
-fn replies(connection: Str) -> List<Text> {
-  write_bytes(connection, "", 1s).body.lines().map(line => Text(line))
-}
 
 // ## Other operators' renames
 
