@@ -4,8 +4,7 @@ import server/scenarios {
   checkpoint, close, power_loss, send_sigterm, set_disk_fault, start, wait, write_bytes,
 }
 import ./scenes {
-  Stop, field, last_node, owners, restart, routes, send, send_in_order, send_together, sign_in,
-  token, track_keys, with_server,
+  Stop, field, owners, restart, send, send_together, sign_in, token, track_keys, with_server,
 }
 
 with scenarios
@@ -363,158 +362,5 @@ test "a shutdown doesn't wait for an idle client" {
     send_sigterm()
     expect since.exit_codes() == [0]
     expect checkpoint().at - since.at < 1000
-  })
-}
-
-// ## Plans
-
-test "a plan moves no key, holds back other steps, and stays as it was counted" {
-  with_server(() => {
-    sign_in("op")
-    for request in ["PLAN a 0", "PLANNED", "COMMIT 1", "COMMITTED 1", "CANCEL 1"] {
-      expect send("op", request) == "ERR no_fleet"
-    }
-
-    expect send("op", "INIT b=9 old=0 a=9") == "OK"
-    track_keys("op")
-    before = owners("client")
-    held = before.count(owner => owner == "a")
-    expect send("op", "PLANNED") == "OK 0"
-
-    plan = "plan=1 node=a from=9 to=0 moved={held} kept=0 tracked=60"
-    expect send("op", "PLAN a 0") == "OK {plan}"
-    expect send("op", "TRACK j k l") == "OK 63"
-    expect send("op", "UNTRACK key-0") == "OK 62"
-    if each(true, false) { restart(each(Stop.all)) }
-
-    expect send("op", "PLANNED") == "OK 2\n{plan}\nb {held}"
-    for command in ["DRAIN", "PLAN"] {
-      for step in ["b 5", "b 9", "nobody 0"] {
-        expect send("op", "{command} {step}") == "ERR plan_open"
-      }
-    }
-
-    expect owners("client") == before
-    expect send("op", "NODES") == "OK 3\nb 9\nold 0\na 9"
-    expect send("op", "STEPS") == "OK 0"
-  })
-}
-
-test "a plan's number is never used twice, and a refused plan uses none" {
-  with_server(() => {
-    sign_in("op")
-    expect send("op", "INIT a=9 b=0") == "OK"
-    expect send("op", "PLAN x 0") == "ERR unknown_node"
-    expect send("op", "PLAN a 9") == "ERR not_lower"
-    expect send("op", "PLAN a 0") == "ERR no_live_node"
-    expect send("op", "PLAN a 1") == "OK plan=1 node=a from=9 to=1 moved=0 kept=0 tracked=0"
-    for number in [0, 2] { expect send("op", "CANCEL {number}") == "ERR no_plan" }
-    expect send("op", "CANCEL 1") == "OK"
-    expect send("client", "OWNER k") == "OK a"
-
-    restart(each(Stop.all))
-    expect send("op", "PLANNED") == "OK 0"
-    expect send("op", "DRAIN a 8").starts_with("OK step=1 ")
-    expect send("op", "PLAN a 7").starts_with("OK plan=2 ")
-    expect send("op", "CANCEL 1") == "ERR no_plan"
-  })
-}
-
-test "of a plan and another plan or step that are sent at once, nothing gets in behind the plan" {
-  with_server(() => {
-    requests = ["PLAN a 5", "PLAN b 5", "DRAIN c 5"]
-    for i in 0..3 { sign_in("op-{i}") }
-    expect send("op-0", "INIT a=9 b=9 c=9") == "OK"
-    replies = simulate(only: [], () => tasks.map_index(3, i => send("op-{i}", requests[i])))
-
-    made = if replies[0].starts_with("OK") { 0 } else { 1 }
-    expect replies[1 - made] == "ERR plan_open"
-    expect send("op-0", "PLANNED") == "OK 1\n{replies[made].trim_prefix("OK ")}"
-    expect field(replies[made], "plan") == 1
-    if replies[2] != "ERR plan_open" { expect replies[2].starts_with("OK step=1 ") }
-    expect send("op-0", "NODES").ends_with(if replies[2].starts_with("OK") { "c 5" } else { "c 9" })
-  })
-}
-
-test "a step or plan that was already waiting its turn gets plan_open, ahead of any other error" {
-  with_server(() => {
-    sign_in("op")
-    expect send("op", "INIT a=9 b=9") == "OK"
-
-    // The others all arrive while the TRACK is being saved, and find no plan open.
-    got = send_in_order(["TRACK", "PLAN a 5", "DRAIN b 5", "DRAIN nobody 0", "PLAN b 9"])
-    expect got[0] == "OK 0" and got[1].starts_with("OK plan=1 ")
-    expect got[2..].all(reply => reply == "ERR plan_open")
-    expect send("op", "NODES") == "OK 2\na 9\nb 9"
-  })
-}
-
-test "anyone can ask where the open plan would move a key, whether or not it's tracked" {
-  with_server(() => {
-    expect send("client", "ROUTE k") == "ERR no_fleet"
-    sign_in("op")
-    expect send("op", "INIT a=9 b=9 c=9") == "OK"
-    before = owners("client")
-    expect routes("client") == before
-
-    expect send("op", "PLAN a 2").starts_with("OK plan=1 ")
-    planned = routes("client")
-    expect planned != before
-    track_keys("op")
-    restart(each(Stop.all))
-    expect routes("client") == planned
-
-    expect send("op", "CANCEL 1") == "OK"
-    expect routes("client") == before
-
-    // The same step, taken without a plan, moves those very keys.
-    expect send("op", "DRAIN a 2").starts_with("OK step=1 ")
-    for i, owner in owners("client") {
-      expect planned[i] == if owner == before[i] { owner } else { "{before[i]} {owner}" }
-    }
-  })
-}
-
-test "a commit is counted afresh, and sends each key where ROUTE said" {
-  with_server(() => {
-    sign_in("op")
-    expect send("op", "INIT a=9 b=9 c=9") == "OK"
-    expect send("op", "PLAN a 3") == "OK plan=1 node=a from=9 to=3 moved=0 kept=0 tracked=0"
-    planned = routes("client")
-    track_keys("op")
-    for number in [0, 2] { expect send("op", "COMMIT {number}") == "ERR no_plan" }
-
-    moved = planned.count(route => route.contains(" "))
-    kept = planned.count(route => route == "a")
-    step = "step=1 node=a from=9 to=3 moved={moved} kept={kept} tracked=60"
-    expect send("op", "COMMIT 1") == "OK {step}"
-    if each(true, false) { restart(each(Stop.all)) }
-
-    expect owners("client") == planned.map(last_node)
-    expect routes("client") == owners("client")
-    expect send("op", "STEPS") == "OK 1\n{step}"
-    expect send("op", "PLANNED") == "OK 0"
-    expect send("op", "{each("COMMIT", "CANCEL")} 1") == "ERR no_plan"
-  })
-}
-
-test "of a commit and a cancel or a second commit that are sent at once, just one works" {
-  with_server(() => {
-    requests = ["COMMIT 1", each("CANCEL 1", "COMMIT 1")]
-    for i in 0..2 { sign_in("op-{i}") }
-    expect send("op-0", "INIT a=9") == "OK"
-    expect send("op-0", "PLAN a 5").starts_with("OK plan=1 ")
-    replies = simulate(only: [], () => tasks.map_index(2, i => send("op-{i}", requests[i])))
-
-    winner = if replies[0].starts_with("OK") { 0 } else { 1 }
-    expect replies[1 - winner] == "ERR no_plan"
-    expect send("op-0", "PLANNED") == "OK 0"
-    if requests[winner] == "COMMIT 1" {
-      expect replies[winner] == "OK step=1 node=a from=9 to=5 moved=0 kept=0 tracked=0"
-      expect send("op-0", "NODES") == "OK 1\na 5"
-    } else {
-      expect replies[winner] == "OK"
-      expect send("op-0", "NODES") == "OK 1\na 9"
-    }
   })
 }

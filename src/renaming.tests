@@ -1,5 +1,4 @@
-// Renames nodes on the real main. The first two tests are the examples in the ticket that asked for
-// RENAME.
+// Renames nodes on the real main.
 import tasks
 import server/scenarios { close, kill, power_loss, set_disk_fault, start, wait, write_bytes }
 import ./scenes {
