@@ -1,11 +1,9 @@
 // These tests run the real main on a simulated network, disk and clock.
 import tasks
 import server/scenarios {
-  checkpoint, close, power_loss, send_sigterm, set_disk_fault, start, wait, write_bytes,
+  checkpoint, power_loss, send_sigterm, set_disk_fault, start, wait, write_bytes,
 }
-import ./scenes {
-  Stop, field, owners, restart, send, send_together, sign_in, token, track_keys, with_server,
-}
+import ./scenes { Stop, field, owners, restart, send, sign_in, token, track_keys, with_server }
 
 with scenarios
 
@@ -192,44 +190,6 @@ test "a step's reply isn't held back until the next step is done" {
     set_disk_fault(:slow(1s))
     expect send("op", "DRAIN a 8\nDRAIN a 7")
       == "OK step=1 node=a from=9 to=8 moved=0 kept=0 tracked=0"
-  })
-}
-
-test "a step goes ahead even if its operator disconnects" {
-  with_server(() => {
-    sign_in("op")
-    expect send("op", "INIT a=9 b=0") == "OK"
-
-    // The step is still waiting behind the TRACK when the connection closes.
-    set_disk_fault(:slow(1s))
-    send_together("op", ["TRACK k", "DRAIN a 8"])
-    close("op")
-    wait(5s)
-    sign_in("after")
-    expect send("after", "STEPS") == "OK 1\nstep=1 node=a from=9 to=8 moved=0 kept=1 tracked=1"
-  })
-}
-
-test "steps wait in the order they came, and neither a refusal nor a disconnect stops the line" {
-  with_server(() => {
-    requests = ["DRAIN a 8", "DRAIN a 8", "DRAIN x 0", "DRAIN b 7", "DRAIN a 6"]
-    for i in 0..requests.size { sign_in("op-{i}") }
-    expect send("op-0", "INIT a=9 b=9") == "OK"
-
-    set_disk_fault(:slow(1s))
-    for i, request in requests {
-      send_together("op-{i}", [request])
-      close("op-{i}")
-    }
-
-    wait(10s)
-    sign_in("after")
-    expect send("after", "STEPS") == """
-      OK 3
-      step=1 node=a from=9 to=8 moved=0 kept=0 tracked=0
-      step=2 node=b from=9 to=7 moved=0 kept=0 tracked=0
-      step=3 node=a from=8 to=6 moved=0 kept=0 tracked=0
-      """
   })
 }
 

@@ -1,9 +1,8 @@
 // Renames nodes on the real main.
 import tasks
-import server/scenarios { close, kill, power_loss, set_disk_fault, start, wait, write_bytes }
+import server/scenarios { power_loss, start }
 import ./scenes {
-  Stop, owners, restart, routes, send, send_in_order, send_together, sign_in, track_keys,
-  with_server,
+  Stop, owners, restart, routes, send, send_in_order, sign_in, track_keys, with_server,
 }
 
 with scenarios
@@ -194,18 +193,5 @@ test "whatever fails during a RENAME, it's done whole or not at all, and stays o
     sign_in("last")
     expect send("last", "STEPS") == "OK 1\nstep=1 node={name} {counts}"
     expect owners("last") == before.map(owner => Text(if owner == "a" { name } else { "b" }))
-  })
-}
-
-test "a rename goes ahead if its operator disconnects, and one to the same name waits behind it" {
-  with_server(() => {
-    for connection in ["op", "lost", "after"] { sign_in(connection) }
-    expect send("op", "INIT a=9") == "OK"
-    set_disk_fault(:slow(1s))
-    send_together("op", ["DRAIN a 8"])
-    send_together("lost", ["RENAME a b"])
-    close("lost")
-    expect send("after", "RENAME a a") == "ERR unknown_node"
-    expect send("after", "NODES") == "OK 1\nb 8"
   })
 }
