@@ -2,10 +2,9 @@
 """Stops the built server while it's counting the slowest step, which would take about a minute."""
 import time
 
-from harness import Client, operator, set_up_slowest_step, start
+from harness import Client, operator, running, set_up_slowest_step
 
-server = start()
-try:
+with running() as server:
     op = operator()
     request = set_up_slowest_step(op)
     before = Client().owners()
@@ -15,15 +14,12 @@ try:
     next_in_line.send("DRAIN node-0 0")
 
     stopped_at = time.monotonic()
-    server.terminate()
+    server.process.terminate()
     assert not op.read().startswith("OK")
     assert not next_in_line.read().startswith("OK")
     assert 3 < time.monotonic() - stopped_at < 10
-    assert server.wait(60) == 0
+    assert server.process.wait(60) == 0
 
-    server = start()
+    server.start()
     assert operator().ask("STEPS") == "OK 0"
     assert Client().owners() == before
-finally:
-    server.kill()
-    server.wait()

@@ -1,9 +1,8 @@
 #!/usr/bin/env python3
 """Takes steps while the built server saves snapshots of a million keys, under a limit of 112 MB."""
-from harness import FILLER, Client, operator, start, track_until_full
+from harness import Client, FILLER, operator, running, track_until_full
 
-server = start(STET_MEMORY="112M")
-try:
+with running(STET_MEMORY="112M"):
     op = operator()
     assert op.ask("INIT a=1000 b=1000") == "OK"
     assert track_until_full(op) == 1_000_000
@@ -15,6 +14,3 @@ try:
         assert step.startswith(f"OK step={number} "), step
 
     assert Client().ask("OWNER k") in ["OK a", "OK b"]
-finally:
-    server.kill()
-    server.wait()

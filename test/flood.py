@@ -2,7 +2,7 @@
 """Has strangers send requests and read no replies. That mustn't cost anyone else their answers."""
 import time
 
-from harness import Client, flood, operator, start
+from harness import Client, flood, operator, running
 
 NODE = "n" * 64
 
@@ -15,8 +15,7 @@ FLOODS = [
     b"OWNER ".ljust(2_048),
 ]
 
-server = start(STET_MEMORY="40M")
-try:
+with running(STET_MEMORY="40M"):
     op, client = operator(), Client()
     assert op.ask(f"INIT {NODE}=100") == "OK"
     for first in range(0, 200_000, 10_000):
@@ -35,6 +34,3 @@ try:
         for stranger in strangers:
             stranger.close()
         time.sleep(1)
-finally:
-    server.kill()
-    server.wait()

@@ -44,8 +44,7 @@ with running("full") as server:
     for i, node in enumerate(NODES):
         assert op.ask(f"RENAME n{i} {node}") == "OK"
     assert track_until_full(op) == 1_000_000
-    server.terminate()
-    assert server.wait(60) == 0
+    server.stop()
 
 for megabytes, lines in zip([128, 80, 66, 60, 54, 48, 44, 40, 40], itertools.cycle(FLOODS)):
     shutil.rmtree("data", ignore_errors=True)

@@ -51,14 +51,41 @@ def operator():
     return client
 
 
-def start(data="data", **variables):
-    server = subprocess.Popen(
-        [os.environ["PROGRAM"], "--listen", f"127.0.0.1:{PORT}", "--data", data],
-        env={**os.environ, "OPERATOR_TOKEN": TOKEN, **variables},
-        stdout=subprocess.PIPE,
-    )
-    assert server.stdout.readline().startswith(b"listening on")
-    return server
+class Server:
+    def __init__(self, data):
+        self.data = data
+        self.process = None
+
+    def start(self, **variables):
+        self.process = subprocess.Popen(
+            [os.environ["PROGRAM"], "--listen", f"127.0.0.1:{PORT}", "--data", self.data],
+            env={**os.environ, "OPERATOR_TOKEN": TOKEN, **variables},
+            stdout=subprocess.PIPE,
+        )
+        assert self.process.stdout.readline().startswith(b"listening on")
+
+    def stop(self):
+        self.process.terminate()
+        assert self.process.wait(60) == 0
+
+    def kill(self):
+        self.process.kill()
+        assert self.process.wait(60) == -9
+
+    def restart(self, **variables):
+        self.stop()
+        self.start(**variables)
+
+
+@contextlib.contextmanager
+def running(data="data", **variables):
+    server = Server(data)
+    server.start(**variables)
+    try:
+        yield server
+    finally:
+        server.process.kill()
+        server.process.wait()
 
 
 def counts(reply):
@@ -92,16 +119,6 @@ def set_up_slow_fleet(op):
     for first in range(0, 100_000, 10_000):
         keys = " ".join(str(i) for i in range(first, first + 10_000))
         assert op.ask(f"TRACK {keys}") == f"OK {first + 10_000}"
-
-
-@contextlib.contextmanager
-def running(data="data", **variables):
-    server = start(data, **variables)
-    try:
-        yield server
-    finally:
-        server.kill()
-        server.wait()
 
 
 def flood(count, requests):

@@ -3,14 +3,13 @@
 import os
 import time
 
-from harness import Client, counts, operator, start
+from harness import Client, counts, operator, running
 
 NODES = [f"node-{i}".ljust(64, "x") for i in range(1_000)]
 KEY_COUNT = 1_000_000
 BATCH = 10_000
 
-server = start()
-try:
+with running() as server:
     # The first node gets about 2% of the keys.
     op = operator()
     weights = [1_000_000] + [49_000] * 999
@@ -63,10 +62,9 @@ try:
     assert clients[0].owners() == after
 
     # Everything comes back, first from the log and then from the snapshot.
-    for stop, exit_code in [("kill", -9), ("terminate", 0)]:
-        getattr(server, stop)()
-        assert server.wait(60) == exit_code
-        server = start()
+    for stop in [server.kill, server.stop]:
+        stop()
+        server.start()
         op = operator()
         assert op.owners() == after
         assert op.listing("NODES") == [f"{n} {w}" for n, w in zip(names, [0] + weights[1:])]
@@ -76,6 +74,3 @@ try:
     # The saved files hold the hash's secret.
     for name in os.listdir("data"):
         assert os.stat(f"data/{name}").st_mode & 0o077 == 0, name
-finally:
-    server.kill()
-    server.wait()

@@ -1,18 +1,15 @@
 #!/usr/bin/env python3
 """Restarts a full server with less and less memory. A step is taken or refused, and harms nobody."""
-from harness import Client, operator, start, track_until_full
+from harness import Client, operator, running, track_until_full
 
-server = start()
-try:
+with running() as server:
     op = operator()
     assert op.ask("INIT a=1000 b=1000") == "OK"
     assert track_until_full(op) == 1_000_000
 
     taken = 0
     for megabytes in [80, 64, 56, 52, 48, 44, 40, 36, 32]:
-        server.terminate()
-        assert server.wait(60) == 0
-        server = start(STET_MEMORY=f"{megabytes}M")
+        server.restart(STET_MEMORY=f"{megabytes}M")
         op = operator()
         before = op.owners()
 
@@ -26,9 +23,7 @@ try:
 
     # The operator can still rename, make room, and then take the step. Below 40 MB, the keys alone
     # are so near the limit that the runtime may stop an UNTRACK.
-    server.terminate()
-    assert server.wait(60) == 0
-    server = start(STET_MEMORY="40M")
+    server.restart(STET_MEMORY="40M")
     op = operator()
     assert op.ask("DRAIN a 0") == "ERR try_later"
     for names in ["a c", "c a"]:
@@ -37,6 +32,3 @@ try:
         keys = " ".join(str(i) for i in range(first, first + 1_000))
         assert op.ask(f"UNTRACK {keys}") == f"OK {999_000 - first}"
     assert op.ask("DRAIN a 0").startswith(f"OK step={taken + 1} ")
-finally:
-    server.kill()
-    server.wait()

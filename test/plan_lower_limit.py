@@ -1,12 +1,6 @@
 #!/usr/bin/env python3
 """Restarts a full server that has an open plan with less memory. CANCEL always works."""
-from harness import Client, operator, start, track_until_full
-
-
-def restart(server, **variables):
-    server.terminate()
-    assert server.wait(60) == 0
-    return start(**variables)
+from harness import Client, operator, running, track_until_full
 
 
 def plan_number(reply):
@@ -14,8 +8,7 @@ def plan_number(reply):
     return reply.split()[1].removeprefix("plan=")
 
 
-server = start()
-try:
+with running() as server:
     op = operator()
     assert op.ask("INIT a=1000000 b=1000") == "OK"
     assert track_until_full(op) == 1_000_000
@@ -23,7 +16,7 @@ try:
     for megabytes in [80, 60, 56, 52, 48, 40]:
         number = plan_number(op.ask("PLAN a MAX 10000"))
         planned, routes = op.listing("PLANNED"), op.routes()
-        server = restart(server, STET_MEMORY=f"{megabytes}M")
+        server.restart(STET_MEMORY=f"{megabytes}M")
         op = operator()
         assert op.ask("DRAIN a 0") == "ERR plan_open"
         assert op.ask("COMMIT 0") == "ERR no_plan"
@@ -43,8 +36,5 @@ try:
             assert megabytes > 48 and op.ask(f"CANCEL {plan_number(reply)}") == "OK"
         assert op.listing("PLANNED") == [] and Client().routes() == op.owners()
 
-        server = restart(server)
+        server.restart()
         op = operator()
-finally:
-    server.kill()
-    server.wait()

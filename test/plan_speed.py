@@ -2,7 +2,7 @@
 """With a million keys and 128 MB, a PLAN takes at most three times as long as a drain to zero."""
 import time
 
-from harness import operator, start, track_until_full
+from harness import operator, running, track_until_full
 
 # A small fleet shows the cost of searching for a weight, and a larger one that of scoring nodes.
 FLEETS = [
@@ -14,7 +14,7 @@ FLEETS = [
 
 def processor_time(server):
     """Unlike the clock, this leaves out the disk and the other scripts that are running."""
-    return time.clock_gettime((~server.pid << 3) | 2)  # This is Linux's clock_getcpuclockid.
+    return time.clock_gettime((~server.process.pid << 3) | 2)  # This is Linux's clock_getcpuclockid.
 
 
 def timed(server, op, request):
@@ -25,8 +25,7 @@ def timed(server, op, request):
 
 
 for i, fleet in enumerate(FLEETS):
-    server = start(f"data-{i}", STET_MEMORY="128M")
-    try:
+    with running(f"data-{i}", STET_MEMORY="128M") as server:
         op = operator()
         assert op.ask(f"INIT {fleet}") == "OK"
         assert track_until_full(op) == 1_000_000
@@ -38,6 +37,3 @@ for i, fleet in enumerate(FLEETS):
             assert op.ask(f"CANCEL {number}") == "OK"
         drain = timed(server, op, "DRAIN a 0")
         assert all(min(tries) < 3 * drain for tries in seconds.values()), (seconds, drain)
-    finally:
-        server.kill()
-        server.wait()

@@ -1,6 +1,6 @@
 #!/usr/bin/env python3
 """Tracks keys until memory is short, and checks that an operator can still plan, drain and make room."""
-from harness import Client, counts, operator, start
+from harness import Client, counts, operator, running
 
 BATCH = 2_000
 
@@ -11,8 +11,7 @@ def batch(number):
 
 # At 22 MB, the last TRACK that's accepted has just doubled the room that the keys take.
 for megabytes in [16, 22, 40]:
-    server = start(f"data-{megabytes}", STET_MEMORY=f"{megabytes}M")
-    try:
+    with running(f"data-{megabytes}", STET_MEMORY=f"{megabytes}M"):
         op = operator()
         assert op.ask("INIT a=100 b=100") == "OK"
         batches = 0
@@ -33,6 +32,3 @@ for megabytes in [16, 22, 40]:
         for number in range(batches):
             assert op.ask(f"UNTRACK {batch(number)}") == f"OK {tracked - (number + 1) * BATCH}"
         assert op.ask(f"TRACK {batch(batches)}") == f"OK {BATCH}"
-    finally:
-        server.kill()
-        server.wait()

@@ -3,7 +3,7 @@
 import select
 import time
 
-from harness import Client, operator, start
+from harness import Client, operator, running
 
 
 def is_waiting(client):
@@ -15,8 +15,7 @@ def begin(op, request):
     time.sleep(0.3)
 
 
-server = start()
-try:
+with running():
     # Each count of the big node takes about 2 s.
     slow, other, client = operator(), operator(), Client()
     assert slow.ask("INIT big=1000000 " + " ".join(f"node-{i}=100" for i in range(999))) == "OK"
@@ -54,11 +53,7 @@ try:
 
     # An operator who lost a COMMIT's reply can send it again, and the step is taken once.
     begin(slow, "COMMIT 2")
-    slow.socket.close()
-    slow.replies.close()
+    slow.close()
     assert other.ask("COMMIT 2") == "ERR no_plan"
     assert other.listing("STEPS") == [plan.replace("OK plan=2", "step=1")]
     assert client.owners() == [f"OK {route.split()[-1]}" for route in routes]
-finally:
-    server.kill()
-    server.wait()

@@ -2,10 +2,9 @@
 """Checks that a step that's slow to count isn't put off by another operator's quick ones, or by a rename."""
 import time
 
-from harness import operator, start
+from harness import operator, running
 
-server = start()
-try:
+with running():
     slow, quick = operator(), operator()
     assert slow.ask("INIT big=1000000 " + " ".join(f"node-{i}=100" for i in range(999))) == "OK"
     for first in range(0, 50_000, 10_000):
@@ -29,6 +28,3 @@ try:
     assert step.startswith("OK step=5 node=big from=900000 to=800000 "), step
     assert quick.listing("NODES")[:2] == ["large 800000", "big 96"]
     assert quick.listing("STEPS 4") == [step[3:].replace("big", "large")]
-finally:
-    server.kill()
-    server.wait()

@@ -2,7 +2,7 @@
 """Whatever the memory limit, all that TRACK accepts can be saved in a snapshot and read back."""
 import pathlib
 
-from harness import FILLER, operator, start, track_until_full
+from harness import FILLER, operator, running, track_until_full
 
 
 def saved_bytes(folder):
@@ -11,8 +11,7 @@ def saved_bytes(folder):
 
 for megabytes in [16, 22, 40, 64, 80, 96]:
     folder = f"data-{megabytes}"
-    server = start(folder, STET_MEMORY=f"{megabytes}M")
-    try:
+    with running(folder, STET_MEMORY=f"{megabytes}M") as server:
         op = operator()
         assert op.ask("INIT a=1000 b=1000") == "OK"
         tracked = track_until_full(op)
@@ -27,14 +26,13 @@ for megabytes in [16, 22, 40, 64, 80, 96]:
             assert steps[-1].endswith(f" tracked={tracked}"), steps[-1]
         owners = op.owners()
 
-        for stop, exit_code in [("kill", -9), ("terminate", 0)]:
-            getattr(server, stop)()
-            assert server.wait(60) == exit_code
+        for stop in [server.kill, server.stop]:
+            stop()
 
             # After SIGTERM, a snapshot has taken the place of every logged command.
-            assert stop == "kill" or b"x" * 1_000 not in saved_bytes(folder), megabytes
+            assert stop == server.kill or b"x" * 1_000 not in saved_bytes(folder), megabytes
 
-            server = start(folder, STET_MEMORY=f"{megabytes}M")
+            server.start(STET_MEMORY=f"{megabytes}M")
             op = operator()
             assert op.owners() == owners
             assert op.ask("STEPS") == f"OK {len(steps)}"
@@ -43,6 +41,3 @@ for megabytes in [16, 22, 40, 64, 80, 96]:
             assert steps[-1].endswith(f" tracked={tracked}"), steps[-1]
             owners = op.owners()
             assert op.ask(FILLER) == f"OK {tracked}"
-    finally:
-        server.kill()
-        server.wait()
