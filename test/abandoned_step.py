@@ -2,16 +2,16 @@
 """Stops the built server while it's counting the slowest step, which would take about a minute."""
 import time
 
-from harness import Client, operator, running, set_up_slowest_step
+from harness import Client, operator, running, set_up_slow_fleet
 
 with running() as server:
     op = operator()
-    request = set_up_slowest_step(op)
+    set_up_slow_fleet(op, 1_000_000)
     before = Client().owners()
-    op.send(request)
+    op.send("DRAIN big 1396")
     time.sleep(0.5)
     next_in_line = operator()
-    next_in_line.send("DRAIN node-0 0")
+    next_in_line.send("DRAIN a 0")
 
     stopped_at = time.monotonic()
     server.process.terminate()

@@ -11,7 +11,7 @@ import subprocess
 import threading
 import time
 
-from harness import FILLER, PORT, TOKEN, Client, operator
+from harness import Client, FILLER, PORT, TOKEN, keys, operator
 
 README = (pathlib.Path(__file__).resolve().parent.parent / "README.md").read_text()
 
@@ -62,7 +62,7 @@ try:
     run(first_start)
     op = operator()
     assert op.ask("INIT a=100 b=200") == "OK"
-    assert op.ask("TRACK " + " ".join(str(i) for i in range(1_000))) == "OK 1000"
+    assert op.ask(f"TRACK {keys(0, 1_000)}") == "OK 1000"
     assert op.ask("DRAIN b 150").startswith("OK step=1 ")
     assert op.ask("RENAME a x") == "OK"
 

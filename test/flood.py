@@ -2,7 +2,7 @@
 """Has strangers send requests and read no replies. That mustn't cost anyone else their answers."""
 import time
 
-from harness import Client, flood, operator, running
+from harness import Client, flood, operator, running, track
 
 NODE = "n" * 64
 
@@ -18,9 +18,7 @@ FLOODS = [
 with running(STET_MEMORY="40M"):
     op, client = operator(), Client()
     assert op.ask(f"INIT {NODE}=100") == "OK"
-    for first in range(0, 200_000, 10_000):
-        keys = " ".join(str(i) for i in range(first, first + 10_000))
-        assert op.ask(f"TRACK {keys}") == f"OK {first + 10_000}"
+    track(op, 200_000)
     assert client.ask("OWNER k") == f"OK {NODE}"
 
     weight = 100

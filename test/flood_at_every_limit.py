@@ -7,7 +7,7 @@ import itertools
 import shutil
 import time
 
-from harness import Client, flood, operator, running, track_until_full
+from harness import Client, flood, keys, operator, running, track_until_full
 
 NODES = [f"{i:064}" for i in range(1_000)]
 BIG = NODES[0]
@@ -30,7 +30,7 @@ def requests():
     yield f"RENAME {NODES[1]} other", "OK", None
     yield "NODES", "OK 1000", None
     for count in [1_000, 5_000, 10_000, 20_000]:
-        yield "UNTRACK " + " ".join(str(i) for i in range(count)), "OK 9", None
+        yield f"UNTRACK {keys(0, count)}", "OK 9", None
     for command in ["UNTRACK", "TRACK"]:
         yield command + " k" * 65_000, "OK ", None
         yield command + f" {'k' * 1_024}" * 127, "OK ", None

@@ -2,7 +2,7 @@
 """Has strangers flood a server with a million keys, at the memory that README.md asks for."""
 import time
 
-from harness import Client, flood, operator, running, track_until_full
+from harness import Client, flood, keys, operator, running, track_until_full
 
 NODE = "N" * 64
 REQUESTS = (b"OWNER k\n" * 20 + b"TRACK" + b" k" * 1_020 + b"\nOWNER " + b"k" * 1_024 + b"\n") * 60
@@ -19,7 +19,7 @@ with running(STET_MEMORY="128M"):
         (f"PLAN {NODE} 500", "OK plan=1 "),
         ("COMMIT 1", "OK step=1 "),
         (f"DRAIN {NODE} 400", "OK step=2 "),
-        ("UNTRACK " + " ".join(str(i) for i in range(10_000)), "OK 990000"),
+        (f"UNTRACK {keys(0, 10_000)}", "OK 990000"),
     ]:
         op.send(request)
         assert client.ask("OWNER k") in [f"OK {NODE}", "OK b"]

@@ -93,32 +93,39 @@ def counts(reply):
     return int(fields["moved"]), int(fields["kept"])
 
 
-def track_until_full(op):
-    """Tracks a million keys, or as many as the memory limit allows, and returns how many."""
-    for first in range(0, 1_000_000, 2_000):
-        reply = op.ask("TRACK " + " ".join(str(i) for i in range(first, first + 2_000)))
+def keys(first, count):
+    """Returns consecutive numbers as keys, for a TRACK or an UNTRACK."""
+    return " ".join(str(i) for i in range(first, first + count))
+
+
+def track_until_full(op, most=1_000_000, batch=2_000):
+    """Tracks keys from 0 up, until there are `most` or memory is short, and returns how many."""
+    for first in range(0, most, batch):
+        reply = op.ask(f"TRACK {keys(first, batch)}")
         if reply == "ERR try_later":
             return first
-        assert reply == f"OK {first + 2_000}", reply
-    return 1_000_000
+        assert reply == f"OK {first + batch}", reply
+    return most
 
 
-def set_up_slowest_step(op):
-    """Gives one of 1,000 nodes nearly all of a million keys, and returns the DRAIN to send."""
-    assert op.ask("INIT big=1000000 " + " ".join(f"node-{i}=1" for i in range(999))) == "OK"
-    for first in range(0, 1_000_000, 10_000):
-        keys = " ".join(str(i) for i in range(first, first + 10_000))
-        assert op.ask(f"TRACK {keys}") == f"OK {first + 10_000}"
-    return "DRAIN big 1000"
+def track(op, count):
+    assert track_until_full(op, count, batch=10_000) == count
 
 
-def set_up_slow_fleet(op):
-    """Makes a fleet in which a step on `big` takes 2 to 3 s, and one on `a`, `b` or `c` is quick."""
+def untrack_all(op, count, batch):
+    for first in range(0, count, batch):
+        assert op.ask(f"UNTRACK {keys(first, batch)}") == f"OK {count - first - batch}"
+
+
+def set_up_slow_fleet(op, key_count=100_000):
+    """Makes a fleet of 1,000 nodes, in which `big` owns nearly all of the keys.
+
+    A step on `big` takes 2 to 3 s for each 100,000 keys, and one on `a`, `b` or `c` is quick. The
+    other nodes weigh 1,396 in all, so at that weight `big` keeps half of the keys.
+    """
     small = " ".join(f"n{i}=1" for i in range(996))
     assert op.ask(f"INIT big=1000000 a=100 b=200 c=100 {small}") == "OK"
-    for first in range(0, 100_000, 10_000):
-        keys = " ".join(str(i) for i in range(first, first + 10_000))
-        assert op.ask(f"TRACK {keys}") == f"OK {first + 10_000}"
+    track(op, key_count)
 
 
 def flood(count, requests):

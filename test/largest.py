@@ -3,20 +3,17 @@
 import os
 import time
 
-from harness import Client, counts, operator, running
+from harness import Client, counts, operator, running, track
 
 NODES = [f"node-{i}".ljust(64, "x") for i in range(1_000)]
 KEY_COUNT = 1_000_000
-BATCH = 10_000
 
 with running() as server:
     # The first node gets about 2% of the keys.
     op = operator()
     weights = [1_000_000] + [49_000] * 999
     assert op.ask("INIT " + " ".join(f"{n}={w}" for n, w in zip(NODES, weights))) == "OK"
-    for first in range(0, KEY_COUNT, BATCH):
-        keys = " ".join(str(i) for i in range(first, first + BATCH))
-        assert op.ask(f"TRACK {keys}") == f"OK {first + BATCH}"
+    track(op, KEY_COUNT)
     assert op.ask("TRACK one-more") == "ERR too_many_keys"
 
     clients = [Client() for _ in range(200)]

@@ -1,6 +1,6 @@
 #!/usr/bin/env python3
 """Restarts a full server with less and less memory. A step is taken or refused, and harms nobody."""
-from harness import Client, operator, running, track_until_full
+from harness import Client, operator, running, track_until_full, untrack_all
 
 with running() as server:
     op = operator()
@@ -28,7 +28,5 @@ with running() as server:
     assert op.ask("DRAIN a 0") == "ERR try_later"
     for names in ["a c", "c a"]:
         assert op.ask(f"RENAME {names}") == "OK"
-    for first in range(0, 1_000_000, 1_000):
-        keys = " ".join(str(i) for i in range(first, first + 1_000))
-        assert op.ask(f"UNTRACK {keys}") == f"OK {999_000 - first}"
+    untrack_all(op, 1_000_000, batch=1_000)
     assert op.ask("DRAIN a 0").startswith(f"OK step={taken + 1} ")

@@ -3,7 +3,7 @@
 import select
 import time
 
-from harness import Client, operator, running
+from harness import Client, operator, running, set_up_slow_fleet
 
 
 def is_waiting(client):
@@ -18,15 +18,12 @@ def begin(op, request):
 with running():
     # Each count of the big node takes about 2 s.
     slow, other, client = operator(), operator(), Client()
-    assert slow.ask("INIT big=1000000 " + " ".join(f"node-{i}=100" for i in range(999))) == "OK"
-    for first in range(0, 50_000, 10_000):
-        keys = " ".join(str(i) for i in range(first, first + 10_000))
-        assert slow.ask(f"TRACK {keys}") == f"OK {first + 10_000}"
+    set_up_slow_fleet(slow, 50_000)
     nodes, owners = slow.listing("NODES"), client.owners()
 
     # A DRAIN that waits behind a PLAN is refused. Clients and TRACK don't wait.
-    begin(slow, "PLAN big 100000")
-    other.send("DRAIN node-0 0")
+    begin(slow, "PLAN big 1396")
+    other.send("DRAIN a 0")
     assert client.owners() == owners and client.routes() == owners
     assert operator().ask("TRACK one-more") == "OK 50001"
     assert is_waiting(slow)
@@ -40,12 +37,12 @@ with running():
     assert routes != owners
     begin(slow, "COMMIT 1")
     assert client.routes() == routes
-    assert other.ask("DRAIN node-0 0") == "ERR plan_open"
+    assert other.ask("DRAIN a 0") == "ERR plan_open"
     assert other.ask("CANCEL 1") == "OK"
     assert is_waiting(slow)
 
     # The COMMIT doesn't take the next plan in its place, though that has the same step.
-    other.send("PLAN big 100000")
+    other.send("PLAN big 1396")
     assert slow.read() == "ERR no_plan"
     plan = other.read()
     assert plan.startswith("OK plan=2 "), plan
