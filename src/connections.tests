@@ -1,6 +1,6 @@
 // Signing in to the real main, the limits on a line, and what ends a connection.
 import server/scenarios { checkpoint, send_sigterm, wait, write_bytes }
-import ./scenes { send, sign_in, token, with_server }
+import ./scenes { ask_each, keys_of_every_length, send, sign_in, token, with_server }
 
 with scenarios
 
@@ -24,6 +24,17 @@ test "a wrong token closes the connection" {
     reply = write_bytes("guesser", "AUTH {token}0\nAUTH {token}\n", 1s)
     expect reply.bytes() == "ERR bad_token\n"
     expect reply.is_closed()
+  })
+}
+
+test "so it does for an operator who has signed in, and the lines after it aren't run" {
+  with_server(() => {
+    for connection in ["op", "after"] { sign_in(connection) }
+    expect send("op", "INIT a=9") == "OK"
+    reply = write_bytes("op", "AUTH wrong\nDRAIN a 1\n", 1s)
+    expect reply.bytes() == "ERR bad_token\n"
+    expect reply.is_closed()
+    expect send("after", "NODES") == "OK 1\na 9"
   })
 }
 
@@ -73,6 +84,16 @@ test "an operator's line is read whole, wherever it's split, and may end in CR L
   })
 }
 
+test "a client and an operator are told the same owner, at every length of key" {
+  with_server(() => {
+    sign_in("op")
+    expect send("op", "INIT {List.filled_by(1_000, i => "n{i}=1").join(" ")}") == "OK"
+    for keys in keys_of_every_length().chunks(16) {
+      expect ask_each("op", "OWNER", keys) == ask_each("client", "OWNER", keys)
+    }
+  })
+}
+
 test "a line has to arrive within 30 s, even if its bytes keep coming" {
   with_server(() => {
     if each(true, false) { sign_in("slow") }
@@ -92,6 +113,18 @@ test "a line that isn't a command closes the connection, and the lines after it 
     expect reply.bytes() == "ERR unknown_command\n"
     expect reply.is_closed()
     expect send("op", "NODES") == "ERR no_fleet"
+  })
+}
+
+test "a line of HTTP closes the connection, with no reply if it's the first line" {
+  with_server(() => {
+    first = write_bytes("browser", "GET / HTTP/1.1\n", 1s)
+    expect first.bytes() == "" and first.is_closed()
+
+    expect send("client", "DRAIN a x") == "ERR bad_weight"
+    expect send("client", "DRAIN a 1") == "ERR not_operator"
+    later = write_bytes("client", "GET / HTTP/1.1\n", 1s)
+    expect later.bytes() == "ERR unknown_command\n" and later.is_closed()
   })
 }
 

@@ -110,6 +110,19 @@ test "a commit is counted afresh, and sends each key where ROUTE said" {
   })
 }
 
+test "a number may have leading zeros but no sign, and tabs may separate words" {
+  with_server(() => {
+    sign_in("op")
+    expect send("op", "INIT a=009") == "OK"
+    expect send("op", "PLAN a +7") == "ERR bad_weight"
+    counts = "node=a from=9 to=7 moved=0 kept=0 tracked=0"
+    expect send("op", "PLAN\ta\t007") == "OK plan=1 {counts}"
+    expect send("op", "COMMITTED 1") == "OK 0"
+    expect send("op", "COMMIT 01") == "OK step=1 {counts}"
+    expect send("op", "COMMITTED 001") == "OK 1\nstep=1 {counts}"
+  })
+}
+
 // ## Whole drains
 
 fn users(first: Int, last: Int) -> List<Text> {

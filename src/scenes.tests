@@ -73,6 +73,8 @@ pub fn ask_each(connection: Str, command: Str, keys: [Text]) -> List<Text> {
   replies.lines().map(reply => Text(reply.strip_prefix("OK ") else panic("refused: {reply}")))
 }
 
+pub fn keys_of_every_length() -> List<Text> { List.filled_by(1_024, i => "k".repeat(i + 1)) }
+
 fn sample_keys() -> List<Text> { List.filled_by(60, i => "key-{i}") }
 
 pub fn owners(connection: Str) -> List<Text> { ask_each(connection, "OWNER", sample_keys()) }

@@ -4,15 +4,7 @@ import socket
 import struct
 import time
 
-from harness import TOKEN, Client, operator, running, set_up_slow_fleet
-
-
-def soon(test):
-    deadline = time.monotonic() + 60
-    while not test() and time.monotonic() < deadline:
-        time.sleep(0.05)
-    return test()
-
+from harness import TOKEN, Client, operator, running, set_up_slow_fleet, soon
 
 with running("data-swap"):
     op, after = operator(), operator()
@@ -20,6 +12,18 @@ with running("data-swap"):
     op.send("RENAME a t\nRENAME b a\nRENAME t b")
     op.close()
     assert soon(lambda: after.listing("NODES") == ["b 1", "a 2"]), after.listing("NODES")
+
+# An operator who closes only its sending side still gets the replies to its whole lines.
+with running("data-half-closed"):
+    op = operator()
+    assert op.ask("INIT a=9") == "OK"
+    op.socket.sendall(b"DRAIN a 8\nDRAIN a 7\nDRAIN a 1")
+    op.socket.shutdown(socket.SHUT_WR)
+    assert op.replies.readlines() == [
+        "OK step=1 node=a from=9 to=8 moved=0 kept=0 tracked=0\n",
+        "OK step=2 node=a from=8 to=7 moved=0 kept=0 tracked=0\n",
+    ]
+    assert operator().listing("NODES") == ["a 7"]
 
 with running("data-slow"):
     op, after = operator(), operator()

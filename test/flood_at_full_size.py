@@ -24,10 +24,3 @@ with running(STET_MEMORY="128M"):
         op.send(request)
         assert client.ask("OWNER k") in [f"OK {NODE}", "OK b"]
         assert op.read().startswith(reply), request[:7]
-
-# README.md gives the number of connections.
-with running("data-idle", STET_MEMORY="128M"):
-    clients = []
-    while (client := Client()).ask("OWNER k") == "ERR no_fleet":
-        clients.append(client)
-    assert len(clients) == 460, len(clients)

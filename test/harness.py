@@ -4,6 +4,7 @@ import os
 import resource
 import socket
 import subprocess
+import time
 
 PORT = int(os.environ["PORT"])
 TOKEN = os.urandom(16).hex()
@@ -86,6 +87,13 @@ def running(data="data", **variables):
     finally:
         server.process.kill()
         server.process.wait()
+
+
+def soon(test):
+    deadline = time.monotonic() + 60
+    while not (holds := test()) and time.monotonic() < deadline:
+        time.sleep(0.05)
+    return holds
 
 
 def counts(reply):

@@ -23,6 +23,17 @@ for i, (last, is_one_write) in enumerate(CASES):
         assert op.listing("NODES")[:4] == ["big 500000", "retired 100", "a 200", "c 0"]
         assert op.listing("PLANNED") == []
 
+# For a DRAIN, plan_open comes before name_changed. For a RENAME, it comes after.
+with running("data-plan-open"):
+    op, other = operator(), operator()
+    set_up_slow_fleet(op)
+    op.send("DRAIN big 500000\nPLAN c 0\nDRAIN a 0\nRENAME a x")
+    time.sleep(0.3)
+    assert other.ask("RENAME a retired") == "OK"
+    assert op.read().startswith("OK step=1 node=big ")
+    assert op.read().startswith("OK plan=1 node=c from=100 to=0 ")
+    assert [op.read(), op.read()] == ["ERR plan_open", "ERR name_changed"]
+
 # A request is also kept waiting by replies that its operator hasn't read.
 with running("data-unread"):
     op, other = operator(), operator()
