@@ -160,6 +160,22 @@ test "that holds if the other operator makes one of the connection's own renames
   }
 }
 
+test "a request is also behind the lines that its connection sent before AUTH" {
+  with_server(() => {
+    sign_in("other")
+    expect send("other", "INIT a=100 b=200") == "OK"
+
+    // An OWNER waits while a change is being saved, so both renames are done before AUTH is read.
+    set_disk_fault(:slow(1s))
+    send_together("other", ["TRACK"])
+    send_together("op", List.filled(20, Text("OWNER k")) + ["AUTH {token}", "DRAIN a 0"])
+    send_together("other", ["RENAME a retired", "RENAME b a"])
+    wait(20s)
+    expect replies("other") == ["OK 0", "OK", "OK"]
+    expect replies("op")[20..] == ["OK", "ERR name_changed"]
+  })
+}
+
 test "renames that came before a connection's last reply don't hold its next requests back" {
   with_server(() => {
     for connection in ["op", "other"] { sign_in(connection) }
