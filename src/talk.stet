@@ -134,6 +134,7 @@ fn reply_to_operator(edit connection: listener.Connection, reply: [u8], edit wat
   connection.flush()
   has_more = operator_lines.read_ahead(edit connection)
   if not has_more { watch = NameWatch.new() }
+  watch.set_behind(true)                               // in case the reply can't be sent
   connection.send_while_reading(reply, max_line_size)  // It reads only if it has to wait.
   watch.set_behind(has_more or connection.buffered_size() > 0)
 }

@@ -1,9 +1,10 @@
 #!/usr/bin/env python3
 """Sends requests behind a step that's slow to count, without waiting for their replies."""
+import socket
 import threading
 import time
 
-from harness import operator, running, set_up_slow_fleet
+from harness import operator, running, set_up_slow_fleet, soon
 
 # Another operator hands a's name on to b while the first step is being counted.
 CASES = [("DRAIN a 0", True), ("PLAN a 0", True), ("RENAME a x", True), ("DRAIN a 0", False)]
@@ -34,20 +35,26 @@ with running("data-plan-open"):
     assert op.read().startswith("OK plan=1 node=c from=100 to=0 ")
     assert [op.read(), op.read()] == ["ERR plan_open", "ERR name_changed"]
 
-# A request is also kept waiting by replies that its operator hasn't read.
-with running("data-unread"):
-    op, other = operator(), operator()
-    spares = " ".join(f"{i:064}=1" for i in range(998))
-    assert op.ask(f"INIT a=100 b=200 {spares}") == "OK"
-    for _ in range(100):
-        op.send("NODES")
-        time.sleep(0.01)
-    op.send("DRAIN a 0")
-    time.sleep(0.3)
-    assert [other.ask("RENAME a retired"), other.ask("RENAME b a")] == ["OK", "OK"]
-    for _ in range(100 * 1_001):
-        op.read()
-    assert (reply := op.read()) == "ERR name_changed", reply
+# A request is also kept waiting by replies that its operator hasn't read, and may never read.
+for stays in [True, False]:
+    with running(f"data-unread-{stays}"):
+        op, other = operator(), operator()
+        op.socket.setsockopt(socket.IPPROTO_TCP, socket.TCP_NODELAY, 1)  # Each line comes by itself.
+        spares = " ".join(f"{i:064}=1" for i in range(998))
+        assert op.ask(f"INIT a=100 b=200 {spares}") == "OK"
+        for _ in range(100):
+            op.send("NODES")
+            time.sleep(0.01)
+        op.send("DRAIN a 0\nTRACK done")
+        time.sleep(0.3)
+        assert [other.ask("RENAME a retired"), other.ask("RENAME b a")] == ["OK", "OK"]
+        if stays:
+            for _ in range(100 * 1_001):
+                op.read()
+            assert (reply := op.read()) == "ERR name_changed", reply
+        op.close()
+        assert soon(lambda: other.ask("TRACK") == "OK 1")
+        assert (nodes := other.listing("NODES")[:2]) == ["retired 100", "a 200"], nodes
 
 # Operators who wait for each reply are never refused, however soon they then send the next request.
 with running("data-quick"):
