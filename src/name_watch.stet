@@ -31,15 +31,26 @@ fn RenameLog.add(edit self, name: Name, new_name: Name) {
   if @latest.size > max_remembered { _ = @latest.pop_front() }
 }
 
-// A rename that may be taking effect. It's logged when this is dropped, even if its task is
-// stopped.
+// A rename that may be taking effect. If it's neither logged nor withdrawn, its outcome is unknown,
+// so it's logged when it's dropped. That happens even if its task is stopped.
 pub unique type Renaming { name: Name, new_name: Name } cleanup Renames.add(name, new_name)
 
 pub fn Renaming.new(name: Name, new_name: Name) -> Renaming { Renaming { name, new_name } }
 
+fn Renaming.log(take self) {
+  Renames.add(@name, @new_name)
+  @cancel_cleanup()
+}
+
 pub fn Renaming.withdraw(take self) { @cancel_cleanup() }
 
 // ## One connection's
+
+// When a line may have begun to arrive, compared with the reply to the line before it.
+pub type Arrival =
+  | before_reply
+  | during_reply(renames: Size)  // how many renames had been logged when the reply began
+  | after_reply
 
 pub type NameWatch {
   seen: Size,                   // how many of the log's renames `doubted` covers
@@ -47,15 +58,17 @@ pub type NameWatch {
   is_behind: Bool = false,      // The request may have been sent before the last reply was.
 }
 
-// Call this while none of the connection's requests is waiting to be read.
 pub fn NameWatch.new() -> NameWatch { NameWatch { seen: Renames.count() } }
 
-// A line that isn't behind another has only just arrived, and so have any that came with it.
-pub fn NameWatch.note_line(edit self) {
-  if not @is_behind { self = NameWatch.new() }
+// A request is behind another unless it arrived after that one's reply. The watch goes back to the
+// last moment when none of the connection's input was waiting.
+pub fn NameWatch.note_line(edit self, arrival: Arrival) {
+  match arrival {
+    :before_reply => @is_behind = true
+    :during_reply(renames) => self = NameWatch { seen: renames, is_behind: true }
+    :after_reply => self = NameWatch.new()
+  }
 }
-
-pub fn NameWatch.set_behind(edit self, is_behind: Bool) { @is_behind = is_behind }
 
 // Refuses a request if one of its names may no longer mean what it did. Call it in the request's
 // turn, so that no rename can follow it. A request that isn't behind another joined the line as it
@@ -79,10 +92,11 @@ pub fn NameWatch.check(edit self, names: [Name]) {
 }
 
 // Logs the connection's own rename, which its later requests are meant to see.
-pub fn NameWatch.note_own(edit self, take renaming: Renaming) {
+pub fn NameWatch.log_own(edit self, take renaming: Renaming) {
   if edit @doubted is some(doubted) {
     for name in [renaming.name, renaming.new_name] { doubted.swap_remove(name) }
   }
 
+  renaming.log()
   @seen += 1
 }

@@ -2,7 +2,7 @@ with Renames = RenameLog.new()
 
 fn behind_another() -> NameWatch {
   var watch = NameWatch.new()
-  watch.set_behind(true)
+  watch.note_line(:before_reply)
   watch
 }
 
@@ -19,7 +19,7 @@ test "a connection can send any number of its own renames together" {
   var watch = behind_another()
   for i in 0..2_500 {
     watch.check(["n{i}", "n{i + 1}"])
-    watch.note_own(Renaming.new("n{i}", "n{i + 1}"))
+    watch.log_own(Renaming.new("n{i}", "n{i + 1}"))
   }
 
   expect Renames.count() == 2_500 and watch.doubted == Set<Name>()
@@ -30,4 +30,14 @@ test "a rename whose outcome is unknown puts both of its names in doubt" {
   _ = Renaming.new("a", "b")
   expect watch.check([each("a", "b")]) fails :name_changed
   watch.check(["c"])
+}
+
+test "a line that came during a reply is held back by just the renames since that reply began" {
+  var watch = behind_another()
+  Renames.add("a", "b")
+  arrival = Arrival.during_reply(Renames.count())
+  Renames.add("c", "d")
+  watch.note_line(arrival)
+  watch.check(["a"])
+  expect watch.check(["c"]) fails :name_changed
 }

@@ -306,7 +306,7 @@ fn rename(name: Name, new_name: Name, edit watch: NameWatch) {
     fail e
   }
 
-  if new_name == name { renaming.withdraw() } else { watch.note_own(renaming) }
+  if new_name == name { renaming.withdraw() } else { watch.log_own(renaming) }
 }
 
 fn list_plan(open: Plan?, names: Names) -> Text {

@@ -8,7 +8,7 @@ import server/config
 import server/listener
 import server/state_machine
 import ./memory
-import ./name_watch { NameWatch }
+import ./name_watch { Arrival, NameWatch, Renames }
 import ./operator
 import ./operator_lines { OperatorLines }
 import ./protocol
@@ -71,11 +71,12 @@ pub fn handle_connection(edit connection: listener.Connection, tokens: config.To
 
   var is_operator = false, held_back_size = 0, watch = NameWatch.new()
   var lines = OperatorLines.new()
+  var arrival = Arrival.after_reply  // The first line is behind no other.
   loop {
     // A shutdown doesn't wait for a connection that is between requests.
     if not lines.has_left { connection.mark_idle() }
     line = next_line(edit connection, edit lines, is_operator)
-    watch.note_line()
+    watch.note_line(arrival)
     reply: Text = {
       check_room_to_parse(line)
       match protocol.parse(line) {
@@ -102,14 +103,13 @@ pub fn handle_connection(edit connection: listener.Connection, tokens: config.To
       }
     }
 
-    // Only an operator's reply finds out if this is so, since that would slow clients down.
-    watch.set_behind(true)
-    if lines.has_left { continue }
     if is_operator {
-      reply_to_operator(edit connection, "{reply}\n", edit watch) catch _ { lines.note_left() }
+      arrival = reply_to_operator(edit connection, edit lines, "{reply}\n")
       continue
     }
 
+    // Finding out would slow clients down, and a client may yet sign in.
+    arrival = :before_reply
     connection.send("{reply}\n")
     held_back_size += reply.size + 1
     if held_back_size >= max_held_back_size {
@@ -130,13 +130,23 @@ pub fn next_line(
 // An operator sees each step's counts at once, even if a slow step is queued behind it. Its next
 // request is behind this one if any of it came before the reply left. Looking for it afterwards
 // wouldn't do, since a quick operator may have read the reply by then.
-fn reply_to_operator(edit connection: listener.Connection, reply: [u8], edit watch: NameWatch) {
-  connection.flush()
-  has_more = operator_lines.read_ahead(edit connection)
-  if not has_more { watch = NameWatch.new() }
-  watch.set_behind(true)                               // in case the reply can't be sent
-  connection.send_while_reading(reply, max_line_size)  // It reads only if it has to wait.
-  watch.set_behind(has_more or connection.buffered_size() > 0)
+fn reply_to_operator(
+  edit connection: listener.Connection,
+  edit lines: OperatorLines,
+  reply: [u8],
+) -> Arrival {
+  if lines.has_left { return :before_reply }
+  var arrival = Arrival.before_reply
+  {
+    connection.flush()
+    if not operator_lines.read_ahead(edit connection) { arrival = :during_reply(Renames.count()) }
+    connection.send_while_reading(reply, max_line_size)  // It reads only if it has to wait.
+    if arrival is :during_reply(_) and connection.buffered_size() == 0 { arrival = :after_reply }
+  } catch _ {
+    lines.note_left()
+  }
+
+  arrival
 }
 
 // A line that a stranger could send fits in any connection's share.
