@@ -2,7 +2,6 @@
 import error
 import semaphore
 import tasks
-import server/config
 import server/state_machine
 import ./fleet { Fleet, Name, NodeId }
 import ./hashing { Secret }
@@ -15,18 +14,6 @@ import ./refusal { Refusal }
 import ./scoring { Weight }
 import ./state { Answer, Command, Engine, Query, State, View }
 import ./steps { Basis, Step }
-
-// A step is counted on a copy of the keys.
-const step_bytes_per_key = 8
-
-// A plan also notes how the node holds each of them.
-const plan_bytes_per_key = 16
-
-// TRACK leaves room for a count, even if the set of keys then doubles its own room.
-const spare_bytes_per_key = 32
-
-// A listing is built from its rows, and then copied to be sent.
-const listing_bytes_per_row = 320
 
 // Steps and plans wait in line for one permit. If they were counted side by side, each would need
 // its own copy of the keys, and all but one would have to be counted again. Renames wait in the
@@ -93,7 +80,7 @@ pub fn respond(take request: OperatorRequest, edit watch: NameWatch) -> Text {
       "OK"
     }
     :track(keys) => {
-      check_room_for(keys.size)
+      memory.check_room_to_track(tracked_count() + keys.size)
       "OK {change_tracking(:track(keys))}"
     }
     :untrack(keys) => "OK {change_tracking(:untrack(keys))}"
@@ -107,7 +94,7 @@ pub fn respond(take request: OperatorRequest, edit watch: NameWatch) -> Text {
     }
     :planned => {
       (plan, names) = open_plan()
-      memory.check_room((plan?.gains.size else 0) * listing_bytes_per_row)
+      memory.check_room_to_list(plan?.gains.size else 0)
       list_plan(plan, names)
     }
     :commit(number) => {
@@ -136,26 +123,14 @@ pub fn respond(take request: OperatorRequest, edit watch: NameWatch) -> Text {
     }
     :nodes => {
       :fleet(fleet, names) = state_machine.look_up(Engine, :fleet) else fail Refusal.no_fleet
-      memory.check_room(fleet.weights.size * listing_bytes_per_row)
+      memory.check_room_to_list(fleet.weights.size)
       list_nodes(fleet.weights, names)
     }
   }
 }
 
-// A drain step copies the tracked keys. If they filled the memory, no node could be drained, so
-// TRACK is refused while there's still room for that.
-fn check_room_for(new_keys: Size) {
-  if not config.has_memory_for_growth((tracked_count() + new_keys) * spare_bytes_per_key) {
-    fail Refusal.try_later
-  }
-}
-
-// Strangers, or a restart with a lower limit, can take that room away. A copy that didn't fit would
-// leave none for clients.
-fn read_basis(bytes_per_key: Size) -> Frozen<Basis> {
-  bytes = tracked_count() * bytes_per_key
-  if not config.has_memory_for_growth(bytes) { fail Refusal.try_later }
-  memory.check_room(bytes)
+fn read_basis(count: memory.Count) -> Frozen<Basis> {
+  memory.check_room_to_count(count, tracked_count())
   :basis(basis) = state_machine.look_up(Engine, :basis) else fail Refusal.no_fleet
   basis
 }
@@ -226,7 +201,7 @@ fn drain(name: Name, to: Weight, edit watch: NameWatch) -> Step {
   loop {
     check_no_plan()
     watch.check([name])
-    basis = read_basis(step_bytes_per_key)
+    basis = read_basis(:step)
     step = count_step(basis, basis.node_called(name), to)
     if state_machine.execute(Engine, :drain(step)) is not :overtaken { return step }
   }
@@ -260,7 +235,7 @@ fn make_plan(name: Name, target: Target, edit watch: NameWatch) -> Plan {
   loop {
     check_no_plan()
     watch.check([name])
-    basis = read_basis(plan_bytes_per_key)
+    basis = read_basis(:plan)
     plan = count_plan(basis, basis.node_called(name), target)
     if state_machine.execute(Engine, :plan(plan)) is not :overtaken { return plan }
   }
@@ -292,7 +267,7 @@ fn commit(number: Size) -> (Step, Name) {
   claim if succeeds { last planned_step returned (_, shown) and result.1 == shown }
 
   (planned, name) = planned_step(number)
-  step = count_step(read_basis(step_bytes_per_key), planned.node, planned.to)
+  step = count_step(read_basis(:step), planned.node, planned.to)
   _ = state_machine.execute(Engine, :commit(number, step))
   (step, name)
 }

@@ -1,8 +1,8 @@
 // Reads an operator's lines, including those that it leaves behind when it disconnects.
 import tasks
 import server/listener { Connection, EndReason }
+import ./memory
 
-const max_size = 128 << 10  // The largest fleet fits in one INIT.
 const read_size = 16 << 10
 pub const time_for_a_line = 30s
 
@@ -79,6 +79,6 @@ pub fn read_ahead(edit connection: Connection) -> Bool {
 // A line may end in CR LF, and the CR isn't part of it.
 fn checked_size(line: [u8]) -> Size {
   size = (line.strip_suffix("\r") else line).size
-  if size > max_size { fail EndReason.too_long }
+  if size > memory.max_operator_line_size { fail EndReason.too_long }
   size
 }

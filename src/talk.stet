@@ -15,16 +15,6 @@ import ./protocol
 import ./refusal { Refusal }
 import ./state { Answer, Command, Engine, Query, State, View }
 
-const max_line_size = 2 << 10
-
-// By itself, the listener would hold back 64 KB of replies, which is more than a connection's
-// share.
-const max_held_back_size = 2 << 10
-
-// Each word of a line becomes a value of its own, which is then copied to the state machine.
-const memory_per_word = 112
-const memory_per_byte = 3
-
 pub fn options() -> listener.Options {
   listener.Options {
     idle_timeout: 10m,
@@ -78,7 +68,7 @@ pub fn handle_connection(edit connection: listener.Connection, tokens: config.To
     line = next_line(edit connection, edit lines, is_operator)
     watch.note_line(arrival)
     reply: Text = {
-      check_room_to_parse(line)
+      memory.check_room_to_parse(line)
       match protocol.parse(line) {
         :owner(key) => owner_reply(key)
         :route(key) => route_reply(key)
@@ -112,7 +102,7 @@ pub fn handle_connection(edit connection: listener.Connection, tokens: config.To
     arrival = :before_reply
     connection.send("{reply}\n")
     held_back_size += reply.size + 1
-    if held_back_size >= max_held_back_size {
+    if held_back_size >= memory.max_held_back_size {
       connection.flush()
       held_back_size = 0
     }
@@ -124,7 +114,11 @@ pub fn next_line(
   edit lines: OperatorLines,
   is_operator: Bool,
 ) -> List<u8> {
-  if is_operator { lines.next(edit connection) } else { connection.read_line(max_line_size) }
+  if is_operator {
+    lines.next(edit connection)
+  } else {
+    connection.read_line(memory.max_client_line_size)
+  }
 }
 
 // An operator sees each step's counts at once, even if a slow step is queued behind it. Its next
@@ -140,19 +134,13 @@ fn reply_to_operator(
   {
     connection.flush()
     if not operator_lines.read_ahead(edit connection) { arrival = :during_reply(Renames.count()) }
-    connection.send_while_reading(reply, max_line_size)  // It reads only if it has to wait.
+    connection.send_while_reading(reply, memory.max_input_during_reply)
     if arrival is :during_reply(_) and connection.buffered_size() == 0 { arrival = :after_reply }
   } catch _ {
     lines.note_left()
   }
 
   arrival
-}
-
-// A line that a stranger could send fits in any connection's share.
-fn check_room_to_parse(line: [u8]) {
-  if line.size <= max_line_size { return }
-  memory.check_room(line.words().count() * memory_per_word + line.size * memory_per_byte)
 }
 
 fn owner_reply(key: List<u8>) -> Text {
@@ -198,7 +186,8 @@ pub fn send_goodbye(socket: net.Conn, reason: listener.EndReason) uses Net.write
 // A token has to be one word, on a line that a client may send before it has signed in.
 pub fn can_send_token(token: Str) -> Bool {
   line = "AUTH {token}"
-  line.size <= max_line_size and (protocol.parse(line) catch _ { return false }) == :auth(token)
+  line.size <= memory.max_client_line_size
+    and (protocol.parse(line) catch _ { return false }) == :auth(token)
 }
 
 fn sign_in(socket: net.Conn, token: Str, tokens: config.Tokens) {
