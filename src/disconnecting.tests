@@ -1,7 +1,7 @@
 // An operator disconnects from the real main before its requests have been answered. The cases that
 // need a real socket are in test/disconnect.py.
 import server/scenarios { close, send_sigterm, set_disk_fault, start, wait, write_bytes }
-import ./scenes { replies, send, send_together, sign_in, with_server }
+import ./scenes { replies, send, send_together, sign_in, token, with_server }
 
 with scenarios
 
@@ -85,7 +85,7 @@ test "a line that's left behind isn't turned on the node that takes over its nam
   })
 }
 
-type Line = drain | swap | track | long_track | plan | commit | nodes | malformed | unknown
+type Line = drain | swap | track | long_track | plan | commit | nodes | auth | malformed | unknown
 type Lines = List<Line> where it.size <= 6
 type Seconds = Int where 0 <= it <= 3
 
@@ -98,6 +98,7 @@ fn Line.text(self, at: Int) -> Text {
     :plan => "PLAN a {90 - at}"
     :commit => "COMMIT 1"
     :nodes => "NODES"
+    :auth => "AUTH {token}"
     :malformed => "DRAIN a"
     :unknown => "HELLO"
   }

@@ -7,8 +7,9 @@ import server/auth_throttle
 import server/config
 import server/listener
 import server/state_machine
+import ./client_lines { ClientLines }
 import ./memory
-import ./name_watch { Arrival, NameWatch, Renames }
+import ./name_watch { Arrival, NameWatch }
 import ./operator
 import ./operator_lines { OperatorLines }
 import ./protocol
@@ -25,6 +26,27 @@ pub fn options() -> listener.Options {
     limits: tasks.Limits { cpu: :per_slice(5m) },  // This leaves time to count the largest step.
   }
 }
+
+// ## Who is at the other end
+
+// A connection is a client's until it signs in. Each kind has its own way to read and to reply.
+type Peer = client(ClientLines) | operator(OperatorLines)
+
+fn Peer.next_line(edit self, edit connection: listener.Connection) -> List<u8> {
+  match edit self {
+    :client(_) => client_lines.next(edit connection)
+    :operator(lines) => lines.next(edit connection)
+  }
+}
+
+fn Peer.send_reply(edit self, edit connection: listener.Connection, reply: [u8]) -> Arrival {
+  match edit self {
+    :client(lines) => lines.send_reply(edit connection, reply)
+    :operator(lines) => lines.send_reply(edit connection, reply)
+  }
+}
+
+// ## Answering each line
 
 spec fn is_error(sent: [u8]) -> Bool {
   sent == "ERR outcome_unknown\n" or any reason: Refusal { sent == "ERR {reason.name}\n" }
@@ -43,7 +65,7 @@ spec fn is_reply_to(request: protocol.Request, sent: [u8]) -> Bool {
 
 spec fn may_send(sent: [u8]) -> Bool {
   is_error(sent)
-    or (last next_line returned line
+    or (last Peer.next_line returned line
       and protocol.parse(line) returns request
       and is_reply_to(request, sent))
 }
@@ -59,13 +81,10 @@ pub fn handle_connection(edit connection: listener.Connection, tokens: config.To
   // Nothing is logged unless the state machine has failed.
   claim before log_failure { state_machine.execute failed or state_machine.look_up failed }
 
-  var is_operator = false, held_back_size = 0, watch = NameWatch.new()
-  var lines = OperatorLines.new()
+  var peer = Peer.client(ClientLines.new()), watch = NameWatch.new()
   var arrival = Arrival.after_reply  // The first line is behind no other.
   loop {
-    // A shutdown doesn't wait for a connection that is between requests.
-    if not lines.has_left { connection.mark_idle() }
-    line = next_line(edit connection, edit lines, is_operator)
+    line = peer.next_line(edit connection)
     watch.note_line(arrival)
     reply: Text = {
       memory.check_room_to_parse(line)
@@ -74,11 +93,11 @@ pub fn handle_connection(edit connection: listener.Connection, tokens: config.To
         :route(key) => route_reply(key)
         :auth(token) => {
           sign_in(connection.socket, token, tokens)
-          is_operator = true
+          if peer is :client(_) { peer = :operator(OperatorLines.new()) }
           "OK"
         }
         :operator(request) => {
-          if not is_operator { fail Refusal.not_operator }
+          if peer is :client(_) { fail Refusal.not_operator }
           operator.respond(request, edit watch)
         }
       }
@@ -93,54 +112,8 @@ pub fn handle_connection(edit connection: listener.Connection, tokens: config.To
       }
     }
 
-    if is_operator {
-      arrival = reply_to_operator(edit connection, edit lines, "{reply}\n")
-      continue
-    }
-
-    // Finding out would slow clients down, and a client may yet sign in.
-    arrival = :before_reply
-    connection.send("{reply}\n")
-    held_back_size += reply.size + 1
-    if held_back_size >= memory.max_held_back_size {
-      connection.flush()
-      held_back_size = 0
-    }
+    arrival = peer.send_reply(edit connection, "{reply}\n")
   }
-}
-
-pub fn next_line(
-  edit connection: listener.Connection,
-  edit lines: OperatorLines,
-  is_operator: Bool,
-) -> List<u8> {
-  if is_operator {
-    lines.next(edit connection)
-  } else {
-    connection.read_line(memory.max_client_line_size)
-  }
-}
-
-// An operator sees each step's counts at once, even if a slow step is queued behind it. Its next
-// request is behind this one if any of it came before the reply left. Looking for it afterwards
-// wouldn't do, since a quick operator may have read the reply by then.
-fn reply_to_operator(
-  edit connection: listener.Connection,
-  edit lines: OperatorLines,
-  reply: [u8],
-) -> Arrival {
-  if lines.has_left { return :before_reply }
-  var arrival = Arrival.before_reply
-  {
-    connection.flush()
-    if not operator_lines.read_ahead(edit connection) { arrival = :during_reply(Renames.count()) }
-    connection.send_while_reading(reply, memory.max_input_during_reply)
-    if arrival is :during_reply(_) and connection.buffered_size() == 0 { arrival = :after_reply }
-  } catch _ {
-    lines.note_left()
-  }
-
-  arrival
 }
 
 fn owner_reply(key: List<u8>) -> Text {
