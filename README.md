@@ -150,7 +150,7 @@ A node's score is `weight / -ln(u)`, where u is a SipHash of the key and the nam
 
 A request that changes something ends as a *command* to the *saved state*, which holds the fleet, its names, the tracked keys, the steps, the open plan and the record of commits. A step, a plan or a commit first waits for its turn, and then has its keys counted on another thread. The rules share these gaps:
 - Where a rule says that the saved state accepts a command, the server may still refuse the request first, as when it's short of disk or memory. That a good request gets `OK`, and that an error other than `outcome_unknown` means that nothing changed, is only tested.
-- Cutting a connection's input into lines is only tested.
+- A client's line is proved to be answered just as the listener read it. An operator's is put together by our own code, which is only tested, at every length of key.
 - The count is proved, but handing it to the other thread is only tested. That includes passing on the right node, and the weight or limit that was asked for.
 - That requests take their turns one at a time, and in order, is only tested.
 - The rules say nothing of a request that's stopped partway, as by a memory limit.

@@ -89,7 +89,14 @@ test "a client and an operator are told the same owner, at every length of key" 
     sign_in("op")
     expect send("op", "INIT {List.filled_by(1_000, i => "n{i}=1").join(" ")}") == "OK"
     for keys in keys_of_every_length().chunks(16) {
-      expect ask_each("op", "OWNER", keys) == ask_each("client", "OWNER", keys)
+      owners = ask_each("client", "OWNER", keys)
+      expect ask_each("op", "OWNER", keys) == owners
+
+      // A line that comes in parts is put together in another way.
+      for i, key in keys {
+        expect write_bytes("op", "OWNER {key[..key.size / 2]}", 10ms).bytes() == ""
+        expect send("op", key[key.size / 2..]) == "OK {owners[i]}"
+      }
     }
   })
 }

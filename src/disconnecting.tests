@@ -1,7 +1,7 @@
 // An operator disconnects from the real main before its requests have been answered. The cases that
 // need a real socket are in test/disconnect.py.
 import server/scenarios { close, send_sigterm, set_disk_fault, start, wait, write_bytes }
-import ./scenes { replies, send, send_together, sign_in, token, with_server }
+import ./scenes { keys_of_every_length, replies, send, send_together, sign_in, token, with_server }
 
 with scenarios
 
@@ -82,6 +82,23 @@ test "a line that's left behind isn't turned on the node that takes over its nam
     wait(20s)
     expect replies("other") == ["OK", "OK"]
     expect send("other", "NODES") == "OK 3\nretired 100\na 200\nc 0"
+  })
+}
+
+test "a line that's left behind is read whole, at every length of key" {
+  with_server(() => {
+    sign_in("after")
+    expect send("after", "INIT a=1") == "OK"
+    set_disk_fault(:slow(50ms))
+    for keys in keys_of_every_length().chunks(16) {
+      // The first replies find that the operator has gone.
+      sign_in("op")
+      send_together("op", List.filled(3, Text("TRACK")) + keys.map(key => "TRACK {key}"))
+      close("op")
+      wait(3s)
+      expect send("after", "TRACK") == "OK 16"
+      expect send("after", "UNTRACK {keys.join(" ")}") == "OK 0"
+    }
   })
 }
 

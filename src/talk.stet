@@ -63,9 +63,16 @@ spec fn is_reply_to(request: protocol.Request, sent: [u8]) -> Bool {
   }
 }
 
+spec fn has_signed_in() -> Bool { auth_throttle.verify_token_text returned :valid(_) }
+
+spec fn is_as_read(line: [u8]) -> Bool {
+  last listener.Connection.read_line returned received and line == received
+}
+
 spec fn may_send(sent: [u8]) -> Bool {
   is_error(sent)
     or (last Peer.next_line returned line
+      and (has_signed_in() or is_as_read(line))
       and protocol.parse(line) returns request
       and is_reply_to(request, sent))
 }
@@ -75,6 +82,8 @@ pub fn handle_connection(edit connection: listener.Connection, tokens: config.To
   claim before state_machine.execute { auth_throttle.verify_token_text returned :valid(_) }
 
   // Whatever is sent is an error, or the reply to the very request in the line that was just read.
+  // For a client, that's the line just as the listener returned it. An operator's is put together
+  // by operator_lines.stet, which is only tested.
   claim before listener.Connection.send(_, sent) { may_send(sent) }
   claim before listener.Connection.send_while_reading(_, sent, _) { may_send(sent) }
 
@@ -84,6 +93,9 @@ pub fn handle_connection(edit connection: listener.Connection, tokens: config.To
   var peer = Peer.client(ClientLines.new()), watch = NameWatch.new()
   var arrival = Arrival.after_reply  // The first line is behind no other.
   loop {
+    // Only the token makes a peer an operator.
+    invariant peer is :client(_) or has_signed_in()
+
     line = peer.next_line(edit connection)
     watch.note_line(arrival)
     reply: Text = {
