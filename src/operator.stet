@@ -178,6 +178,22 @@ fn in_turn<R, E>(work: fn() -> R fails E) -> R {
 // Counting can take seconds, so it runs on another thread and not in the state machine, where every
 // client would wait for it. Steps take turns, but the counts don't rely on that: if another step
 // did get in first, this one would be counted again.
+fn count_and_save<R: Copy + Owned>(
+  name: Name,
+  kind: memory.Count,
+  edit watch: NameWatch,
+  count: fn(Frozen<Basis>, NodeId) -> R fails Refusal,
+  command_for: fn(R) -> Command,
+) -> R {
+  loop {
+    check_no_plan()
+    watch.check([name])
+    basis = read_basis(kind)
+    counted = count(basis, basis.node_called(name))
+    if state_machine.execute(Engine, command_for(counted)) is not :overtaken { return counted }
+  }
+}
+
 fn drain(name: Name, to: Weight, edit watch: NameWatch) -> Step {
   // Each try counts the step that was asked for on the state that was just read, and offers that.
   claim before count_step(counted, counted_node, counted_to) {
@@ -198,13 +214,13 @@ fn drain(name: Name, to: Weight, edit watch: NameWatch) -> Step {
     }
   }
 
-  loop {
-    check_no_plan()
-    watch.check([name])
-    basis = read_basis(:step)
-    step = count_step(basis, basis.node_called(name), to)
-    if state_machine.execute(Engine, :drain(step)) is not :overtaken { return step }
-  }
+  count_and_save(
+    name,
+    :step,
+    edit watch,
+    (basis, node) => count_step(basis, node, to),
+    step => :drain(step),
+  )
 }
 
 // The prover can't see into another task, so it's only tested that this returns what `next_step`
@@ -213,7 +229,6 @@ fn count_step(basis: Frozen<Basis>, node: NodeId, to: Weight) -> Step {
   memory.compute_if_room(() => basis.next_step(node, to))
 }
 
-// A plan is counted in the same way as a step.
 fn make_plan(name: Name, target: Target, edit watch: NameWatch) -> Plan {
   claim before count_plan(counted, counted_node, counted_target) {
     last state_machine.look_up<State, Command, Query, Answer, Refusal, View> returned :basis(basis)
@@ -232,13 +247,13 @@ fn make_plan(name: Name, target: Target, edit watch: NameWatch) -> Plan {
     }
   }
 
-  loop {
-    check_no_plan()
-    watch.check([name])
-    basis = read_basis(:plan)
-    plan = count_plan(basis, basis.node_called(name), target)
-    if state_machine.execute(Engine, :plan(plan)) is not :overtaken { return plan }
-  }
+  count_and_save(
+    name,
+    :plan,
+    edit watch,
+    (basis, node) => count_plan(basis, node, target),
+    plan => :plan(plan),
+  )
 }
 
 fn count_plan(basis: Frozen<Basis>, node: NodeId, target: Target) -> Plan {
