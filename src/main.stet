@@ -12,10 +12,10 @@ import server/config
 import server/listener
 import server/state_machine
 import ./name_watch { RenameLog }
-import ./operator
 import ./refusal { Refusal }
 import ./state { Answer, Command, Engine, Query, State, View }
 import ./talk
+import ./turns
 
 data Options is cli.Cli {
   listen: net.Address,  // where clients connect
@@ -48,11 +48,11 @@ claim never uses network except [
 claim never uses files except [state_machine.run, system.private_file_modes]
 
 // The keys are copied and counted within one turn, so there's only ever one such copy.
-claim before operator.count_step inside semaphore.with_permit {
+claim before turns.count_step inside semaphore.with_permit {
   state_machine.look_up<State, Command, Query, Answer, Refusal, View> returned :basis(_)
 }
 
-claim before operator.count_plan inside semaphore.with_permit {
+claim before turns.count_plan inside semaphore.with_permit {
   state_machine.look_up<State, Command, Query, Answer, Refusal, View> returned :basis(_)
 }
 
@@ -98,7 +98,7 @@ fn main() {
   options = cli.read<Options>("rendezvous")
   tokens = read_token()
   with Engine = state_machine.new(),
-      operator.StepTurns = semaphore.Semaphore.new(1),
+      turns.Turns = semaphore.Semaphore.new(1),
       name_watch.Renames = RenameLog.new() {
     state_machine.run(
       Engine,

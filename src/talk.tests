@@ -4,6 +4,7 @@ import semaphore
 import system { FakeDisk }
 import test_peers { with_peers }
 import ./state { State }
+import ./turns
 
 with fake_net, Fs, Disk, FileInfo, FileControl = FakeDisk.new()
 
@@ -13,7 +14,7 @@ const key_count = 30
 
 fn run_server() {
   with Engine = state_machine.new(),
-      operator.StepTurns = semaphore.Semaphore.new(1),
+      turns.Turns = semaphore.Semaphore.new(1),
       name_watch.Renames = name_watch.RenameLog.new() {
     tokens = config.tokens_from_argument("operator:{token}")
     state_machine.run(
