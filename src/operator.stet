@@ -1,18 +1,15 @@
 // Carries out an operator's requests, and returns the replies.
 import error
 import server/state_machine
-import ./fleet { Fleet, NodeId }
+import ./fleet { Fleet }
 import ./hashing { Secret }
+import ./listings { list_nodes, list_plan, list_steps }
 import ./memory
 import ./name_watch { NameWatch }
-import ./names { Names }
-import ./plans { Plan }
 import ./protocol { OperatorRequest }
 import ./queries
 import ./refusal { Refusal }
-import ./scoring { Weight }
 import ./state { Answer, Command, Engine, Query, State, View }
-import ./steps { Step }
 import ./turns
 
 pub fn respond(take request: OperatorRequest, edit watch: NameWatch) -> Text {
@@ -74,69 +71,36 @@ pub fn respond(take request: OperatorRequest, edit watch: NameWatch) -> Text {
       _ = state_machine.execute(Engine, :init(Fleet.new(Secret.random(), weights)))
       "OK"
     }
-    :track(keys) => {
-      memory.check_room_to_track(queries.tracked_count() + keys.size)
-      "OK {change_tracking(:track(keys))}"
-    }
+    :track(keys) => "OK {track(keys)}"
     :untrack(keys) => "OK {change_tracking(:untrack(keys))}"
-    :drain(name, to) => "OK {turns.drain_in_turn(name, to, edit watch).describe(name)}"
-    :plan(name, target) => "OK {turns.plan_in_turn(name, target, edit watch).describe(name)}"
-    :planned => {
-      (plan, names) = queries.open_plan()
-      memory.check_room_to_list(plan?.gains.size else 0)
-      list_plan(plan, names)
-    }
-    :commit(number) => {
-      (step, name) = turns.commit_in_turn(number)
-      "OK {step.describe(name)}"
-    }
-    :committed(number) => {
-      :steps(steps, names) =
-        state_machine.look_up(Engine, :committed(number)) else fail Refusal.no_fleet
-      list_steps(steps, names)
-    }
     :cancel(number) => {
       _ = state_machine.execute(Engine, :cancel(number))
       "OK"
+    }
+    :drain(name, to) => "OK {turns.drain_in_turn(name, to, edit watch).describe(name)}"
+    :plan(name, target) => "OK {turns.plan_in_turn(name, target, edit watch).describe(name)}"
+    :commit(number) => {
+      (step, name) = turns.commit_in_turn(number)
+      "OK {step.describe(name)}"
     }
     :rename(name, new_name) => {
       turns.rename_in_turn(name, new_name, edit watch)
       "OK"
     }
-    :steps(after) => {
-      :steps(steps, names) = state_machine.look_up(Engine, :steps(after)) else fail Refusal.no_fleet
-      list_steps(steps, names)
-    }
-    :nodes => {
-      :fleet(fleet, names) = state_machine.look_up(Engine, :fleet) else fail Refusal.no_fleet
-      memory.check_room_to_list(fleet.weights.size)
-      list_nodes(fleet.weights, names)
-    }
+    :nodes => listings.nodes_reply()
+    :steps(after) => listings.steps_reply(:steps(after))
+    :committed(number) => listings.steps_reply(:committed(number))
+    :planned => listings.planned_reply()
   }
+}
+
+fn track(take keys: List<List<u8>>) -> Size {
+  memory.check_room_to_track(queries.tracked_count() + keys.size)
+  change_tracking(:track(keys))
 }
 
 // Returns the number of keys that are now tracked.
 fn change_tracking(take command: Command) -> Size {
   :tracking(count) = state_machine.execute(Engine, command) else panic("the answer is a count")
   count
-}
-
-fn list_plan(open: Plan?, names: Names) -> Text {
-  plan = open else return listing([])
-  gains = plan.gains.map(gain => "{names.name_of(gain.node)} {gain.count}")
-  listing([plan.describe(names.name_of(plan.step.node))] + gains)
-}
-
-fn list_steps(steps: [Step], names: Names) -> Text {
-  listing(steps.map(step => step.describe(names.name_of(step.node))))
-}
-
-fn list_nodes(weights: Map<NodeId, Weight>, names: Names) -> Text {
-  listing(weights.map((node, weight) => "{names.name_of(node)} {weight}"))
-}
-
-fn listing(rows: [Text]) -> Text {
-  var reply = "OK {rows.size}"
-  for row in rows { reply.add("\n{row}") }
-  reply
 }
