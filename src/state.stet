@@ -1,5 +1,7 @@
 // What the server saves, and the commands and queries that the state machine runs on it. Nothing
 // here waits or uses a port, so running the logged commands again gives the same state.
+part snapshots, promises
+
 import bytes { Bytes }
 import server/state_machine
 import ./fleet { Fleet, Name }
@@ -343,131 +345,5 @@ pub fn State.look_up(self, query: Query) -> View {
     :open_plan => :open_plan(@open_plan, Frozen.of(@names))
     :committed(number) =>
       :steps(if @commits.get(number) is some(step) { [step] } else { [] }, Frozen.of(@names))
-  }
-}
-
-// Whatever the command, a client is told the same owner after it, unless it drained that owner.
-// If the owner was renamed, the client is told its new name.
-// Nothing calls this. It's here to be proved.
-pub fn only_a_drain_moves_a_key(edit state: State, command: Command, key: List<u8>) -> Bool
-    fails nothing {
-  claim result
-
-  :owner(old_owner) = state.look_up(:owner(key)) else return true
-  spec before = state.fleet
-  may_move =
-    command is :drain(step) | :commit(_, step) and state.names.name_of(step.node) == old_owner
-  is_done = (state.execute(command) is :done) catch _ { false }
-  :owner(new_owner) = state.look_up(:owner(key)) else return false
-  proof if command is :drain(step) | :commit(_, step)
-      and before is some(was)
-      and state.fleet is some(now)
-      and now.is_lowered_from(was, step.node) {
-    fleet.only_drained_keys_move(was, now, step.node, was.digest(key))
-  }
-
-  if is_done and command is :rename(name, new_name) and name == old_owner {
-    new_owner == new_name
-  } else {
-    new_owner == old_owner or may_move
-  }
-}
-
-// Whatever the command, ROUTE's answer is the same if a plan was open before it and still is.
-// Nothing calls this or the next function either.
-pub fn route_stays_while_a_plan_is_open(edit state: State, command: Command, key: List<u8>) -> Bool
-    fails nothing {
-  claim result
-
-  if state.open_plan is none { return true }
-  :route(old_owner, old_next) = state.look_up(:route(key)) else return false
-  _ = state.execute(command) catch _ {}
-  if state.open_plan is none { return true }
-  :route(owner, next) = state.look_up(:route(key)) else return false
-  owner == old_owner and next == old_next
-}
-
-pub fn commit_follows_the_route(edit state: State, number: Size, step: Step, key: List<u8>) -> Bool
-    fails nothing {
-  claim result
-
-  :route(old_owner, next) = state.look_up(:route(key)) else return true
-  _ = state.execute(:commit(number, step)) catch _ { return true }
-  :owner(owner) = state.look_up(:owner(key)) else return false
-  owner == (next else old_owner)
-}
-
-// ## Snapshots
-
-const keys_per_row = 1_000
-
-// Saved whole, the state would need several times its own memory, and the server would end if a
-// step took that room meanwhile.
-pub type Row =
-  | fleet(Fleet)
-  | keys(List<KeyDigest>)
-  | step(Step)
-  | plans_made(Size)
-  | open_plan(Plan)
-  | names(Names)
-  | commit(number: Size, step: Step)
-
-// Earlier builds saved the state whole, like this.
-data WholeState {
-  fleet: Fleet? = none,
-  tracked: TrackedKeys = TrackedKeys.new(),
-  steps: List<Step> = [],
-}
-
-pub Row is Bytes
-WholeState is Bytes
-
-pub State is state_machine.InRows {
-  Row = Row
-
-  fn each_row(self, save: fn(take Row)) {
-    if @fleet is some(fleet) { save(:fleet(fleet)) }
-    if not @names.renamed.is_empty() { save(:names(@names)) }
-    digests = @tracked.digests
-    for first in 0..digests.size by keys_per_row {
-      count = min(keys_per_row, digests.size - first)
-      save(:keys(List.filled_by(count, i => digests.key_at(first + i))))
-    }
-
-    for step in @steps { save(:step(step)) }
-    for number, step in @commits { save(:commit(number, step)) }
-    if @plans_made > 0 { save(:plans_made(@plans_made)) }
-    if @open_plan is some(plan) { save(:open_plan(plan)) }
-  }
-
-  fn restore(edit self, row: Row) {
-    if @open_plan is not none { panic("the open plan is the last row") }
-    match row {
-      :fleet(fleet) => {
-        if @fleet is not none { panic("there's one fleet") }
-        @fleet = fleet
-      }
-      :names(names) => {
-        fleet = @fleet else panic("the fleet is the first row")
-        if names.has_duplicate(fleet) { panic("each node was saved with a name of its own") }
-        @names = names
-      }
-      :keys(keys) => @tracked.add(keys) catch _ { panic("the saved keys were within the limit") }
-      :step(step) => @steps.push(step)
-      :commit(number, step) => @commits[number] = step
-      :plans_made(count) => @plans_made = count
-      :open_plan(plan) => {
-        fleet = @fleet else panic("the fleet is the first row")
-        _ = plan.applied_to(fleet)
-        if plan.step.number != @steps.size + 1 { panic("an open plan is for the next step") }
-        @open_plan = plan
-      }
-    }
-  }
-
-  fn restore_whole(edit self, saved: [u8]) -> Bool {
-    WholeState { fleet, tracked, steps } = bytes.try_decode<WholeState>(saved) else return false
-    self = State { fleet, tracked, steps }
-    true
   }
 }
