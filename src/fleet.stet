@@ -1,24 +1,11 @@
 // The nodes, their weights, and which of them owns a key.
 import bytes { Bytes }
 import ./hashing { KeyDigest, Secret }
+import ./node_ids { NodeId }
 import ./refusal { Refusal }
 import ./scoring { Weight }
 
 pub const max_nodes = 1_000
-pub const max_name_size = 64
-
-const name_bytes =
-  ascii_set_where(c => c is 'a'..='z' | 'A'..='Z' | '0'..='9' | '.' | ':' | '-' | '_')
-
-fn is_name(text: Str) -> Bool {
-  1 <= text.size <= max_name_size and text.bytes.all(c => name_bytes.has(c))
-}
-
-// What requests and replies call a node.
-pub type Name = Text where is_name(it)
-
-// What a node is scored and saved by. It's the name that INIT gave the node, and it never changes.
-pub type NodeId = distinct Text where is_name(Str(it))
 
 pub type Fleet { secret: Secret, pub readonly weights: Map<NodeId, Weight> }
   // There's always a live node to own the keys.

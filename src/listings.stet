@@ -1,8 +1,8 @@
 // Answers NODES, STEPS, COMMITTED and PLANNED, whose replies are `OK n` and then n rows.
 import server/state_machine
-import ./fleet { NodeId }
 import ./memory
 import ./names { Names }
+import ./node_ids { NodeId }
 import ./plans { Plan }
 import ./queries
 import ./refusal { Refusal }

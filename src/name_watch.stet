@@ -1,6 +1,6 @@
 // A connection's requests are read one at a time, so one that's sent behind others joins the line
 // long after it reached the server. This notices the renames that get ahead of it meanwhile.
-import ./fleet { Name }
+import ./node_ids { Name }
 import ./refusal { Refusal }
 
 const max_remembered = 1_000

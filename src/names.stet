@@ -1,7 +1,8 @@
 // What each node is called now. Scores, steps and plans go by a node's id, so a new name moves no
 // key, and a name that's handed on brings no keys or history with it.
 import bytes { Bytes }
-import ./fleet { Fleet, Name, NodeId }
+import ./fleet { Fleet }
+import ./node_ids { Name, NodeId }
 
 // A node that has never been renamed is called by its id.
 pub type Names { pub readonly renamed: Map<NodeId, Name> }

@@ -1,7 +1,8 @@
 // Works out a plan: a step that isn't taken yet, and the nodes that its keys would go to.
 import bytes { Bytes }
-import ./fleet { Fleet, Hold, Name, NodeId, hold_foretells_owner, only_drained_keys_move }
+import ./fleet { Fleet, Hold, hold_foretells_owner, only_drained_keys_move }
 import ./hashing { KeyDigest }
+import ./node_ids { Name, NodeId }
 import ./refusal { Refusal }
 import ./scoring { Weight }
 import ./steps { Basis, Step, has_owners, known_owner }

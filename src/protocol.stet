@@ -1,5 +1,5 @@
 // Parses a line into a request. README.md describes the protocol.
-import ./fleet { Name, NodeId }
+import ./node_ids { Name, NodeId }
 import ./plans { Budget, Target }
 import ./refusal { Refusal }
 import ./scoring { Weight }

@@ -4,9 +4,10 @@ part snapshots, promises
 
 import bytes { Bytes }
 import server/state_machine
-import ./fleet { Fleet, Name }
+import ./fleet { Fleet }
 import ./hashing { KeyDigest }
 import ./names { Names }
+import ./node_ids { Name }
 import ./plans { Plan }
 import ./refusal { Refusal }
 import ./steps { Basis, Step }

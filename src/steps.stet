@@ -1,8 +1,9 @@
 // Works out a drain step, including how many of the tracked keys it moves.
 import bytes { Bytes }
-import ./fleet { Fleet, Name, NodeId }
+import ./fleet { Fleet }
 import ./hashing { KeyDigest }
 import ./names { Names }
+import ./node_ids { Name, NodeId }
 import ./refusal { Refusal }
 import ./scoring { Weight }
 

@@ -3,9 +3,9 @@ import error
 import semaphore
 import tasks
 import server/state_machine
-import ./fleet { Name, NodeId }
 import ./memory
 import ./name_watch { NameWatch, Renaming }
+import ./node_ids { Name, NodeId }
 import ./plans { Plan, Target }
 import ./queries
 import ./refusal { Refusal }
