@@ -1,55 +1,42 @@
 # Rendezvous Drain Server
-A TCP server that tells clients which node of a fleet owns a key, and lets an operator retire nodes a step at a time. Each node gets a share of the keys in proportion to its weight. Lowering a node's weight moves some of its keys to other nodes, and moves no other key.
+This TCP server tells clients which node of a cache or storage fleet owns a key, so that they all agree. It also lets an operator retire a node a step at a time, so that its data doesn't all move at once.
+
+Each node has a weight, and gets a share of the keys in proportion to it. To *drain* a node is to lower its weight, which moves some of its keys to other nodes, and moves no other key. The server only names owners, so copying the data is up to you.
 
 ## Running it
+The commands on this page run from top to bottom in one bash shell, in the project's folder. These build the server, start it, and sign in as an operator:
+
     stet build
     export OPERATOR_TOKEN=$(od -An -N16 -tx1 /dev/urandom | tr -d ' ')
     tmp/main --listen 127.0.0.1:7000 --data data &
     server=$!
 
-Once it prints `listening on`, set up a fleet and drain a node, here from bash:
+    ask() (echo "$*" >&3; head -n 1 <&3)
+    connect() {
+      for _ in {1..100}; do exec 3<>/dev/tcp/127.0.0.1/7000 && break; sleep 0.2; done 2>/dev/null
+      ask AUTH $OPERATOR_TOKEN
+    }
+    connect  # OK
 
-    exec 3<>/dev/tcp/127.0.0.1/7000
-    ask() { echo "$*" >&3; head -n 1 <&3; }
+`ask` sends a request and prints its reply. The server closes a connection that has been silent for 10 minutes, so if `ask` stops getting replies, run `connect` again.
 
-    ask AUTH $OPERATOR_TOKEN                      # OK
-    ask INIT cache-a=100 cache-b=100 cache-c=200  # OK
-    ask TRACK user:{1..1000}                      # OK 1000
-    ask OWNER user:1                              # OK cache-c
-    ask DRAIN cache-c 100  # OK step=1 node=cache-c from=200 to=100 moved=171 kept=329 tracked=1000
-    ask DRAIN cache-c 0    # OK step=2 node=cache-c from=100 to=0 moved=329 kept=0 tracked=1000
-    ask OWNER user:1                              # OK cache-a
+Now set up a fleet, *track* some keys so that each step can count how many of them it moves, and retire `cache-d` in two steps:
 
-Your owners and counts will differ, since INIT makes a new secret for the hash. **The data folder holds that secret, so keep it private, and back it up as below.** Without it, the same fleet would have different owners. After the first start, set `DATA_THERE=1`, and the server will refuse to start if the folder is empty. The token has to be one word of up to 2,043 bytes, or the server won't start. The connection isn't encrypted, so send the token only over a network that you trust.
+    ask INIT cache-a=100 cache-b=100 cache-c=200 cache-d=100  # OK
+    ask TRACK user:{1..1000}  # OK 1000
+    ask OWNER user:1          # OK cache-d
+    ask DRAIN cache-d 50      # OK step=1 node=cache-d from=100 to=50 moved=89 kept=111 tracked=1000
+    ask DRAIN cache-d 0       # OK step=2 node=cache-d from=50 to=0 moved=111 kept=0 tracked=1000
+    ask OWNER user:1          # OK cache-c
 
-To upgrade, stop the old build with SIGTERM. After a crash, a different build won't start on the folder until the old one has been started and stopped, or you set `DATA_NEW_RULES=1` for one start. A build without COMMITTED won't start on a folder in which this one has committed a plan, a build without RENAME won't start on one in which a node has been renamed, a build without plans won't start on one in which a plan has been made, and a build that saved its snapshots whole won't start on any that this one has used. So make a backup first if you may go back.
+Your owners and counts will differ, since INIT makes a new secret for the hash. **The data folder holds that secret, so keep it private, and back it up as below.** Without it, the same fleet would have different owners. After the first start, set `DATA_THERE=1`, and the server will refuse to start if the folder is empty.
 
-If you limit its memory, allow 128 MB for a million tracked keys. Below about 80 MB, TRACK stops short of a million. Don't lower the limit of a server that has them: below about 58 MB it refuses plans, below about 52 MB steps and commits too, and below 40 MB it may cut off any request. Steps and plans are counted one at a time. A step takes about 9 bytes for each tracked key, and a plan up to 8 more.
-
-The server admits 5 connections for each MB of the limit above 36 MB, and at least 20. That's **460 at 128 MB**, and any more get `try_later`. At 128 MB, whatever strangers send on those, an operator who has signed in gets its usual replies. From there down to 40 MB, they can leave too little memory for a count, a long line or a long listing. That request then gets `try_later`, and its connection stays open.
-
-## Backing up
-**Stop the server first,** and wait until it has exited, which takes about 4 s if it's busy. A copy of a running server's folder may be refused as damaged. Run this in the shell that started it, or have your service manager do the stopping and starting:
-
-    kill $server; wait $server
-    (umask 077 && tar -cf backup.new -C data . && sync backup.new && mv backup.new backup.tar && echo backed up)
-    DATA_THERE=1 tmp/main --listen 127.0.0.1:7000 --data data &
-    server=$!
-
-Clients and operators have to connect again afterwards. If it doesn't print `backed up`, any earlier backup.tar is left as it was. That file holds the secret too, so keep it private, and on another machine.
-
-To restore it, to a new folder called `restored`:
-
-    kill $server; wait $server  # if it's still running
-    mkdir -m 700 restored && tar -xpf backup.tar -C restored && DATA_THERE=1 exec tmp/main --listen 127.0.0.1:7000 --data restored &
-    server=$!
-
-From then on, use that folder wherever this page says `data`. The server is as it was at the backup, so any later steps and renames are undone. Back up again after each of those.
+Clients send OWNER without signing in. An operator's token has to be one word of up to 2,043 bytes, or the server won't start. The connection isn't encrypted, so send the token only over a network that you trust.
 
 ## A planned drain
-A step can't be undone, and a store has to copy a key's data before its owner changes. So plan the step first. Starting from the fleet above, before either DRAIN:
+A step can't be undone, and a store has to copy a key's data before its owner changes. So plan the step first. This goes on to lower `cache-c` as far as it can go while moving at most 200 of the tracked keys. `rows` is like `ask`, for a reply of several lines:
 
-    rows() { echo "$*" >&3; read -r _ n <&3; for _ in $(seq "$n"); do read -r row <&3; echo "$row"; done; }
+    rows() (echo "$*" >&3; read -r _ n <&3; for _ in $(seq "$n"); do read -r row <&3; echo "$row"; done)
 
     ask PLAN cache-c MAX 200  # OK plan=1 node=cache-c from=200 to=86 moved=199 kept=301 tracked=1000
     rows PLANNED              # plan=1 node=cache-c from=200 to=86 moved=199 kept=301 tracked=1000
@@ -57,7 +44,7 @@ A step can't be undone, and a store has to copy a key's data before its owner ch
                               # cache-b 96
     ask ROUTE user:1          # OK cache-c cache-a
     ask ROUTE user:2          # OK cache-b
-    ask COMMIT 1              # OK step=1 node=cache-c from=200 to=86 moved=199 kept=301 tracked=1000
+    ask COMMIT 1              # OK step=3 node=cache-c from=200 to=86 moved=199 kept=301 tracked=1000
 
 1. **Plan.** Give PLAN a weight, or the most tracked keys that may move. No key moves yet, and PLANNED shows how many each node would gain. If that's too many, send `CANCEL 1` and plan again.
 2. **Copy.** For each key that the node stores, tracked or not, ask ROUTE, which needs no token. If it names two nodes, copy the data from the first to the second. The first is still the owner, so keep the copy up to date with any writes. The answers stay the same until the plan is closed, even across restarts.
@@ -91,7 +78,7 @@ After `outcome_unknown` or no reply, it's safe to send any request in this table
 
 **STEPS can't tell you that a plan was committed,** since another operator may have cancelled it and then taken a step that looks the same. So ask by the plan's number:
 
-    rows COMMITTED 1  # step=1 node=cache-c from=200 to=86 moved=199 kept=301 tracked=1000
+    rows COMMITTED 1  # step=3 node=cache-c from=200 to=86 moved=199 kept=301 tracked=1000
 
 If it lists a step, that step moved every key as ROUTE said. If it lists none, keep the old copies: the plan was cancelled, or was closed by a build that had no COMMITTED and kept no record.
 
@@ -145,6 +132,47 @@ A key is up to 1,024 bytes, with no ASCII whitespace. A node's name is up to 64 
 | `try_later` | The server is short of disk or memory, is full, or is stopping |
 | `outcome_unknown` | The change may have been saved. After any other error, nothing has changed |
 
+## Limiting its memory
+Set the limit with the environment variable `STET_MEMORY`. Without that, it's the container's limit, or else all of the machine's memory. This restarts the server with 128 MB:
+
+    kill $server; wait $server
+    STET_MEMORY=128M DATA_THERE=1 tmp/main --listen 127.0.0.1:7000 --data data &
+    server=$!
+    connect  # OK
+
+Allow 128 MB for a million tracked keys. Below about 80 MB, TRACK stops short of a million. Don't lower the limit of a server that has them: below about 58 MB it refuses plans, below about 52 MB steps and commits too, and below 40 MB it may cut off any request. Steps and plans are counted one at a time. A step takes about 9 bytes for each tracked key, and a plan up to 8 more.
+
+The server admits 5 connections for each MB of the limit above 36 MB, and at least 20. That's **460 at 128 MB**, and any more get `try_later`. At 128 MB, whatever strangers send on those, an operator who has signed in gets its usual replies. From there down to 40 MB, they can leave too little memory for a count, a long line or a long listing. That request then gets `try_later`, and its connection stays open.
+
+## Backing up
+**Stop the server first,** and wait until it has exited, which takes about 4 s if it's busy. A copy of a running server's folder may be refused as damaged. Run this in the shell that started it, or have your service manager do the stopping and starting:
+
+    kill $server; wait $server
+    (umask 077 && tar -cf backup.new -C data . && sync backup.new && mv backup.new backup.tar && echo backed up)  # backed up
+    DATA_THERE=1 tmp/main --listen 127.0.0.1:7000 --data data &
+    server=$!
+    connect  # OK
+
+Clients and operators have to connect again afterwards. If it doesn't print `backed up`, any earlier backup.tar is left as it was. That file holds the secret too, so keep it private, and on another machine.
+
+To restore it, stop the server if it's still running, and start one on a new folder called `restored`:
+
+    kill $server; wait $server
+    mkdir -m 700 restored && tar -xpf backup.tar -C restored && DATA_THERE=1 exec tmp/main --listen 127.0.0.1:7000 --data restored &
+    server=$!
+    connect  # OK
+
+From then on, use that folder wherever this page says `data`. The server is as it was at the backup, so any later steps and renames are undone. Back up again after each of those.
+
+## Stopping and upgrading
+Stop the server with SIGTERM. To upgrade, do that and then start the new build on the same folder.
+
+    kill $server; wait $server
+
+After a crash, a different build won't start on the folder until the old one has been started and stopped, or you set `DATA_NEW_RULES=1` for one start.
+
+Make a backup first if you may go back. A build without COMMITTED won't start on a folder in which this one has committed a plan. Nor will a build without RENAME once a node has been renamed, or one without plans once a plan has been made. A build that saved its snapshots whole won't start on any folder that this one has used.
+
 ## What's proved
 A node's score is `weight / -ln(u)`, where u is a SipHash of the key and the name that INIT gave the node, as a fraction. That formula is only tested. The rules below hold for every fleet, secret and key, with the real floating-point arithmetic.
 
@@ -197,7 +225,7 @@ The proofs stop at Stet's libraries: the listener, the token check, SipHash, and
 - That owners, names, steps, tracked keys, the open plan, the plans' numbers and the record of commits survive restarts. That a DRAIN, PLAN, COMMIT, CANCEL or RENAME survives crashes, power failures and a full disk whole or not at all, and stays once anyone has seen it.
 - That clients, TRACK and CANCEL don't wait for a count, and that a PLAN takes at most three times as long as draining the node to zero.
 - That data folders from earlier builds, in src/old_data, src/old_rows and src/old_plan, still give the same owners, tracked keys, steps and open plan, and that their nodes can be renamed.
-- That the commands under Backing up work as shown, while an operator tracks keys.
+- That this page's commands run from top to bottom in one shell, and that those under Backing up work while an operator tracks keys.
 - That a wrong token is refused, and that two servers with different tokens and secrets write the same log. Other users can't read the data folder's files.
 - That an operator's whole lines go ahead, in order, after it disconnects.
 - The limits on a line's length, on a silent or slow connection, and on a shutdown.

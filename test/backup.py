@@ -4,23 +4,11 @@ import contextlib
 import os
 import pathlib
 import random
-import re
 import shutil
-import signal
-import subprocess
 import threading
 import time
 
-from harness import Client, FILLER, PORT, TOKEN, keys, operator
-
-README = (pathlib.Path(__file__).resolve().parent.parent / "README.md").read_text()
-
-
-def commands(heading):
-    """Returns the blocks of commands under a heading."""
-    assert f"\n## {heading}\n" in README, f"README.md has no steps for {heading}"
-    section = README.split(f"\n## {heading}\n")[1].split("\n## ")[0]
-    return re.findall(r"(?:^    .*\n)+", section.replace(":7000", f":{PORT}"), re.MULTILINE)
+from harness import FILLER, TOKEN, Client, keys, operator, readme_commands, readme_shell
 
 
 def run(block):
@@ -46,19 +34,9 @@ def fleet():
     return op.listing("NODES"), op.listing("STEPS"), op.owners(), op.ask("UNTRACK other")
 
 
-back_up, restore = commands("Backing up")
-first_start = commands("Running it")[0].split("\n", 2)[2]  # It's built, and has a token.
-os.mkdir("tmp")
-os.symlink(os.environ["PROGRAM"], "tmp/main")
-shell = subprocess.Popen(
-    ["timeout", "120", "bash"],
-    env={**os.environ, "OPERATOR_TOKEN": TOKEN},
-    stdin=subprocess.PIPE,
-    stdout=subprocess.PIPE,
-    text=True,
-    start_new_session=True,
-)
-try:
+back_up, restore = readme_commands("Backing up")
+first_start = readme_commands("Running it")[0].split("\n", 2)[2]  # It's built, and has a token.
+with readme_shell() as shell:
     run(first_start)
     op = operator()
     assert op.ask("INIT a=100 b=200") == "OK"
@@ -86,6 +64,3 @@ try:
         # The next round backs up what was restored.
         shutil.rmtree("data")
         run("kill $server; wait $server; mv restored data\n" + first_start)
-finally:
-    os.killpg(shell.pid, signal.SIGKILL)
-    shell.wait()

@@ -1,7 +1,10 @@
 """Starts the built server and talks to it, for the scripts in this folder."""
 import contextlib
 import os
+import pathlib
+import re
 import resource
+import signal
 import socket
 import subprocess
 import time
@@ -149,3 +152,33 @@ def flood(count, requests):
         with contextlib.suppress(ConnectionError):  # It may have been turned away.
             stranger.send(requests)
     return strangers
+
+
+def readme_commands(heading=None):
+    """Returns README.md's blocks of commands, or just those under a heading."""
+    text = (pathlib.Path(__file__).resolve().parent.parent / "README.md").read_text()
+    if heading:
+        assert f"\n## {heading}\n" in text, f"README.md has no steps for {heading}"
+        text = text.split(f"\n## {heading}\n")[1].split("\n## ")[0]
+    return re.findall(r"(?:^    .*\n+)+", text.replace("7000", str(PORT)), re.MULTILINE)
+
+
+@contextlib.contextmanager
+def readme_shell():
+    """Starts a shell in which the server has been built, and ends all that it started."""
+    os.mkdir("tmp")
+    os.symlink(os.environ["PROGRAM"], "tmp/main")
+    shell = subprocess.Popen(
+        ["timeout", "120", "bash"],
+        env={**os.environ, "OPERATOR_TOKEN": TOKEN},
+        stdin=subprocess.PIPE,
+        stdout=subprocess.PIPE,
+        text=True,
+        start_new_session=True,
+    )
+    try:
+        yield shell
+    finally:
+        with contextlib.suppress(ProcessLookupError):  # They may all have exited.
+            os.killpg(shell.pid, signal.SIGKILL)
+        shell.wait()
