@@ -90,6 +90,8 @@ If it lists a step, that step moved every key as ROUTE said. If it lists none, k
 ## The protocol
 A request is one line of words, and its reply is `OK …` or `ERR reason`. A listing is `OK n` followed by n lines. You can send many requests without waiting, and the replies come in order. Read them as you go, or after every 1,000 or so: the server stops reading from a client whose replies have piled up, and cuts it off after a minute.
 
+This isn't HTTP. If a connection's first line looks like HTTP, as `GET / HTTP/1.1` does, the server closes it with no reply.
+
 If an operator disconnects or is cut off, every whole line that had reached the server's machine is still carried out, in order, just as if it had stayed. A line that's cut off does nothing. The server takes in **at least 32 KiB** of unanswered lines, AUTH included. Beyond that, the rest may still be on the operator's machine, which discards it on a close, as it does anything that a slow network hasn't yet delivered. Nothing goes ahead after a line that's lost. To be sure of all of them, close only your sending side, and read the replies.
 
 | Request | Who | Reply |
@@ -164,6 +166,11 @@ To restore it, stop the server if it's still running, and start one on a new fol
 
 From then on, use that folder wherever this page says `data`. The server is as it was at the backup, so any later steps and renames are undone. Back up again after each of those.
 
+## Limits of the data folder
+- The server creates its data files so that other users can't read them. If they're later made readable by others, they stay so, with the secret in them, and the server gives no warning.
+- If the server is killed and its log in the data folder is then cut short, as by a copy that didn't finish, it starts without the lost changes, even with `DATA_THERE=1`. Keys can then move back to their old nodes.
+- While the disk's syncs keep failing, OWNER gets `try_later` too. If the disk is only full, clients are still answered.
+
 ## Stopping and upgrading
 Stop the server with SIGTERM. To upgrade, do that and then start the new build on the same folder.
 
@@ -226,7 +233,7 @@ The proofs stop at Stet's libraries: the listener, the token check, SipHash, and
 - That clients, TRACK and CANCEL don't wait for a count, and that a PLAN takes at most three times as long as draining the node to zero.
 - That data folders from earlier builds, in src/old_data, src/old_rows and src/old_plan, still give the same owners, tracked keys, steps and open plan, and that their nodes can be renamed.
 - That this page's commands run from top to bottom in one shell, and that those under Backing up work while an operator tracks keys.
-- That a wrong token is refused, and that two servers with different tokens and secrets write the same log. Other users can't read the data folder's files.
+- That a wrong token is refused, and that two servers with different tokens and secrets write the same log. That other users can't read the data files that the server creates.
 - That an operator's whole lines go ahead, in order, after it disconnects.
 - The limits on a line's length, on a silent or slow connection, and on a shutdown.
 - That strangers who flood the server under a memory limit of 40 to 128 MB don't cut off an operator who has signed in, or a client whose lines arrive whole.
