@@ -181,11 +181,15 @@ After a crash, a different build won't start on the folder until the old one has
 Make a backup first if you may go back. A build without COMMITTED won't start on a folder in which this one has committed a plan. Nor will a build without RENAME once a node has been renamed, or one without plans once a plan has been made. A build that saved its snapshots whole won't start on any folder that this one has used.
 
 ## What's proved
+It's proved that a key's owner is the live node with the best score, and never a node at weight zero. Draining a node moves only that node's keys, and nothing else that an operator sends moves any. While a plan is open, ROUTE's answers stay the same, and COMMIT moves each key just where ROUTE said. Nobody can change anything without signing in.
+
+A proof covers every input, while a test covers only the cases that it tries. What happens after a crash, with a failing disk or when memory is short is only tested. The rest of this section gives the exact rules, and the next lists what's only tested.
+
 A node's score is `weight / -ln(u)`, where u is a SipHash of the key and the name that INIT gave the node, as a fraction. That formula is only tested. The rules below hold for every fleet, secret and key, with the real floating-point arithmetic.
 
 A request that changes something ends as a *command* to the *saved state*, which holds the fleet, its names, the tracked keys, the steps, the open plan and the record of commits. A step, a plan or a commit first waits for its turn, and then has its keys counted on another thread. The rules share these gaps:
 - Where a rule says that the saved state accepts a command, the server may still refuse the request first, as when it's short of disk or memory. That a good request gets `OK`, and that an error other than `outcome_unknown` means that nothing changed, is only tested.
-- A client's line is proved to be answered just as the listener read it. An operator's is put together by our own code, which is only tested, at every length of key.
+- It's proved that a client's reply is an error, or answers its line just as Stet's listener read it. Once a connection has signed in, our own code puts its lines together, and that's only tested, at every length of key.
 - The count is proved, but handing it to the other thread is only tested. That includes passing on the right node, and the weight or limit that was asked for.
 - That requests take their turns one at a time, and in order, is only tested.
 - The rules say nothing of a request that's stopped partway, as by a memory limit.
@@ -226,18 +230,19 @@ A request that changes something ends as a *command* to the *saved state*, which
 The proofs stop at Stet's libraries: the listener, the token check, SipHash, and the state machine that saves each command and joins a connection to the state. That `main` gives the state machine the proved functions is only tested, and so is writing the state to a snapshot and reading it back.
 
 ## What's only tested
-- Parsing INIT, AUTH, NODES, STEPS, PLAN, PLANNED and CANCEL, that a well-formed DRAIN, COMMIT, COMMITTED or RENAME is parsed, which error a request gets, that NODES, STEPS, PLANNED and COMMITTED need the token, and the wording of steps, plans and listings.
-- That the parts fit together. Generated requests and restarts run on the whole server and on a plain model, and other tests have operators and clients act at the same time.
-- That shares follow the weights, and that hashes and owners match a separate implementation's.
-- That owners, names, steps, tracked keys, the open plan, the plans' numbers and the record of commits survive restarts. That a DRAIN, PLAN, COMMIT, CANCEL or RENAME survives crashes, power failures and a full disk whole or not at all, and stays once anyone has seen it.
-- That clients, TRACK and CANCEL don't wait for a count, and that a PLAN takes at most three times as long as draining the node to zero.
-- That data folders from earlier builds, in src/old_data, src/old_rows and src/old_plan, still give the same owners, tracked keys, steps and open plan, and that their nodes can be renamed.
-- That this page's commands run from top to bottom in one shell, and that those under Backing up work while an operator tracks keys.
-- That a wrong token is refused, and that two servers with different tokens and secrets write the same log. That other users can't read the data files that the server creates.
-- That an operator's whole lines go ahead, in order, after it disconnects.
-- The limits on a line's length, on a silent or slow connection, and on a shutdown.
-- That strangers who flood the server under a memory limit of 40 to 128 MB don't cut off an operator who has signed in, or a client whose lines arrive whole.
-- That an operator can plan, drain and UNTRACK after TRACK has used all the memory that it may, and that a snapshot can then be saved and read back. That after a restart with a lower limit, a step, a plan or a commit is carried out or refused, CANCEL and RENAME work, and clients are still answered.
+Tests check all of these, as well as the gaps that are named above:
+- INIT, AUTH, NODES, STEPS, PLAN, PLANNED and CANCEL are parsed correctly, and a well-formed DRAIN, COMMIT, COMMITTED or RENAME is recognized. Each request gets the right error, and steps, plans and listings are worded as shown.
+- The parts fit together. Generated requests and restarts run on the whole server and on a plain model, and other tests have operators and clients act at the same time.
+- Shares follow the weights, and hashes and owners match a separate implementation's.
+- Owners, names, steps, tracked keys, the open plan, the plans' numbers and the record of commits survive restarts. A DRAIN, PLAN, COMMIT, CANCEL or RENAME survives crashes, power failures and a full disk whole or not at all, and stays once anyone has seen it.
+- Clients, TRACK and CANCEL don't wait for a count, and a PLAN takes at most three times as long as draining the node to zero.
+- Data folders from earlier builds, in src/old_data, src/old_rows and src/old_plan, still give the same owners, tracked keys, steps and open plan, and their nodes can be renamed.
+- This page's commands run from top to bottom in one shell, and those under Backing up work while an operator tracks keys.
+- A wrong token is refused, and NODES, STEPS, PLANNED and COMMITTED need the right one. Two servers with different tokens and secrets write the same log, and other users can't read the data files that the server creates.
+- An operator's line is answered as it was sent, with a key of any length from 1 to 1,024 bytes. Its whole lines go ahead, in order, after it disconnects.
+- The server keeps its limits on a line's length, on the number of connections, on a silent or slow connection, and on a shutdown.
+- Strangers who flood the server under a memory limit of 40 to 128 MB don't cut off an operator who has signed in, or a client whose lines arrive whole.
+- An operator can plan, drain and UNTRACK after TRACK has used all the memory that it may, and a snapshot can then be saved and read back. After a restart with a lower limit, a step, a plan or a commit is carried out or refused, CANCEL and RENAME work, and clients are still answered.
 
 `stet test --thorough --scripts` runs all of those. Without `--thorough`, the scripts get a development build, which needs about 8 MB more and fails test/lower_limit.py. slow/slowest_step.py is run by hand.
 
