@@ -55,9 +55,7 @@ fn check_no_plan() {
   if queries.open_plan().0 is not none { fail Refusal.plan_open }
 }
 
-fn check_plan_is_open(number: Size) {
-  if queries.open_plan().0?.number != number { fail Refusal.no_plan }
-}
+fn check_plan_is_open(number: Size) { _ = planned_step(number) }
 
 // ## In a request's turn
 
